@@ -1,0 +1,129 @@
+// The tree of feeders, and what a switch cuts off. Feeders and areas are named by their positions.
+
+// The limit is a terawatt, far above any grid, and keeps totals from overflowing.
+pub type Kilowatts = Int where 0 <= it <= 1_000_000_000
+
+// A line with a switch at its head. One with no parent is fed by the national grid.
+pub data Feeder { name: Text, parent: Size? }
+
+// The customers on one feeder, who go off and come back together.
+pub data Area {
+  name: Text,
+  feeder: Size,
+  load_kw: Kilowatts,
+  meter_kw: Kilowatts,  // The part of the load that its meters can save.
+  min_on_minutes: Size,
+} where meter_kw <= load_kw
+
+// A place that must never lose power, such as a hospital.
+pub data Site { name: Text, feeder: Size }
+
+// Each feeder comes after its parent, so there are no loops, and one pass covers the tree.
+pub data Network { feeders: List<Feeder>, areas: List<Area>, protected_sites: List<Site> }
+  where every area in areas { area.feeder < feeders.size },
+    every site in protected_sites { site.feeder < feeders.size },
+    every at, feeder in feeders {
+      if feeder.parent is some(parent) { parent < at }
+    }
+
+// Whether power reaches `lower` through the switch of `upper`, which may be the same feeder.
+pub spec fn Network.feeds(self, upper: Int, lower: Int) -> Bool {
+  decreases max(lower, 0)
+  claim if result { upper <= lower }
+
+  if upper == lower { return true }
+  feeder = @feeders.get(lower) else return false
+  feeder.parent is some(parent) and parent < lower and @feeds(upper, parent)
+}
+
+// Says for each feeder whether it has no power while the switches in `opened` are open.
+pub fn Network.cut_off_by(self, opened: [Size]) -> List<Bool> {
+  require every feeder in opened { feeder < @feeders.size }
+  claim result.size == @feeders.size
+  claim every lower, is_cut in result {
+    is_cut == any upper in opened { @feeds(upper, lower) }
+  }
+
+  var is_cut = List.filled(@feeders.size, false)
+  for done, feeder in opened {
+    invariant every lower, cut in is_cut { cut == opened[..done].has(lower) }
+
+    is_cut[feeder] = true
+  }
+
+  for at, feeder in @feeders {
+    invariant every lower in at..is_cut.size { is_cut[lower] == opened.has(lower) }
+    invariant every lower in 0..at {
+      is_cut[lower] == any upper in opened { @feeds(upper, lower) }
+    }
+
+    if feeder.parent is some(parent) and is_cut[parent] { is_cut[at] = true }
+  }
+
+  is_cut
+}
+
+// Says for each feeder whether its switch has to stay closed for all of `kept` to have power.
+pub fn Network.needed_by(self, kept: [Size]) -> List<Bool> {
+  require every feeder in kept { feeder < @feeders.size }
+  claim result.size == @feeders.size
+  claim every upper, is_needed in result {
+    is_needed == any lower in kept { @feeds(upper, lower) }
+  }
+
+  var is_needed = List.filled(@feeders.size, false)
+  for done, feeder in kept {
+    invariant every upper, needed in is_needed { needed == kept[..done].has(upper) }
+
+    is_needed[feeder] = true
+  }
+
+  for at, feeder in reverse @feeders {
+    invariant every lower in kept { is_needed[lower] }
+    invariant every upper, needed in is_needed {
+      if needed {
+        any lower in kept { @feeds(upper, lower) }
+      }
+    }
+
+    invariant every lower in at..@feeders.size {
+      if is_needed[lower] and @feeders[lower].parent is some(parent) { is_needed[parent] }
+    }
+
+    if feeder.parent is some(parent) and is_needed[at] {
+      prove every lower in kept {
+        if @feeds(at, lower) { @feeds(parent, lower) }
+      } by {
+        feeding_is_transitive(self, parent, at, lower)
+      }
+
+      is_needed[parent] = true
+    }
+  }
+
+  prove every upper in 0..is_needed.size {
+    every lower in kept {
+      if @feeds(upper, lower) { is_needed[upper] }
+    }
+  } by {
+    marks_reach_the_top(self, is_needed, upper, lower)
+  }
+
+  is_needed
+}
+
+proof fn feeding_is_transitive(network: Network, upper: Int, middle: Int, lower: Int) {
+  claim if network.feeds(upper, middle) and network.feeds(middle, lower) {
+    network.feeds(upper, lower)
+  }
+}
+
+// If each marked feeder's parent is marked, so is every feeder above a marked one.
+proof fn marks_reach_the_top(network: Network, marks: [Bool], upper: Int, lower: Int) {
+  require marks.size == network.feeders.size and 0 <= upper < marks.size and 0 <= lower < marks.size
+  require every at, feeder in network.feeders {
+    if marks[at] and feeder.parent is some(parent) { marks[parent] }
+  }
+
+  claim if marks[lower] and network.feeds(upper, lower) { marks[upper] }
+}
