@@ -1,0 +1,115 @@
+// What outages and limits have cost each area. A burden is time, times how much that time of day
+// matters, times how much of the area's load was taken.
+import ./clock { Minute, Span, minutes_per_day }
+import ./network { Area }
+
+// An outage takes all of an area's load, and a limit takes some number of these parts.
+const whole_load = 10_000
+
+// The burden of one minute without power, outside the evening. It's large enough that every burden
+// is a whole number.
+pub const plain_minute = 100 * whole_load
+
+pub type Hour = Int where 0 <= it <= 24
+
+// The limit keeps a burden of any length from overflowing.
+pub type EveningPercent = Int where 100 <= it <= 10_000
+
+// A minute of the evening counts as `percent` percent of any other minute.
+pub data Evening { start_hour: Hour = 17, end_hour: Hour = 21, percent: EveningPercent = 200 }
+  where start_hour < end_hour, "must start before it ends"
+
+// Adds up the percent that each minute counts for, from the start of the calendar to `end`.
+fn Evening.weight_until(self, end: Minute) -> Int {
+  length = (@end_hour - @start_hour) * 60
+  on_last_day = (end % minutes_per_day - @start_hour * 60).clamp(0, length)
+  evening_minutes = end / minutes_per_day * length + on_last_day
+  end * 100 + evening_minutes * (@percent - 100)
+}
+
+pub fn Evening.weigh(self, span: Span) -> Int {
+  @weight_until(span.end) - @weight_until(span.start)
+}
+
+// A minute counts extra just when it's in the evening, and a span counts for the sum of its parts.
+pub proof fn weighs_each_minute(evening: Evening, start: Minute, middle: Minute, end: Minute) {
+  require start < middle < end
+
+  spec hour = start % 1440 / 60
+  claim evening.weigh(Span { start, end: start + 1 })
+    == if evening.start_hour <= hour < evening.end_hour { evening.percent } else { 100 }
+  claim evening.weigh(Span { start, end })
+    == evening.weigh(Span { start, end: middle }) + evening.weigh(Span { start: middle, end })
+}
+
+// How an area's supply was cut.
+pub type Cut = limited | off
+
+pub data Spell { span: Span, cut: Cut }
+
+type Entry { spell: Spell, burden_before: Int }
+
+// One area's spells, in order of time and with no overlaps.
+pub type Ledger {
+  evening: Evening,
+  parts_limited: Int,
+  entries: List<Entry> = [],
+  pub readonly total: Int = 0,
+}
+
+// The history may be in any order. A minute that it gives twice counts once, and as off if either
+// spell was an outage.
+pub fn Ledger.new(area: Area, evening: Evening, history: [Spell]) -> Ledger {
+  parts_limited = if area.meter_kw == 0 { 0 } else { area.meter_kw * whole_load / area.load_kw }
+  var ledger = Ledger { evening, parts_limited }
+
+  var edges = List<(Minute, Cut, Int)>()
+  for spell in history {
+    edges.push((spell.span.start, spell.cut, 1))
+    edges.push((spell.span.end, spell.cut, -1))
+  }
+
+  edges.sort_by(edge => edge.0)
+  var start: Minute = 0, outages = 0, limits = 0
+  for (minute, cut, change) in edges {
+    if start < minute and outages + limits > 0 {
+      span = Span { start, end: minute }
+      ledger.add(Spell { span, cut: if outages > 0 { :off } else { :limited } })
+    }
+
+    start = minute
+    match cut {
+      :off => outages += change
+      :limited => limits += change
+    }
+  }
+
+  ledger
+}
+
+fn Ledger.burden_of(self, spell: Spell) -> Int {
+  @evening.weigh(spell.span) * match spell.cut {
+    :off => whole_load
+    :limited => @parts_limited
+  }
+}
+
+pub fn Ledger.add(edit self, spell: Spell) {
+  require if @entries.last() is some(last) { last.spell.span.end <= spell.span.start }
+
+  @entries.push(Entry { spell, burden_before: @total })
+  @total += @burden_of(spell)
+}
+
+// The burden from `start` on. A spell that began earlier counts for its later part.
+pub fn Ledger.since(self, start: Int) -> Int {
+  first = @entries.partition_point(entry => entry.spell.span.end <= start)
+  Entry { spell, burden_before } = @entries.get(first) else return 0
+  from_first = @total - burden_before
+  if start <= spell.span.start { return from_first }
+  from_first - @burden_of(Spell { ..spell, span: Span { ..spell.span, end: start } })
+}
+
+pub fn Ledger.minutes(self, cut: Cut) -> Int {
+  @entries.sum(entry => if entry.spell.cut == cut { entry.spell.span.minutes() } else { 0 })
+}
