@@ -36,6 +36,17 @@ pub spec fn Network.feeds(self, upper: Int, lower: Int) -> Bool {
   feeder.parent is some(parent) and parent < lower and @feeds(upper, parent)
 }
 
+// The feeders between this one and the national grid, nearest first.
+pub fn Network.above(self, feeder: Size) -> List<Size> {
+  var uppers = List<Size>(), at = feeder
+  while @feeders[at].parent is some(parent) {
+    uppers.push(parent)
+    at = parent
+  }
+
+  uppers
+}
+
 // Says for each feeder whether it has no power while the switches in `opened` are open.
 pub fn Network.cut_off_by(self, opened: [Size]) -> List<Bool> {
   require every feeder in opened { feeder < @feeders.size }

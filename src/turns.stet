@@ -1,0 +1,136 @@
+// Whose turn it is. `burdens` is always each area's recent burden. This module only chooses:
+// shedding.stet works out from scratch what a choice saves.
+import ./network { Network }
+
+// Says for each area whether to limit it: the lightest burdens first, until that saves `wanted_kw`.
+pub fn choose_meters(network: Network, burdens: [Int], wanted_kw: Int) -> List<Bool> {
+  claim result.size == network.areas.size
+
+  var queue = List.filled_by(network.areas.size, area => area)
+  queue.sort_by(area => (burdens[area], network.areas[area].meter_kw))
+
+  var is_limited = List.filled(network.areas.size, false), spare_kw = -wanted_kw
+  for area in queue {
+    if spare_kw >= 0 { break }
+    is_limited[area] = network.areas[area].meter_kw > 0
+    spare_kw += network.areas[area].meter_kw
+  }
+
+  // The last area may have saved enough to let earlier ones off.
+  for area in reverse queue {
+    if is_limited[area] and network.areas[area].meter_kw <= spare_kw {
+      is_limited[area] = false
+      spare_kw -= network.areas[area].meter_kw
+    }
+  }
+
+  is_limited
+}
+
+// What opening a feeder's switch would add to the savings so far, given that every meter is
+// limiting already.
+data Branch {
+  own_kw: Int = 0,  // From the areas on the feeder itself.
+  kw: Int = 0,      // From those and the areas below it that are still on.
+  burden_times_kw: i128 = 0,
+}
+
+// The fields are in the order in which they decide who goes first.
+data Candidate { mean_burden: i128, kw: Int, feeder: Size }
+
+Candidate is Ordered
+
+fn Branch.candidate(self, feeder: Size) -> Candidate {
+  Candidate { mean_burden: @burden_times_kw / @kw, kw: @kw, feeder }
+}
+
+fn branches_of(network: Network, burdens: [Int]) -> List<Branch> {
+  var branches = List.filled(network.feeders.size, Branch {})
+  for at, area in network.areas {
+    kw = area.load_kw - area.meter_kw
+    edit branch = branches[area.feeder]
+    branch.own_kw += kw
+    branch.kw += kw
+    branch.burden_times_kw += i128(burdens[at]) * kw
+  }
+
+  for at, feeder in reverse network.feeders {
+    parent = feeder.parent else continue
+    branches[parent].kw += branches[at].kw
+    branches[parent].burden_times_kw += branches[at].burden_times_kw
+  }
+
+  branches
+}
+
+// Returns switches that save `wanted_kw` on top of what all the meters save, or as much as can be
+// saved without opening any that `is_barred`. None of them is above another.
+pub fn choose_switches(
+  network: Network,
+  burdens: [Int],
+  is_barred: [Bool],
+  wanted_kw: Int,
+) -> List<Size> {
+  require is_barred.size == network.feeders.size
+  claim every feeder in result { feeder < is_barred.size and not is_barred[feeder] }
+
+  picks = pick_lightest(network, burdens, is_barred, wanted_kw)
+
+  // The last pick may have saved enough to let earlier ones off. A feeder is picked after any that
+  // were picked below it, so going backward settles it before them.
+  var spare_kw = picks.sum(pick => pick.kw) - wanted_kw
+  var is_open = List.filled(network.feeders.size, false), opened = List<Size>()
+  for pick in reverse picks {
+    if network.above(pick.feeder).any(upper => is_open[upper]) { continue }
+    if pick.kw <= spare_kw {
+      spare_kw -= pick.kw
+    } else {
+      is_open[pick.feeder] = true
+      opened.push(pick.feeder)
+    }
+  }
+
+  opened.sorted()
+}
+
+// Picks the feeder with the lightest mean burden, again and again, until the picks save enough.
+fn pick_lightest(
+  network: Network,
+  burdens: [Int],
+  is_barred: [Bool],
+  wanted_kw: Int,
+) -> List<Candidate> {
+  require is_barred.size == network.feeders.size
+  claim every pick in result { pick.feeder < is_barred.size and not is_barred[pick.feeder] }
+
+  var branches = branches_of(network, burdens), queue = Heap<Candidate>()
+  for feeder, branch in branches {
+    if branch.own_kw > 0 { queue.push(branch.candidate(feeder), (a, b) => a < b) }
+  }
+
+  var picks = List<Candidate>(), is_picked = List.filled(branches.size, false), left_kw = wanted_kw
+  while left_kw > 0 {
+    next = queue.pop((a, b) => a < b) else break
+    branch = branches[next.feeder]
+    is_out_of_date = next.kw != branch.kw
+    if is_barred[next.feeder] or is_out_of_date { continue }
+
+    // Without this, a substation with one lucky street would be blacked out for a small order.
+    if branch.kw - branch.own_kw >= left_kw { continue }
+
+    above = network.above(next.feeder)
+    if above.any(upper => is_picked[upper]) { continue }
+
+    picks.push(next)
+    is_picked[next.feeder] = true
+    left_kw -= branch.kw
+    for upper in above {
+      edit rest = branches[upper]
+      rest.kw -= branch.kw
+      rest.burden_times_kw -= branch.burden_times_kw
+      if rest.own_kw > 0 { queue.push(rest.candidate(upper), (a, b) => a < b) }
+    }
+  }
+
+  picks
+}

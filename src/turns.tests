@@ -1,0 +1,46 @@
+import ./samples { network_of }
+
+fn switches(rows: [(Size?, Int, Int)], burdens: [Int], wanted_kw: Int) -> List<Size> {
+  choose_switches(network_of(rows), burdens, List.filled(rows.size, false), wanted_kw)
+}
+
+test "meters with the lightest burden go first, and only as many as it takes" {
+  network = network_of([(none, 99, 10), (none, 99, 10), (none, 99, 0), (none, 99, 50)])
+  expect choose_meters(network, [2, 1, 0, 3], 0) == [false, false, false, false]
+  expect choose_meters(network, [2, 1, 0, 3], 10) == [false, true, false, false]
+  expect choose_meters(network, [2, 1, 0, 3], 60) == [false, true, false, true]
+  expect choose_meters(network, [2, 1, 0, 3], 999) == [true, true, false, true]
+}
+
+test "feeders with the lightest burden go first" {
+  expect switches([(none, 10, 0), (none, 10, 0), (none, 10, 0)], [1, 5, 2], 11) == [0, 2]
+}
+
+test "a tie goes to the smaller load, and then to the first feeder" {
+  expect switches([(none, 20, 0), (none, 10, 0), (none, 10, 0)], [0, 0, 0], 5) == [1]
+}
+
+test "an earlier pick is let off if a later one covers it" {
+  expect switches([(none, 10, 0), (none, 10, 0), (none, 90, 0)], [0, 1, 2], 100) == [0, 2]
+}
+
+test "a switch saves only what the meters below it haven't" {
+  expect switches([(none, 10, 4), (none, 10, 4)], [0, 1], 7) == [0, 1]
+}
+
+test "a barred switch stays closed, even if that leaves too little" {
+  network = network_of([(none, 10, 0), (0, 10, 0), (0, 10, 0)])
+  expect choose_switches(network, [0, 0, 9], [true, true, false], 30) == [2]
+}
+
+test "a trunk isn't opened when its branches would do" {
+  expect switches([(none, 1, 0), (0, 50, 0), (0, 50, 0)], [0, 9, 9], 50) == [1]
+}
+
+test "an open trunk stands in for the switches below it" {
+  expect switches([(none, 10, 0), (0, 10, 0), (none, 10, 0)], [1, 0, 5], 20) == [0]
+}
+
+test "a trunk is judged by the areas that are still on" {
+  expect switches([(none, 1, 0), (0, 99, 0), (none, 1, 0)], [1000, 0, 500], 100) == [1, 2]
+}
