@@ -1,0 +1,133 @@
+// What's shed in one period, and the rules that it keeps.
+import ./network { Area, Kilowatts, Network }
+import ./turns
+
+pub type Supply = on | limited | off
+
+pub data Shedding {
+  opened: List<Size>,      // The feeders whose switches are opened.
+  supplies: List<Supply>,  // One for each area.
+  saved_kw: Int,
+  shortfall_kw: Int,
+}
+
+// No switch is opened above a protected site.
+pub spec fn Shedding.spares_protected_sites(self, network: Network) -> Bool {
+  every feeder in @opened { not feeds_protected_site(network, feeder) }
+}
+
+pub spec fn feeds_protected_site(network: Network, feeder: Int) -> Bool {
+  any site in network.protected_sites { network.feeds(feeder, site.feeder) }
+}
+
+// An area is listed as off just when a switch above it is open.
+pub spec fn Shedding.lists_who_is_off(self, network: Network) -> Bool {
+  @supplies.size == network.areas.size and every at, area in network.areas {
+    (@supplies[at] == :off) == any feeder in @opened { network.feeds(feeder, area.feeder) }
+  }
+}
+
+// Each area counts once, however many switches are open above it and whether or not it has meters.
+// Whatever that leaves of the reduction is stated.
+pub spec fn Shedding.adds_up(self, network: Network, reduction_kw: Int) -> Bool {
+  if @supplies.size != network.areas.size { return false }
+  saved_kw = range_list(0, network.areas.size).sum(at => match @supplies[at] {
+    :on => 0
+    :limited => network.areas[at].meter_kw
+    :off => network.areas[at].load_kw
+  })
+
+  @saved_kw == saved_kw and @shortfall_kw == max(reduction_kw - saved_kw, 0)
+}
+
+// No switch is opened if meters alone would do, or while any meter is idle.
+pub spec fn Shedding.uses_meters_first(self, network: Network, reduction_kw: Int) -> Bool {
+  if @opened.is_empty() { return true }
+  network.areas.sum(area => area.meter_kw) < reduction_kw and @uses_every_meter(network)
+}
+
+pub spec fn Shedding.uses_every_meter(self, network: Network) -> Bool {
+  @supplies.size == network.areas.size and every at, area in network.areas {
+    if area.meter_kw > 0 { @supplies[at] != :on }
+  }
+}
+
+// `burdens` has each area's recent burden, and `resting` lists the areas that are owed time on.
+pub fn shed(
+  network: Network,
+  reduction_kw: Kilowatts,
+  burdens: [Int],
+  resting: [Size],
+) -> Shedding {
+  require every area in resting { area < network.areas.size }
+  claim result.spares_protected_sites(network)
+  claim result.lists_who_is_off(network)
+  claim result.adds_up(network, reduction_kw)
+  claim result.uses_meters_first(network, reduction_kw)
+  claim every area in resting { result.supplies[area] != :off }
+
+  // The grid is never told of more savings than the town has load.
+  claim result.saved_kw <= network.areas.sum(area => area.load_kw)
+
+  // A period is short only if nothing more may be shed.
+  claim if result.shortfall_kw > 0 { result.uses_every_meter(network) }
+  claim every at, area in network.areas {
+    if result.shortfall_kw > 0 and result.supplies[at] != :off and area.meter_kw < area.load_kw {
+      feeds_protected_site(network, area.feeder)
+        or any other in resting { network.feeds(area.feeder, network.areas[other].feeder) }
+    }
+  }
+
+  is_barred = network.needed_by(
+    network.protected_sites.map(site => site.feeder)
+      + resting.map(area => network.areas[area].feeder)
+  )
+
+  beyond_meters_kw = reduction_kw - network.areas.sum(area => area.meter_kw)
+  (is_limited, opened) = if beyond_meters_kw <= 0 {
+    (turns.choose_meters(network, burdens, reduction_kw), List<Size>())
+  } else {
+    (
+      network.areas.map(area => area.meter_kw > 0),
+      turns.choose_switches(network, burdens, is_barred, beyond_meters_kw),
+    )
+  }
+
+  supplies = supplies_under(network, opened, is_limited)
+  saved_kw = savings(network, supplies)
+  if saved_kw < reduction_kw {
+    every_area_is_spent = every at, area in network.areas {
+      is_spent(area, supplies[at], is_barred[area.feeder])
+    }
+
+    if not every_area_is_spent { panic("the choice falls short, though more could be shed") }
+  }
+
+  Shedding { opened, supplies, saved_kw, shortfall_kw: max(reduction_kw - saved_kw, 0) }
+}
+
+fn supplies_under(network: Network, opened: [Size], is_limited: [Bool]) -> List<Supply> {
+  is_cut = network.cut_off_by(opened)
+  List.filled_by(network.areas.size, at => {
+    if is_cut[network.areas[at].feeder] { :off } else if is_limited[at] { :limited } else { :on }
+  })
+}
+
+fn savings(network: Network, supplies: [Supply]) -> Int {
+  var saved_kw = 0
+  for at, area in network.areas { saved_kw += saving(area, supplies[at]) }
+  saved_kw
+}
+
+pub fn saving(area: Area, supply: Supply) -> Kilowatts {
+  match supply {
+    :on => 0
+    :limited => area.meter_kw
+    :off => area.load_kw
+  }
+}
+
+// Whether an area already saves all that it may.
+fn is_spent(area: Area, supply: Supply, is_barred: Bool) -> Bool {
+  saving(area, supply) == if is_barred { area.meter_kw } else { area.load_kw }
+}
