@@ -5,7 +5,7 @@ import time
 pub const minutes_per_day = 24 * 60
 
 // The years 0 to 9999 have this many days, and this many of them come before 1970.
-const days_in_calendar = 3_652_425
+pub const days_in_calendar = 3_652_425
 const days_before_1970 = 719_528
 
 // Minutes since the start of the year 0.

@@ -1,0 +1,145 @@
+// Plans a town's periods one after another, so that each is judged by the outages before it.
+import ./burden { Ledger, Spell }
+import ./clock { Minute, Span, minutes_per_day }
+import ./network { Area }
+import ./shedding { Shedding, feeds_protected_site, shed }
+import ./town { Period, Town }
+
+pub data Rota {
+  sheddings: List<Shedding>,  // One for each period.
+  ledgers: List<Ledger>,      // One for each area, with its history and this rota.
+}
+
+// Whether an outage at `start` would come too soon after one of the area's outages, either in its
+// history or in the `earlier` periods.
+pub spec fn is_owed_time_on(town: Town, earlier: [Shedding], area: Int, start: Int) -> Bool {
+  if not 0 <= area < town.network.areas.size { return false }
+  min_on = town.network.areas[area].min_on_minutes
+  in_history = any spell in town.history[area] {
+    spell.cut == :off and start - spell.span.end < min_on
+  }
+
+  in_history or any at in 0..min(earlier.size, town.periods.size) {
+    earlier[at].supplies.get(area) == :off and start - town.periods[at].span.end < min_on
+  }
+}
+
+// Every area that's off in the period has had its minimum time on.
+pub spec fn gives_time_on(town: Town, earlier: [Shedding], shedding: Shedding, start: Int) -> Bool {
+  every area, supply in shedding.supplies {
+    if supply == :off { not is_owed_time_on(town, earlier, area, start) }
+  }
+}
+
+// Every meter is limiting, and any area with more to give is on a feeder that has to stay on.
+pub spec fn sheds_all_it_may(
+  town: Town,
+  earlier: [Shedding],
+  shedding: Shedding,
+  start: Int,
+) -> Bool {
+  network = town.network
+  shedding.uses_every_meter(network) and every at, area in network.areas {
+    if shedding.supplies[at] != :off and area.meter_kw < area.load_kw {
+      feeds_protected_site(network, area.feeder) or any other, below in network.areas {
+        network.feeds(area.feeder, below.feeder) and is_owed_time_on(town, earlier, other, start)
+      }
+    }
+  }
+}
+
+pub fn plan(town: Town) -> Rota {
+  claim result.sheddings.size == town.periods.size
+  claim every shedding in result.sheddings { shedding.spares_protected_sites(town.network) }
+  claim every shedding in result.sheddings { shedding.lists_who_is_off(town.network) }
+  claim every at, shedding in result.sheddings {
+    shedding.adds_up(town.network, town.periods[at].reduction_kw)
+  }
+
+  claim every at, shedding in result.sheddings {
+    shedding.uses_meters_first(town.network, town.periods[at].reduction_kw)
+  }
+
+  claim every at, shedding in result.sheddings {
+    gives_time_on(town, result.sheddings[..at], shedding, town.periods[at].span.start)
+  }
+
+  claim every at, shedding in result.sheddings {
+    if shedding.shortfall_kw > 0 {
+      sheds_all_it_may(town, result.sheddings[..at], shedding, town.periods[at].span.start)
+    }
+  }
+
+  areas = town.network.areas
+  var ledgers = List.filled_by(areas.size, at => Ledger(areas[at], town.evening, town.history[at]))
+  var back_on = town.history.map(spells => end_of_last_outage(spells))
+  var sheddings = List<Shedding>()
+  for done, Period { span, reduction_kw } in town.periods {
+    invariant sheddings.size == done and back_on.size == areas.size
+    invariant every area, since in back_on { is_last_outage(town, sheddings, area, since) }
+    invariant every at, past in sheddings {
+      gives_time_on(town, sheddings[..at], past, town.periods[at].span.start)
+    }
+
+    invariant every at, past in sheddings {
+      if past.shortfall_kw > 0 {
+        sheds_all_it_may(town, sheddings[..at], past, town.periods[at].span.start)
+      }
+    }
+
+    recent_start = span.start - town.recent_days * minutes_per_day
+    burdens = ledgers.map(ledger => ledger.since(recent_start))
+    resting = resting_areas(town, back_on, span.start)
+    shedding = shed(town.network, reduction_kw, burdens, resting)
+
+    prove gives_time_on(town, sheddings, shedding, span.start)
+    prove if shedding.shortfall_kw > 0 { sheds_all_it_may(town, sheddings, shedding, span.start) }
+
+    record(edit ledgers, shedding, span)
+    for area, supply in shedding.supplies {
+      if supply == :off { back_on[area] = span.end }
+    }
+
+    prove every at in 0..=done { (sheddings + [shedding])[..at] == sheddings[..at] }
+    sheddings.push(shedding)
+  }
+
+  Rota { sheddings, ledgers }
+}
+
+spec fn is_last_outage(town: Town, earlier: [Shedding], area: Int, end: Minute?) -> Bool {
+  0 <= area < town.network.areas.size and every start: Minute {
+    is_owed_time_on(town, earlier, area, start) == is_too_soon(town.network.areas[area], end, start)
+  }
+}
+
+fn end_of_last_outage(history: [Spell]) -> Minute? {
+  history.filter(spell => spell.cut == :off).map(spell => spell.span.end).max()
+}
+
+// `back_on` has the end of each area's last outage.
+fn resting_areas(town: Town, back_on: [Minute?], start: Minute) -> List<Size> {
+  require back_on.size == town.network.areas.size
+  claim every at in result { at < back_on.size }
+  claim every at, area in town.network.areas {
+    result.has(at) == is_too_soon(area, back_on[at], start)
+  }
+
+  List<Size>
+    .filled_by(back_on.size, at => at)
+    .filter(at => is_too_soon(town.network.areas[at], back_on[at], start))
+}
+
+fn is_too_soon(area: Area, back_on: Minute?, start: Minute) -> Bool {
+  back_on is some(since) and start - since < area.min_on_minutes
+}
+
+fn record(edit ledgers: [Ledger], shedding: Shedding, span: Span) {
+  for area, supply in shedding.supplies {
+    match supply {
+      :on => {}
+      :limited => ledgers[area].add(Spell { span, cut: :limited })
+      :off => ledgers[area].add(Spell { span, cut: :off })
+    }
+  }
+}
