@@ -1,0 +1,201 @@
+// What a town supplies, with everything named as the town names it, and the checks that turn it
+// into a Town.
+import json { Json }
+import ./burden { Cut, Evening, Spell }
+import ./clock { Span, Time }
+import ./network { Area, Feeder, Kilowatts, Network, Site }
+import ./town { Period, RecentDays, Town }
+
+// A line break in a name could pass for a line of the rota.
+pub type Name = Text
+  where not it.is_blank(), "can't be blank",
+    not it.chars.any(c => c.is_unsafe_to_print()), "can't have control characters"
+
+// These limits keep households times watts from overflowing. A limit of 0 W would be an outage that
+// escaped the rules for outages.
+pub type Households = Int where 0 <= it <= 1_000_000_000
+pub type Watts = Int where 1 <= it <= 1_000_000_000
+
+// The protected sites and the history have no defaults, so that neither is left out by accident.
+pub data Request {
+  min_on_minutes: Size,
+  recent_days: RecentDays = 30,
+  evening: Evening = Evening {},
+  feeders: List<FeederRow>,
+  areas: List<AreaRow>,
+  protected_sites: List<SiteRow>,
+  history: List<HistoryRow>,
+  periods: List<PeriodRow>,
+}
+
+pub Request is Json
+
+pub data FeederRow { name: Name, fed_from: Name? = none }
+
+pub data AreaRow {
+  name: Name,
+  feeder: Name,
+  load_kw: Kilowatts,
+  meters: Meters? = none,
+  min_on_minutes: Size? = none,
+}
+
+// Each of these households draws `usual_watts`, and its meter can hold it to `limit_watts`.
+pub data Meters { households: Households, usual_watts: Watts, limit_watts: Watts }
+
+pub data SiteRow { name: Name, feeder: Name }
+
+pub data HistoryRow { area: Name, start: Time, end: Time, supply: Cut = :off }
+  where start.minute < end.minute, "must start before it ends"
+
+pub data PeriodRow { start: Time, end: Time, reduction_kw: Kilowatts }
+  where start.minute < end.minute, "must start before it ends"
+
+pub type Problem =
+  | repeated_feeder(name: Text)
+  | repeated_area(name: Text)
+  | unknown_feeder(name: Text, user: Text)
+  | unknown_area(name: Text)
+  | feeder_loop(name: Text)
+  | meters_exceed_load(area: Text)
+  | limited_without_meters(area: Text)
+  | periods_overlap(Span, Span)
+  | history_too_late(area: Text, Span)
+
+Problem is Shown {
+  fn text(self) -> Text {
+    match self {
+      :repeated_feeder(name) => "two feeders are named \"{name}\""
+      :repeated_area(name) => "two areas are named \"{name}\""
+      :unknown_feeder(name, user) => "\"{user}\" is fed from \"{name}\", which isn't a feeder"
+      :unknown_area(name) => "the history names \"{name}\", which isn't an area"
+      :feeder_loop(name) => "feeder \"{name}\" is in a loop, or fed from one"
+      :meters_exceed_load(area) => "the metered households of \"{area}\" draw more than its load"
+      :limited_without_meters(area) => "the history has \"{area}\" limited, but it has no meters"
+      :periods_overlap(first, second) => "the periods {first} and {second} overlap"
+      :history_too_late(area, span) =>
+        "the history of \"{area}\" has {span}, which ends after the first period starts"
+    }
+  }
+}
+
+// Rounds down, so that the grid is never promised a kilowatt that isn't there.
+pub fn Meters.saved_kw(self) -> Int {
+  claim 0
+    <= result * 1000
+    <= @households * max(@usual_watts - @limit_watts, 0)
+    < result * 1000 + 1000
+
+  @households * max(@usual_watts - @limit_watts, 0) / 1000
+}
+
+// Everything is sorted on the way in, so the order of the town's lists never decides a turn.
+pub fn Request.to_town(self) -> Town {
+  feeders = feeders_from_the_top(@feeders)
+  var positions = Map<Text, Size>()
+  for at, feeder in feeders { positions[feeder.name] = at }
+
+  var protected_sites = List<Site>()
+  for SiteRow { name, feeder } in @protected_sites {
+    protected_sites.push(Site { name, feeder: position_of(positions, feeder, name) })
+  }
+
+  area_rows = @areas.sorted_by(row => row.name[..])
+  var areas = List<Area>()
+  for row in area_rows {
+    if areas.last()?.name == row.name { fail Problem.repeated_area(row.name) }
+    areas.push(row.to_area(position_of(positions, row.feeder, row.name), @min_on_minutes))
+  }
+
+  periods = periods_in_order(@periods)
+  Town {
+    network: Network { feeders, areas, protected_sites },
+    evening: @evening,
+    recent_days: @recent_days,
+    history: history_by_area(@history, area_rows, periods),
+    periods,
+  }
+}
+
+fn position_of(positions: Map<Text, Size>, feeder: Str, user: Str) -> Size {
+  positions.get(feeder) else fail Problem.unknown_feeder(feeder, user)
+}
+
+// Lists the tree a level at a time, with each feeder's children in order of name.
+fn feeders_from_the_top(rows: [FeederRow]) -> List<Feeder> {
+  var children = Map<Text, List<Text>>()
+  for row in rows {
+    if children.has(row.name) { fail Problem.repeated_feeder(row.name) }
+    children[row.name] = []
+  }
+
+  var feeders = List<Feeder>()
+  for row in rows.sorted_by(row => row.name[..]) {
+    if row.fed_from is some(parent) {
+      edit siblings = children.get(parent) else fail Problem.unknown_feeder(parent, row.name)
+      siblings.push(row.name)
+    } else {
+      feeders.push(Feeder { name: row.name, parent: none })
+    }
+  }
+
+  var parent: Size = 0
+  while parent < feeders.size {
+    names = children.swap_remove(feeders[parent].name) else panic("a feeder is reached only once")
+    for name in names { feeders.push(Feeder { name, parent }) }
+    parent += 1
+  }
+
+  if children.keys().min() is some(unreached) { fail Problem.feeder_loop(unreached) }
+  feeders
+}
+
+fn AreaRow.to_area(self, feeder: Size, usual_min_on: Size) -> Area {
+  if @meters is some(meters) and meters.households * meters.usual_watts > @load_kw * 1000 {
+    fail Problem.meters_exceed_load(@name)
+  }
+
+  Area {
+    name: @name,
+    feeder,
+    load_kw: @load_kw,
+    meter_kw: @meters?.saved_kw() else 0,
+    min_on_minutes: @min_on_minutes else usual_min_on,
+  }
+}
+
+fn periods_in_order(rows: [PeriodRow]) -> List<Period> {
+  var periods = List<Period>()
+  for row in rows.sorted_by(row => row.start.minute) {
+    span = Span { start: row.start.minute, end: row.end.minute }
+    if periods.last() is some(last) and span.start < last.span.end {
+      fail Problem.periods_overlap(last.span, span)
+    }
+
+    periods.push(Period { span, reduction_kw: row.reduction_kw })
+  }
+
+  periods
+}
+
+fn history_by_area(rows: [HistoryRow], areas: [AreaRow], periods: [Period]) -> List<List<Spell>> {
+  var positions = Map<Text, Size>()
+  for at, area in areas { positions[area.name] = at }
+
+  var history = List.filled(areas.size, List<Spell>())
+  for row in rows {
+    at = positions.get(row.area) else fail Problem.unknown_area(row.area)
+    span = Span { start: row.start.minute, end: row.end.minute }
+    if row.supply == :limited and areas[at].meters is none {
+      fail Problem.limited_without_meters(row.area)
+    }
+
+    if periods.first() is some(first) and span.end > first.span.start {
+      fail Problem.history_too_late(row.area, span)
+    }
+
+    history[at].push(Spell { span, cut: row.supply })
+  }
+
+  history
+}

@@ -1,0 +1,91 @@
+const sample = """
+  \{
+    "min_on_minutes": 240,
+    "feeders": [\{"name": "East", "fed_from": "Main"}, \{"name": "Main"}],
+    "areas": [
+      \{"name": "Mill", "feeder": "Main", "load_kw": 70, "min_on_minutes": 600},
+      \{"name": "Hill", "feeder": "East", "load_kw": 20,
+        "meters": \{"households": 11, "usual_watts": 1500, "limit_watts": 600}}
+    ],
+    "protected_sites": [\{"name": "Clinic", "feeder": "East"}],
+    "history": [\{"area": "Mill", "start": "2027-01-06 22:00", "end": "2027-01-07 08:00"}],
+    "periods": [
+      \{"start": "2027-01-07 10:00", "end": "2027-01-07 12:00", "reduction_kw": 5},
+      \{"start": "2027-01-07 08:00", "end": "2027-01-07 10:00", "reduction_kw": 9}
+    ]
+  }
+  """
+
+// Says what's wrong with the sample once `text` is replaced in it.
+fn problem_with(text: Str, replacement: Str) -> Text {
+  _ = json.decode_strict<Request>(sample.replace(text, replacement)).to_town() catch e {
+    return "{e}"
+  }
+
+  "nothing"
+}
+
+test "names become positions, whatever order they're listed in" {
+  town = json.decode_strict<Request>(sample).to_town()
+  expect town.network == Network {
+    feeders: [Feeder { name: "Main", parent: none }, Feeder { name: "East", parent: 0 }],
+    areas: [
+      Area { name: "Hill", feeder: 1, load_kw: 20, meter_kw: 9, min_on_minutes: 240 },
+      Area { name: "Mill", feeder: 0, load_kw: 70, meter_kw: 0, min_on_minutes: 600 },
+    ],
+    protected_sites: [Site { name: "Clinic", feeder: 1 }],
+  }
+
+  expect town.history.map(spells => spells.map(spell => "{spell.cut.name} {spell.span}"))
+    == [[], ["off 2027-01-06 22:00 to 2027-01-07 08:00"]]
+  expect town.periods.map(period => period.reduction_kw) == [9, 5]
+}
+
+test "a limit above what a household draws saves nothing" {
+  expect Meters { households: 900, usual_watts: 500, limit_watts: 600 }.saved_kw() == 0
+}
+
+test "a network that doesn't hold together is refused" {
+  expect problem_with(`"name": "East"`, `"name": "Main"`) == `two feeders are named "Main"`
+  expect problem_with(`"Hill"`, `"Mill"`) == `two areas are named "Mill"`
+  expect problem_with(`"fed_from": "Main"`, `"fed_from": "main"`)
+    == `"East" is fed from "main", which isn't a feeder`
+  expect problem_with(`"feeder": "Main"`, `"feeder": "West"`)
+    == `"Mill" is fed from "West", which isn't a feeder`
+  expect problem_with(`"feeder": "East"}`, `"feeder": "West"}`)
+    == `"Clinic" is fed from "West", which isn't a feeder`
+  expect problem_with(`"fed_from": "Main"`, `"fed_from": "East"`)
+    == `feeder "East" is in a loop, or fed from one`
+  expect problem_with(`"name": "Main"`, `"name": "Main", "fed_from": "East"`)
+    == `feeder "East" is in a loop, or fed from one`
+  expect problem_with(`"load_kw": 20`, `"load_kw": 16`)
+    == `the metered households of "Hill" draw more than its load`
+}
+
+test "a history or periods that can't be right are refused" {
+  expect problem_with(`"area": "Mill"`, `"area": "Moll"`)
+    == `the history names "Moll", which isn't an area`
+  expect problem_with(`"area": "Mill"`, `"area": "Mill", "supply": "limited"`)
+    == `the history has "Mill" limited, but it has no meters`
+  expect problem_with(`"end": "2027-01-07 10:00"`, `"end": "2027-01-07 10:01"`)
+    == "the periods 2027-01-07 08:00 to 10:01 and 2027-01-07 10:00 to 12:00 overlap"
+  expect problem_with(`"end": "2027-01-07 08:00"`, `"end": "2027-01-07 08:01"`)
+    == `the history of "Mill" has 2027-01-06 22:00 to 2027-01-07 08:01, `
+      + "which ends after the first period starts"
+}
+
+test "a field that's misspelled or out of range is refused" {
+  expect problem_with("fed_from", "fed_form")
+    == `"feeders[0]": line 3: fed_form isn't allowed here. Did you mean fed_from?`
+  expect problem_with(`"reduction_kw": 5`, `"reduction_kw": 5.5`)
+    == `"periods[0].reduction_kw": must be a whole number`
+  expect problem_with(`"load_kw": 70`, `"load_kw": -70`)
+    == `"areas[0].load_kw": must be 0 to 1000000000`
+  expect problem_with(`"limit_watts": 600`, `"limit_watts": 0`)
+    == `"areas[1].meters.limit_watts": must be 1 to 1000000000`
+  expect problem_with("07 12:00", "07 10:00") == `"periods[0]": must start before it ends`
+  expect problem_with("07 12:00", "07 noon")
+    == `"periods[0].end": must be a local time such as 2027-01-07 18:00`
+  expect problem_with("Hill", `Hill\n  Open: East`)
+    == `"areas[1].name": can't have control characters`
+}
