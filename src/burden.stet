@@ -113,3 +113,14 @@ pub fn Ledger.since(self, start: Int) -> Int {
 pub fn Ledger.minutes(self, cut: Cut) -> Int {
   @entries.sum(entry => if entry.spell.cut == cut { entry.spell.span.minutes() } else { 0 })
 }
+
+pub type Percent = Decimal(2)
+
+// Each ledger's part of the whole burden. Each is rounded by itself, so that equal burdens get
+// equal shares, and so they may not add up to exactly 100.
+pub fn shares(ledgers: [Ledger]) -> List<Percent> {
+  var whole: i128 = 0
+  for ledger in ledgers { whole += ledger.total }
+  if whole == 0 { return List.filled(ledgers.size, Percent.units(0)) }
+  ledgers.map(ledger => Percent.units(Int((i128(ledger.total) * 10_000 + whole / 2) / whole)))
+}

@@ -62,3 +62,11 @@ test "a ledger agrees with a count of each minute" (
   expect (ledger.total, ledger.since(since * 30)) == (total, recent)
   expect (ledger.minutes(:off), ledger.minutes(:limited)) == (minutes_off, minutes_limited)
 }
+
+test "shares are rounded to the nearest, and are zero if nobody has a burden" {
+  ledgers = [[spell(:off, 0, 1)], [spell(:off, 0, 2)], List<Spell>()].map(
+    history => Ledger(area(), Evening {}, history)
+  )
+  expect shares(ledgers).map(share => share.text()) == ["33.33", "66.67", "0.00"]
+  expect shares(ledgers[2..]).map(share => share.text()) == ["0.00"]
+}
