@@ -67,3 +67,15 @@ test "a town with no periods still has its history" {
   rota = plan(town_of(network_of(three_alike), [], 0, [(1, :off, hours(0, 2))]))
   expect rota.ledgers.map(ledger => ledger.minutes(:off)) == [0, 120, 0]
 }
+
+test "a month evens out an unfair history" {
+  rows = List<(Size?, Int, Int)>.filled_by(8, at => (none, 100 + at * 10, 0))
+  history: List<(Size, Cut, Span)> = [(0, :off, hours(0, 40)), (5, :off, hours(20, 44))]
+  starts = List.filled_by(12 * 28, at => 48 + at * 2)
+  rota = plan(town_of(network_of(rows, min_on: 240), starts, 200, history))
+  burdens = rota.ledgers.map(ledger => ledger.total / plain_minute).sorted()
+  expect rota.sheddings.all(shedding => shedding.shortfall_kw == 0)
+
+  // They end no further apart than one evening period.
+  expect burdens[7] - burdens[0] <= 240
+}

@@ -1,0 +1,80 @@
+#!/usr/bin/env python3
+# Plans a month for a city of 5,000 areas with a year of history, and checks the printed rota
+# against the input. This covers reading and printing too, which the proofs leave out.
+import json
+import os
+import random
+import re
+import subprocess
+from datetime import datetime, timedelta
+
+MIN_ON_HOURS = 4
+rng = random.Random(1)
+
+
+def time_at(hour):
+    return (datetime(2027, 1, 7) + timedelta(hours=hour)).strftime("%Y-%m-%d %H:%M")
+
+
+parents = {"Intake": None}
+areas = []
+for n in range(5000):
+    parents[f"S{n // 20}"] = "Intake"
+    parents[f"F{n}"] = f"S{n // 20}" if n % 20 < 12 else f"F{n - 1 - rng.randrange(3)}"
+    area = {"name": f"A{n}", "feeder": f"F{n}", "load_kw": rng.randrange(50, 3000)}
+    if n % 4 == 0:
+        area["meters"] = {"households": area["load_kw"] // 3, "usual_watts": 1500, "limit_watts": 650}
+    areas.append(area)
+
+history, back_on = [], {}
+for area in areas:
+    for end in sorted(rng.sample(range(0, -365 * 24, -2), 40)):
+        history.append({"area": area["name"], "start": time_at(end - 2), "end": time_at(end)})
+        back_on[area["name"]] = end
+
+protected = rng.sample(sorted(parents), 100)
+total_kw = sum(area["load_kw"] for area in areas)
+orders = [rng.randrange(total_kw // 2) for _ in range(31 * 12)]
+city = {
+    "min_on_minutes": MIN_ON_HOURS * 60,
+    "feeders": [{"name": name, "fed_from": parent} for name, parent in parents.items()],
+    "areas": areas,
+    "protected_sites": [{"name": "Clinic", "feeder": feeder} for feeder in protected],
+    "history": history,
+    "periods": [
+        {"start": time_at(2 * n), "end": time_at(2 * n + 2), "reduction_kw": order}
+        for n, order in enumerate(orders)
+    ],
+}
+
+run = subprocess.run([os.environ["PROGRAM"]], input=json.dumps(city), capture_output=True, text=True)
+assert run.returncode == 1, run.stderr  # Some of the orders are too large to meet.
+*blocks, shares = run.stdout.split("\n\n")
+assert len(blocks) == len(orders)
+assert len(shares.splitlines()) == 2 + len(areas)
+
+paths = {None: set()}
+for name, parent in parents.items():
+    paths[name] = paths[parent] | {name}
+
+for n, block in enumerate(blocks):
+    heading, *lines = block.split("\n")
+    lists = {line[:15].strip(): set(line[16:].split(", ")) for line in lines}
+    limited, opened, off = (
+        lists.get(label, set()) for label in ("Limit meters:", "Open feeders:", "Areas off:")
+    )
+    assert all(paths[feeder].isdisjoint(opened) for feeder in protected), heading
+    assert off == {a["name"] for a in areas if not paths[a["feeder"]].isdisjoint(opened)}, heading
+
+    saved_kw = 0
+    for area in areas:
+        if area["name"] in off:
+            saved_kw += area["load_kw"]
+            assert 2 * n - back_on[area["name"]] >= MIN_ON_HOURS, heading
+            back_on[area["name"]] = 2 * n + 2
+        elif area["name"] in limited:
+            saved_kw += area["meters"]["households"] * 850 // 1000
+
+    outcome = "met" if saved_kw >= orders[n] else f"SHORT by {orders[n] - saved_kw:,} kW"
+    figures = re.escape(f"{orders[n]:,} kW ordered, {saved_kw:,} kW saved, {outcome}")
+    assert re.fullmatch(f"{time_at(2 * n)} to ..:00  {figures}", heading), heading
