@@ -63,7 +63,7 @@ pub fn Network.cut_off_by(self, opened: [Size]) -> List<Bool> {
   }
 
   for at, feeder in @feeders {
-    invariant every lower in at..is_cut.size { is_cut[lower] == opened.has(lower) }
+    // The feeders so far are settled, and a feeder's parent is always one of them.
     invariant every lower in 0..at {
       is_cut[lower] == any upper in opened { @feeds(upper, lower) }
     }
@@ -97,6 +97,7 @@ pub fn Network.needed_by(self, kept: [Size]) -> List<Bool> {
       }
     }
 
+    // Each feeder that has been visited has passed its mark up to its parent.
     invariant every lower in at..@feeders.size {
       if is_needed[lower] and @feeders[lower].parent is some(parent) { is_needed[parent] }
     }

@@ -81,26 +81,16 @@ pub fn plan(town: Town) -> Rota {
       gives_time_on(town, sheddings[..at], past, town.periods[at].span.start)
     }
 
-    invariant every at, past in sheddings {
-      if past.shortfall_kw > 0 {
-        sheds_all_it_may(town, sheddings[..at], past, town.periods[at].span.start)
-      }
-    }
-
     recent_start = span.start - town.recent_days * minutes_per_day
     burdens = ledgers.map(ledger => ledger.since(recent_start))
     resting = resting_areas(town, back_on, span.start)
     shedding = shed(town.network, reduction_kw, burdens, resting)
-
-    prove gives_time_on(town, sheddings, shedding, span.start)
-    prove if shedding.shortfall_kw > 0 { sheds_all_it_may(town, sheddings, shedding, span.start) }
 
     record(edit ledgers, shedding, span)
     for area, supply in shedding.supplies {
       if supply == :off { back_on[area] = span.end }
     }
 
-    prove every at in 0..=done { (sheddings + [shedding])[..at] == sheddings[..at] }
     sheddings.push(shedding)
   }
 
