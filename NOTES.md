@@ -6,11 +6,18 @@
    reading into an area would overstate what's saved. A suburb on two feeders is two areas.
 2. **May an outage run on into the next period?** Taken as no, the safer reading: otherwise an area
    could be kept off all day as "one outage". So the minimum time on can cause a shortfall.
-3. **What credit do meters earn?** Time under a limit counts as that fraction of an outage which the
-   meters took off the area's load.
-4. **What are "recent" and "evening"?** The town may set both. The defaults are 30 days, and 17:00 to
+3. **Should fairness give way to avoid a later shortfall?** Taken as no. Periods are planned in order,
+   with no looking ahead, so one can be short because of who went off before it. The example's last
+   period could have been met by taking Bergsig out of turn that morning.
+4. **What credit do meters earn?** Time under a limit counts as that fraction of an outage which the
+   meters took off the area's load. As meters always go first, in a long run of shedding a metered
+   area is seldom off, but can end with a larger share than the others.
+5. **Must an area on a trunk take as many turns as the rest?** Taken as no. It can only go off with
+   everything below it, so it's spared unless the order is that large, and its share may stay low. So
+   may a very small area's, which is let off whenever the order is met without it.
+6. **What are "recent" and "evening"?** The town may set both. The defaults are 30 days, and 17:00 to
    21:00 counted twice.
-5. **Do loads vary through the day?** Taken as no: an area has one load for the whole rota.
+7. **Do loads vary through the day?** Taken as no: an area has one load for the whole rota.
 
 ## Rules that must always hold
 1. A protected site never loses power: no switch above it is opened.
@@ -20,3 +27,23 @@
 4. Every area gets its minimum time on between outages, including after those in its history.
 5. Nobody is switched off while meters could still save more, or by a switch that isn't needed.
 6. Turns go to those who have had the least lately, and an evening outage counts for more.
+
+## Other rules
+- Time under a limit counts as time on. Households on a protected site's feeder can be limited.
+- A tie goes to the smaller saving. Then feeders go by their level in the tree and the names on the way
+  down to them, and meters by their area's name. The order of the town's lists never matters.
+- "Recent" is counted back from the start of each period, and takes in the rota's earlier periods. An
+  outage that began before then counts for its later part.
+- A minute that the history gives twice counts once, and as off if either entry is an outage.
+- A limit in the history is credited at what the area's meters save today, rounded down to 0.01% of its
+  load. It's refused if the area has no meters.
+- History that ends after the first period starts is refused, and so are periods that overlap.
+- Also refused: an unknown field, a feeder or area that's unknown or named twice, a loop of feeders,
+  metered households that draw more than their area's load, and a limit of 0 W. Names match exactly,
+  and can't be blank or hold control characters.
+- A limit at or above a household's usual draw saves nothing, and isn't applied.
+- A feeder with no load of its own to shed is never opened. The feeders below it are opened instead.
+- Kilowatts, watts and households go up to a billion, and the evening's weight from 100 to 10,000
+  percent. The evening can't cross midnight.
+- Days are always 24 hours long. A time may be written with a T, and the end of a day as 24:00.
+- Shares are rounded one by one to 0.01%, so they may not add up to exactly 100.
