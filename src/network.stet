@@ -63,6 +63,9 @@ pub fn Network.cut_off_by(self, opened: [Size]) -> List<Bool> {
   }
 
   for at, feeder in @feeders {
+    // The feeders still to come are marked only for their own switches.
+    invariant every lower in at..is_cut.size { is_cut[lower] == opened.has(lower) }
+
     // The feeders so far are settled, and a feeder's parent is always one of them.
     invariant every lower in 0..at {
       is_cut[lower] == any upper in opened { @feeds(upper, lower) }
