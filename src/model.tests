@@ -1,29 +1,63 @@
 // Compares whole rotas with a slow, plain model. The model works on the town's own names, counts
-// burdens an hour at a time, and calls none of the library's code.
+// burdens a minute at a time, and calls none of the library's code.
 import random
+import ./burden { Cut, Evening }
 import ./clock { Time }
 import ./report
 import ./request { AreaRow, FeederRow, HistoryRow, Meters, Name, PeriodRow, Request, SiteRow }
 import ./rota
 
-fn hour(count: Int) -> Time { Time { minute: count * 60 } }
+const day = 24 * 60
 
-// A small town, with few different numbers so that there are many ties.
+// Feeders and areas both draw from these, so the two can share a name. Some differ only in their
+// case, and some begin others.
+const names: List<Name> = [
+  "A", "a", "B", "b", "Ab", "A b", "A 1", "A 10", "A 2",
+  "1", "10", "9", "Zoo", "zoo", "Éland", "Eland", "eMba", "Ṱhoho",
+]
+
+fn drawn_names(edit rng: random.Rng) -> List<Name> {
+  var unused = copy names
+  rng.shuffle(edit unused)
+  unused
+}
+
+// A multiple of `step` that's less than `limit`.
+fn drawn_minutes(edit rng: random.Rng, step: Int, limit: Int) -> Int {
+  rng.below(limit / step) * step
+}
+
+fn drawn_evening(edit rng: random.Rng) -> Evening {
+  if rng.below(4) == 0 { return Evening {} }
+  start_hour = rng.below(24)
+  percent = [100, 101, 150, 333, 10_000][rng.below(5)]
+  Evening { start_hour, end_hour: start_hour + 1 + rng.below(24 - start_hour), percent }
+}
+
+// A small town, with its lists in no order. It has few different numbers, so that there are many
+// ties, and for the same reason half of the towns keep to whole hours.
 fn drawn_request(edit rng: random.Rng) -> Request {
+  step = [60, 60, 15, 1][rng.below(4)]
+  feeder_names = drawn_names(edit rng)
+  area_names = drawn_names(edit rng)
   var feeders = List<FeederRow>(), areas = List<AreaRow>(), protected_sites = List<SiteRow>()
-  for at in 0..1 + rng.below(9) {
-    name = "F{at}"
+  for at, name in feeder_names[..1 + rng.below(9)] {
     parent = rng.below(at + 1)
-    feeders.push(FeederRow { name, fed_from: if parent == at { none } else { "F{parent}" } })
+    feeders.push(FeederRow {
+      name,
+      fed_from: if parent == at { none } else { feeder_names[parent] },
+    })
+
     if rng.below(8) == 0 {
       protected_sites.push(SiteRow { name: "Clinic", feeder: name })
     }
 
-    for part in 0..rng.below(3) {
+    for _ in 0..rng.below(3) {
       load_kw = rng.below(5) * 10
-      meters = Meters { households: rng.below(load_kw + 1), usual_watts: 1000, limit_watts: 400 }
+      limit_watts = [400, 400, 400, 1, 1000, 1200][rng.below(6)]
+      meters = Meters { households: rng.below(load_kw + 1), usual_watts: 1000, limit_watts }
       areas.push(AreaRow {
-        name: "A{at}{part}",
+        name: area_names[areas.size],
         feeder: name,
         load_kw,
         meters: if rng.below(3) == 0 { meters } else { none },
@@ -32,29 +66,53 @@ fn drawn_request(edit rng: random.Rng) -> Request {
     }
   }
 
-  var history = List<HistoryRow>()
+  // Half of the history is in its last hours, where it overlaps and leaves areas owed time on.
+  var history = List<HistoryRow>(), now = 4 * day + drawn_minutes(edit rng, step, day)
   for area in areas {
-    for _ in 0..rng.below(3) {
-      start = rng.below(44)
+    for _ in 0..rng.below(4) {
+      end = now - drawn_minutes(edit rng, step, if rng.below(2) == 0 { 480 } else { 3 * day })
       history.push(HistoryRow {
         area: area.name,
-        start: hour(start),
-        end: hour(start + 1 + rng.below(5)),
+        start: Time { minute: end - step - drawn_minutes(edit rng, step, 300) },
+        end: Time { minute: end },
         supply: if area.meters is not none and rng.below(2) == 0 { :limited } else { :off },
       })
     }
   }
 
-  var periods = List<PeriodRow>(), now = 48
+  var periods = List<PeriodRow>()
   for _ in 0..rng.below(9) {
-    start = now + rng.below(3)
-    now = start + 1 + rng.below(4)
+    start = now + drawn_minutes(edit rng, step, [60, 180, 180, 2 * day][rng.below(4)])
+    now = start + step + drawn_minutes(edit rng, step, 240)
     reduction_kw = rng.below(1 + areas.sum(area => area.load_kw) / (1 + rng.below(4)))
-    periods.push(PeriodRow { start: hour(start), end: hour(now), reduction_kw })
+    periods.push(PeriodRow {
+      start: Time { minute: start },
+      end: Time { minute: now },
+      reduction_kw,
+    })
   }
 
-  min_on_minutes = rng.below(4) * 60
-  Request { min_on_minutes, recent_days: 1, feeders, areas, protected_sites, history, periods }
+  var town = Request {
+    min_on_minutes: drawn_minutes(edit rng, step, 240),
+    recent_days: [1, 1, 2, 3, 30][rng.below(5)],
+    evening: drawn_evening(edit rng),
+    feeders,
+    areas,
+    protected_sites,
+    history,
+    periods,
+  }
+
+  shuffle_lists(edit rng, edit town)
+  town
+}
+
+fn shuffle_lists(edit rng: random.Rng, edit town: Request) {
+  rng.shuffle(edit town.feeders)
+  rng.shuffle(edit town.areas)
+  rng.shuffle(edit town.protected_sites)
+  rng.shuffle(edit town.history)
+  rng.shuffle(edit town.periods)
 }
 
 // The names of the feeders from the national grid down to this one.
@@ -69,7 +127,8 @@ fn is_off(town: Request, area: AreaRow, opened: [Text]) -> Bool {
 
 fn meter_kw(area: AreaRow) -> Int {
   meters = area.meters else return 0
-  meters.households * (meters.usual_watts - meters.limit_watts) / 1000
+  held_to = min(meters.usual_watts, meters.limit_watts)
+  meters.households * (meters.usual_watts - held_to) / 1000
 }
 
 // What the town saves with every meter limiting and these switches open.
@@ -77,19 +136,29 @@ fn saved_kw(town: Request, opened: [Text]) -> Int {
   town.areas.sum(area => if is_off(town, area, opened) { area.load_kw } else { meter_kw(area) })
 }
 
-// In millionths of a minute, between two hours.
-fn burden_of(town: Request, area: AreaRow, from: Int, to: Int) -> Int {
-  var total = 0
-  for at in from..to {
-    rows = town.history.filter(row => {
-      row.area == area.name and row.start.minute <= at * 60 < row.end.minute
-    })
+// How the area's supply was cut, for each minute in which it was.
+fn cuts_of(town: Request, area: AreaRow) -> Map<Int, Cut> {
+  var cuts = Map<Int, Cut>()
+  for row in town.history.filter(row => row.area == area.name) {
+    for minute in row.start.minute..row.end.minute {
+      if cuts.get(minute) != :off { cuts[minute] = row.supply }
+    }
+  }
 
-    full = if 17 <= at % 24 < 21 { 120_000_000 } else { 60_000_000 }
-    if rows.any(row => row.supply == :off) {
-      total += full
-    } else if not rows.is_empty() and meter_kw(area) > 0 {
-      total += full / 10_000 * (meter_kw(area) * 10_000 / area.load_kw)
+  cuts
+}
+
+// In millionths of a minute.
+fn burden_of(town: Request, area: AreaRow, since: Int) -> Int {
+  var total = 0
+  for minute, cut in cuts_of(town, area) {
+    if minute < since { continue }
+    is_evening = town.evening.start_hour <= minute / 60 % 24 < town.evening.end_hour
+    percent = if is_evening { town.evening.percent } else { 100 }
+    if cut == :off {
+      total += percent * 10_000
+    } else if meter_kw(area) > 0 {
+      total += percent * (meter_kw(area) * 10_000 / area.load_kw)
     }
   }
 
@@ -152,16 +221,19 @@ test "a rota matches the model" (seed: u32) {
   var model = drawn_request(edit rng)
   town = model.to_town()
   planned = rota.plan(town)
-  for at, period in copy model.periods {
-    now = period.start.minute / 60
-    burdens = Map.of(model.areas, area => (area.name, burden_of(model, area, now - 24, now)))
+  areas = model.areas.sorted_by(area => area.name[..])
+  expect town.network.areas.map(area => area.name) == areas.map(area => area.name)
+
+  for at, period in model.periods.sorted_by(period => period.start.minute) {
+    since = period.start.minute - model.recent_days * day
+    burdens = Map.of(areas, area => (area.name, burden_of(model, area, since)))
     limited = meters_to_limit(model, burdens, period.reduction_kw)
     opened = switches_to_open(model, burdens, period)
     shedding = planned.sheddings[at]
     expect shedding.opened.map(feeder => town.network.feeders[feeder].name).sorted() == opened
 
     var saved = 0
-    for position, area in copy model.areas {
+    for position, area in areas {
       row = HistoryRow { area: area.name, start: period.start, end: period.end }
       if is_off(model, area, opened) {
         expect shedding.supplies[position] == :off
@@ -185,18 +257,14 @@ test "a rota matches the model" (seed: u32) {
     }
   }
 
-  expect planned.ledgers.map(ledger => ledger.total)
-    == model.areas.map(area => burden_of(model, area, 0, 100))
+  expect planned.ledgers.map(ledger => ledger.total) == areas.map(area => burden_of(model, area, 0))
 }
 
 test "the order of the town's lists doesn't change the rota" (seed: u32) {
   var rng = random.new(seed)
   var request = drawn_request(edit rng)
   town = request.to_town()
-  rng.shuffle(edit request.feeders)
-  rng.shuffle(edit request.areas)
-  rng.shuffle(edit request.history)
-  rng.shuffle(edit request.periods)
+  shuffle_lists(edit rng, edit request)
   shuffled = request.to_town()
   expect report.text(shuffled, rota.plan(shuffled)) == report.text(town, rota.plan(town))
 }
