@@ -216,6 +216,28 @@ fn switches_to_open(town: Request, burdens: Map<Name, Int>, period: PeriodRow) -
   picks.sorted()
 }
 
+fn two_digits(number: Int) -> Text { number.zero_pad(2) }
+
+fn duration(minutes: Int) -> Text { "{two_digits(minutes / 60)}:{two_digits(minutes % 60)}" }
+
+// A half is rounded up.
+fn nearest(amount: Int, divisor: Int) -> Int {
+  amount / divisor + if amount % divisor * 2 >= divisor { 1 } else { 0 }
+}
+
+// The area's line in the table of shares, with one space between its columns.
+fn share_line(town: Request, area: AreaRow, whole_burden: Int) -> Text {
+  cuts = cuts_of(town, area).values()
+  total = burden_of(town, area, 0)
+  share = if whole_burden == 0 { 0 } else { nearest(total * 10_000, whole_burden) }
+  minutes = [
+    cuts.count(cut => cut == :off),
+    cuts.count(cut => cut == :limited),
+    nearest(total, 1_000_000),
+  ]
+  "{area.name} {minutes.map(duration).join(" ")} {share / 100}.{two_digits(share % 100)}%"
+}
+
 test "a rota matches the model" (seed: u32) {
   var rng = random.new(seed)
   var model = drawn_request(edit rng)
@@ -257,7 +279,12 @@ test "a rota matches the model" (seed: u32) {
     }
   }
 
-  expect planned.ledgers.map(ledger => ledger.total) == areas.map(area => burden_of(model, area, 0))
+  burdens = areas.map(area => burden_of(model, area, 0))
+  expect planned.ledgers.map(ledger => ledger.total) == burdens
+
+  printed = report.text(town, planned)
+  expect printed.lines().last_items(areas.size).map(line => line.words().list().join(" "))
+    == areas.map(area => share_line(model, area, burdens.sum()))
 }
 
 test "the order of the town's lists doesn't change the rota" (seed: u32) {

@@ -1,11 +1,12 @@
 #!/usr/bin/env python3
-# Plans a month for a city of 5,000 areas with a year of history, and checks the printed rota
-# against the input. This covers reading and printing too, which the proofs leave out.
+# Plans a month for a city of 5,000 areas with a year of history, and checks the printed rota and
+# shares against the input. This covers reading and printing too, which the proofs leave out.
 import json
 import os
 import random
 import re
 import subprocess
+from collections import defaultdict
 from datetime import datetime, timedelta
 
 MIN_ON_HOURS = 4
@@ -14,6 +15,18 @@ rng = random.Random(1)
 
 def time_at(hour):
     return (datetime(2027, 1, 7) + timedelta(hours=hour)).strftime("%Y-%m-%d %H:%M")
+
+
+def duration(minutes):
+    return f"{minutes // 60:02}:{minutes % 60:02}"
+
+
+def nearest(amount, divisor):
+    return (2 * amount + divisor) // (2 * divisor)
+
+
+def meter_kw(area):
+    return area["meters"]["households"] * 850 // 1000 if "meters" in area else 0
 
 
 parents = {"Intake": None}
@@ -27,10 +40,12 @@ for n in range(5000):
     areas.append(area)
 
 history, back_on = [], {}
+hours_off, hours_limited = defaultdict(list), defaultdict(list)
 for area in areas:
     for end in sorted(rng.sample(range(0, -365 * 24, -2), 40)):
         history.append({"area": area["name"], "start": time_at(end - 2), "end": time_at(end)})
         back_on[area["name"]] = end
+        hours_off[area["name"]] += [end - 2, end - 1]
 
 protected = rng.sample(sorted(parents), 100)
 total_kw = sum(area["load_kw"] for area in areas)
@@ -51,7 +66,6 @@ run = subprocess.run([os.environ["PROGRAM"]], input=json.dumps(city), capture_ou
 assert run.returncode == 1, run.stderr  # Some of the orders are too large to meet.
 *blocks, shares = run.stdout.split("\n\n")
 assert len(blocks) == len(orders)
-assert len(shares.splitlines()) == 2 + len(areas)
 
 paths = {None: set()}
 for name, parent in parents.items():
@@ -72,9 +86,37 @@ for n, block in enumerate(blocks):
             saved_kw += area["load_kw"]
             assert 2 * n - back_on[area["name"]] >= MIN_ON_HOURS, heading
             back_on[area["name"]] = 2 * n + 2
+            hours_off[area["name"]] += [2 * n, 2 * n + 1]
         elif area["name"] in limited:
-            saved_kw += area["meters"]["households"] * 850 // 1000
+            assert meter_kw(area) > 0, heading
+            saved_kw += meter_kw(area)
+            hours_limited[area["name"]] += [2 * n, 2 * n + 1]
 
     outcome = "met" if saved_kw >= orders[n] else f"SHORT by {orders[n] - saved_kw:,} kW"
     figures = re.escape(f"{orders[n]:,} kW ordered, {saved_kw:,} kW saved, {outcome}")
     assert re.fullmatch(f"{time_at(2 * n)} to ..:00  {figures}", heading), heading
+
+
+def weighted_minutes(hours):
+    return sum(120 if 17 <= hour % 24 < 21 else 60 for hour in hours)
+
+
+# In ten-thousandths of a minute, since a limit is credited to 0.01% of the area's load.
+burdens = {
+    area["name"]: weighted_minutes(hours_off[area["name"]]) * 10_000
+    + weighted_minutes(hours_limited[area["name"]]) * (meter_kw(area) * 10_000 // area["load_kw"])
+    for area in areas
+}
+whole_burden = sum(burdens.values())
+_title, columns, *rows = shares.splitlines()
+assert columns.split() == ["Area", "Off", "Limited", "Burden", "Share"]
+assert len(rows) == len(areas)
+for row, name in zip(rows, sorted(burdens)):
+    share = nearest(burdens[name] * 10_000, whole_burden)
+    assert row.split() == [
+        name,
+        duration(len(hours_off[name]) * 60),
+        duration(len(hours_limited[name]) * 60),
+        duration(nearest(burdens[name], 10_000)),
+        f"{share // 100}.{share % 100:02}%",
+    ], row
