@@ -89,14 +89,68 @@ pub fn Meters.saved_kw(self) -> Int {
   @households * max(@usual_watts - @limit_watts, 0) / 1000
 }
 
+// The feeders are those of the rows, each once, and each is fed from the one that its row names.
+pub spec fn keeps_feeders(rows: [FeederRow], feeders: [Feeder]) -> Bool {
+  none_added = every feeder in feeders { is_as_listed(rows, feeders, feeder) }
+  none_lost = every row in rows {
+    any feeder in feeders { feeder.name == row.name }
+  }
+
+  none_added and none_lost and rows_differ(rows) and feeders_differ(feeders)
+}
+
+pub spec fn is_as_listed(rows: [FeederRow], feeders: [Feeder], feeder: Feeder) -> Bool {
+  parent = feeder.parent
+    else return any row in rows { row.name == feeder.name and row.fed_from is none }
+  parent < feeders.size and is_fed_from(rows, feeder.name, feeders[parent].name)
+}
+
+pub spec fn is_fed_from(rows: [FeederRow], name: Str, parent: Str) -> Bool {
+  any row in rows { row.name == name and row.fed_from == parent }
+}
+
+pub spec fn rows_differ(rows: [FeederRow]) -> Bool {
+  every at in 0..rows.size {
+    every other in 0..at { rows[other].name != rows[at].name }
+  }
+}
+
+pub spec fn feeders_differ(feeders: [Feeder]) -> Bool {
+  every at in 0..feeders.size {
+    every other in 0..at { feeders[other].name != feeders[at].name }
+  }
+}
+
+pub spec fn is_named(feeders: [Feeder], at: Int, name: Str) -> Bool {
+  0 <= at < feeders.size and feeders[at].name == name
+}
+
+// Every protected site is kept, on the feeder that it names, and none is added.
+pub spec fn keeps_sites(rows: [SiteRow], sites: [Site], feeders: [Feeder]) -> Bool {
+  sites.size == rows.size and every at, row in rows {
+    sites[at].name == row.name and is_named(feeders, sites[at].feeder, row.feeder)
+  }
+}
+
 // Everything is sorted on the way in, so the order of the town's lists never decides a turn.
 pub fn Request.to_town(self) -> Town {
+  claim if succeeds { keeps_feeders(@feeders, result.network.feeders) }
+  claim if succeeds {
+    keeps_sites(@protected_sites, result.network.protected_sites, result.network.feeders)
+  }
+
   feeders = feeders_from_the_top(@feeders)
   var positions = Map<Text, Size>()
-  for at, feeder in feeders { positions[feeder.name] = at }
+  for at, feeder in feeders {
+    invariant every name, position in positions { is_named(feeders, position, name) }
+
+    positions[feeder.name] = at
+  }
 
   var protected_sites = List<Site>()
-  for SiteRow { name, feeder } in @protected_sites {
+  for done, SiteRow { name, feeder } in @protected_sites {
+    invariant keeps_sites(@protected_sites[..done], protected_sites, feeders)
+
     protected_sites.push(Site { name, feeder: position_of(positions, feeder, name) })
   }
 
@@ -123,14 +177,45 @@ fn position_of(positions: Map<Text, Size>, feeder: Str, user: Str) -> Size {
 
 // Lists the tree a level at a time, with each feeder's children in order of name.
 fn feeders_from_the_top(rows: [FeederRow]) -> List<Feeder> {
+  claim if succeeds { keeps_feeders(rows, result) }
+  claim never panics
+  claim terminates
+
   var children = Map<Text, List<Text>>()
-  for row in rows {
+  for done, row in rows {
+    invariant rows_differ(rows[..done])
+    invariant every earlier in rows[..done] { children.has(earlier.name) }
+    invariant every _, names in children { names.is_empty() }
+
     if children.has(row.name) { fail Problem.repeated_feeder(row.name) }
     children[row.name] = []
   }
 
   var feeders = List<Feeder>()
-  for row in rows.sorted_by(row => row.name[..]) {
+  sorted = rows.sorted_by(row => row.name[..])
+  prove rows_differ(sorted)
+  for done, row in sorted {
+    invariant feeders_differ(feeders)
+    invariant every feeder in feeders {
+      any earlier in sorted[..done] { earlier.name == feeder.name }
+    }
+
+    invariant every _, names in children {
+      every name in names {
+        any earlier in sorted[..done] { earlier.name == name }
+      }
+    }
+
+    invariant every _, names in children { names_differ(names) }
+    invariant every listed in rows { children.has(listed.name) }
+    invariant every upper, names in children {
+      every name in names { is_fed_from(rows, name, upper) }
+    }
+
+    invariant every feeder in feeders {
+      feeder.parent is none and is_as_listed(rows, feeders, feeder)
+    }
+
     if row.fed_from is some(parent) {
       edit siblings = children.get(parent) else fail Problem.unknown_feeder(parent, row.name)
       siblings.push(row.name)
@@ -141,8 +226,43 @@ fn feeders_from_the_top(rows: [FeederRow]) -> List<Feeder> {
 
   var parent: Size = 0
   while parent < feeders.size {
+    decreases children.size
+    invariant parent <= feeders.size
+    invariant every at in parent..feeders.size { children.has(feeders[at].name) }
+    invariant every _, below in children { names_differ(below) }
+    invariant every feeder in feeders {
+      if feeder.parent is some(upper) { upper < parent }
+    }
+
+    invariant every upper, below in children {
+      every name in below { is_fed_from(rows, name, upper) }
+    }
+
+    invariant every feeder in feeders { is_as_listed(rows, feeders, feeder) }
+    invariant every row in rows {
+      children.has(row.name) or any feeder in feeders { feeder.name == row.name }
+    }
+
+    invariant every at in 0..parent { not children.has(feeders[at].name) }
+    invariant feeders_differ(feeders)
+
     names = children.swap_remove(feeders[parent].name) else panic("a feeder is reached only once")
-    for name in names { feeders.push(Feeder { name, parent }) }
+    spec before = feeders
+    prove every name in names {
+      every feeder in feeders { feeder.name != name }
+    }
+
+    prove every name in names { children.has(name) }
+    for done, name in names {
+      invariant feeders.size == before.size + done
+      invariant every at, feeder in before { feeders[at] == feeder }
+      invariant every at in before.size..feeders.size {
+        feeders[at].name == names[at - before.size] and feeders[at].parent == parent
+      }
+
+      feeders.push(Feeder { name, parent })
+    }
+
     parent += 1
   }
 
@@ -198,4 +318,10 @@ fn history_by_area(rows: [HistoryRow], areas: [AreaRow], periods: [Period]) -> L
   }
 
   history
+}
+
+spec fn names_differ(names: [Text]) -> Bool {
+  every at in 0..names.size {
+    every other in 0..at { names[other] != names[at] }
+  }
 }
