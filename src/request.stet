@@ -132,11 +132,89 @@ pub spec fn keeps_sites(rows: [SiteRow], sites: [Site], feeders: [Feeder]) -> Bo
   }
 }
 
+// The areas are those of the rows, each once, and in order of name.
+pub spec fn Request.keeps_areas(self, areas: [Area], feeders: [Feeder]) -> Bool {
+  none_added = every area in areas {
+    any row in @areas { @describes(row, area, feeders) }
+  }
+
+  none_lost = every row in @areas {
+    any area in areas { @describes(row, area, feeders) }
+  }
+
+  none_added and none_lost and areas.size == @areas.size and is_in_order_of_name(areas)
+}
+
+pub spec fn Request.describes(self, row: AreaRow, area: Area, feeders: [Feeder]) -> Bool {
+  area.name == row.name
+    and is_named(feeders, area.feeder, row.feeder)
+    and area.load_kw == row.load_kw
+    and area.meter_kw == (row.meters?.saved_kw() else 0)
+    and area.min_on_minutes == (row.min_on_minutes else @min_on_minutes)
+}
+
+pub spec fn is_in_order_of_name(areas: [Area]) -> Bool {
+  every at in 0..areas.size {
+    every other in 0..at { areas[other].name < areas[at].name }
+  }
+}
+
+// Each area has exactly the spells that the rows give for its name, and no row is left over.
+pub spec fn keeps_history(rows: [HistoryRow], history: [List<Spell>], areas: [Name]) -> Bool {
+  if history.size != areas.size { return false }
+  none_added = every at, spells in history {
+    every spell in spells {
+      any row in rows { row.area == areas[at] and row.describes(spell) }
+    }
+  }
+
+  none_lost = every row in rows {
+    any at, spells in history {
+      row.area == areas[at] and any spell in spells { row.describes(spell) }
+    }
+  }
+
+  none_added and none_lost
+}
+
+pub spec fn HistoryRow.describes(self, spell: Spell) -> Bool {
+  spell.span.start == @start.minute and spell.span.end == @end.minute and spell.cut == @supply
+}
+
+// The periods are those of the rows, with their times and their orders.
+pub spec fn keeps_periods(rows: [PeriodRow], periods: [Period]) -> Bool {
+  none_added = every period in periods {
+    any row in rows { row.describes(period) }
+  }
+
+  none_lost = every row in rows {
+    any period in periods { row.describes(period) }
+  }
+
+  none_added and none_lost and periods.size == rows.size
+}
+
+pub spec fn PeriodRow.describes(self, period: Period) -> Bool {
+  period.span.start == @start.minute
+    and period.span.end == @end.minute
+    and period.reduction_kw == @reduction_kw
+}
+
 // Everything is sorted on the way in, so the order of the town's lists never decides a turn.
 pub fn Request.to_town(self) -> Town {
   claim if succeeds { keeps_feeders(@feeders, result.network.feeders) }
   claim if succeeds {
     keeps_sites(@protected_sites, result.network.protected_sites, result.network.feeders)
+  }
+
+  claim if succeeds { @keeps_areas(result.network.areas, result.network.feeders) }
+  claim if succeeds {
+    keeps_history(@history, result.history, result.network.areas.map(area => area.name))
+  }
+
+  claim if succeeds { keeps_periods(@periods, result.periods) }
+  claim if succeeds {
+    result.evening == @evening and result.recent_days == @recent_days
   }
 
   feeders = feeders_from_the_top(@feeders)
@@ -156,11 +234,15 @@ pub fn Request.to_town(self) -> Town {
 
   area_rows = @areas.sorted_by(row => row.name[..])
   var areas = List<Area>()
-  for row in area_rows {
+  for done, row in area_rows {
+    invariant areas.size == done and is_in_order_of_name(areas)
+    invariant every at, area in areas { @describes(area_rows[at], area, feeders) }
+
     if areas.last()?.name == row.name { fail Problem.repeated_area(row.name) }
     areas.push(row.to_area(position_of(positions, row.feeder, row.name), @min_on_minutes))
   }
 
+  prove @keeps_areas(areas, feeders)
   periods = periods_in_order(@periods)
   Town {
     network: Network { feeders, areas, protected_sites },
@@ -285,8 +367,13 @@ fn AreaRow.to_area(self, feeder: Size, usual_min_on: Size) -> Area {
 }
 
 fn periods_in_order(rows: [PeriodRow]) -> List<Period> {
+  claim if succeeds { keeps_periods(rows, result) }
+
+  sorted = rows.sorted_by(row => row.start.minute)
   var periods = List<Period>()
-  for row in rows.sorted_by(row => row.start.minute) {
+  for done, row in sorted {
+    invariant periods.size == done and every at, period in periods { sorted[at].describes(period) }
+
     span = Span { start: row.start.minute, end: row.end.minute }
     if periods.last() is some(last) and span.start < last.span.end {
       fail Problem.periods_overlap(last.span, span)
@@ -299,11 +386,22 @@ fn periods_in_order(rows: [PeriodRow]) -> List<Period> {
 }
 
 fn history_by_area(rows: [HistoryRow], areas: [AreaRow], periods: [Period]) -> List<List<Spell>> {
+  claim if succeeds { keeps_history(rows, result, areas.map(area => area.name)) }
+
+  spec names = areas.map(area => area.name)
   var positions = Map<Text, Size>()
-  for at, area in areas { positions[area.name] = at }
+  for at, area in areas {
+    invariant every name, position in positions {
+      position < areas.size and names[position] == name
+    }
+
+    positions[area.name] = at
+  }
 
   var history = List.filled(areas.size, List<Spell>())
-  for row in rows {
+  for done, row in rows {
+    invariant keeps_history(rows[..done], history, names)
+
     at = positions.get(row.area) else fail Problem.unknown_area(row.area)
     span = Span { start: row.start.minute, end: row.end.minute }
     if row.supply == :limited and areas[at].meters is none {
