@@ -160,7 +160,7 @@ pub spec fn is_in_order_of_name(areas: [Area]) -> Bool {
 }
 
 // Each area has exactly the spells that the rows give for its name, and no row is left over.
-pub spec fn keeps_history(rows: [HistoryRow], history: [List<Spell>], areas: [Name]) -> Bool {
+pub spec fn keeps_history(rows: [HistoryRow], history: [List<Spell>], areas: [Text]) -> Bool {
   if history.size != areas.size { return false }
   none_added = every at, spells in history {
     every spell in spells {

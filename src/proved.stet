@@ -1,0 +1,100 @@
+// The harms that must never happen, from the town's request right through to its rota. They're in
+// the town's own names, so they don't depend on what position anything was given.
+import ./network { Network }
+import ./request {
+  AreaRow, HistoryRow, Request, SiteRow, is_fed_from, keeps_feeders, keeps_history,
+}
+import ./rota
+import ./shedding { Shedding }
+
+// Whether `route` begins at `feeder` and follows the town's `fed_from` some way toward the grid.
+spec fn is_route_from(request: Request, feeder: Str, route: [Text]) -> Bool {
+  route.size > 0
+    and route[0] == feeder
+    and every at in 1..route.size { is_fed_from(request.feeders, route[at - 1], route[at]) }
+}
+
+spec fn is_on(route: [Text], network: Network, feeder: Int) -> Bool {
+  0 <= feeder < network.feeders.size and route.has(network.feeders[feeder].name)
+}
+
+spec fn opens_any(shedding: Shedding, network: Network, route: [Text]) -> Bool {
+  any feeder in shedding.opened { is_on(route, network, feeder) }
+}
+
+// No switch is opened between a protected site and the grid.
+pub proof fn a_protected_site_keeps_its_power(request: Request, site: SiteRow, route: [Text]) {
+  require request.protected_sites.has(site) and is_route_from(request, site.feeder, route)
+
+  claim if request.to_town() returns town and rota.plan(town) returns planned {
+    every shedding in planned.sheddings { not opens_any(shedding, town.network, route) }
+  }
+
+  if request.to_town() returns town { a_route_feeds_its_start(request, town.network, route) }
+}
+
+// No switch is opened between an area and the grid too soon after an outage in its history.
+pub proof fn an_outage_in_the_history_earns_time_on(
+  request: Request,
+  area: AreaRow,
+  outage: HistoryRow,
+  route: [Text],
+) {
+  require request.areas.has(area) and is_route_from(request, area.feeder, route)
+  require request.history.has(outage) and outage.area == area.name and outage.supply == :off
+
+  spec min_on = area.min_on_minutes else request.min_on_minutes
+  claim if request.to_town() returns town and rota.plan(town) returns planned {
+    every at, shedding in planned.sheddings {
+      if opens_any(shedding, town.network, route) {
+        town.periods[at].span.start - outage.end.minute >= min_on
+      }
+    }
+  }
+
+  if request.to_town() returns town {
+    a_route_feeds_its_start(request, town.network, route)
+    spec areas = town.network.areas
+    spec names = areas.map(kept => kept.name)
+    prove keeps_history(request.history, town.history, names)
+    prove any at, spells in town.history {
+      outage.area == names[at] and any spell in spells { outage.describes(spell) }
+    }
+
+    prove every at, kept in areas {
+      if kept.name == area.name { request.describes(area, kept, town.network.feeders) }
+    }
+  }
+}
+
+// The same goes for two outages in the rota, even if they come from different switches.
+pub proof fn an_outage_in_the_rota_earns_time_on(request: Request, area: AreaRow, route: [Text]) {
+  require request.areas.has(area) and is_route_from(request, area.feeder, route)
+
+  spec min_on = area.min_on_minutes else request.min_on_minutes
+  claim if request.to_town() returns town and rota.plan(town) returns planned {
+    every later, second in planned.sheddings {
+      every earlier, first in planned.sheddings[..later] {
+        if opens_any(first, town.network, route) and opens_any(second, town.network, route) {
+          town.periods[later].span.start - town.periods[earlier].span.end >= min_on
+        }
+      }
+    }
+  }
+
+  if request.to_town() returns town { a_route_feeds_its_start(request, town.network, route) }
+}
+
+proof fn a_route_feeds_its_start(request: Request, network: Network, route: [Text]) {
+  require keeps_feeders(request.feeders, network.feeders)
+  require route.size > 0 and is_route_from(request, route[0], route)
+  decreases route.size
+
+  claim every lower, start in network.feeders {
+    every upper in 0..network.feeders.size {
+      if start.name == route[0] and is_on(route, network, upper) { network.feeds(upper, lower) }
+    }
+  }
+
+  if route.size > 1 { a_route_feeds_its_start(request, network, route[1..]) }
+}
