@@ -82,7 +82,27 @@ pub proof fn an_outage_in_the_rota_earns_time_on(request: Request, area: AreaRow
     }
   }
 
-  if request.to_town() returns town { a_route_feeds_its_start(request, town.network, route) }
+  if request.to_town() returns town and rota.plan(town) returns planned {
+    a_route_feeds_its_start(request, town.network, route)
+    spec network = town.network
+    if network.areas.find_where(kept => request.describes(area, kept, network.feeders))
+        is some(at) {
+      prove every shedding in planned.sheddings {
+        if opens_any(shedding, network, route) { shedding.supplies[at] == :off }
+      }
+
+      prove every later, second in planned.sheddings {
+        if opens_any(second, network, route) {
+          not rota.is_owed_time_on(
+            town,
+            planned.sheddings[..later],
+            at,
+            town.periods[later].span.start,
+          )
+        }
+      }
+    }
+  }
 }
 
 proof fn a_route_feeds_its_start(request: Request, network: Network, route: [Text]) {

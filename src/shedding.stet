@@ -30,14 +30,17 @@ pub spec fn Shedding.lists_who_is_off(self, network: Network) -> Bool {
 // Each area counts once, however many switches are open above it and whether or not it has meters.
 // Whatever that leaves of the reduction is stated.
 pub spec fn Shedding.adds_up(self, network: Network, reduction_kw: Int) -> Bool {
-  if @supplies.size != network.areas.size { return false }
-  saved_kw = range_list(0, network.areas.size).sum(at => match @supplies[at] {
+  @supplies.size == network.areas.size
+    and @saved_kw == kw_saved_by(@supplies, network)
+    and @shortfall_kw == max(reduction_kw - @saved_kw, 0)
+}
+
+pub spec fn kw_saved_by(supplies: [Supply], network: Network) -> Int {
+  range_list(0, min(supplies.size, network.areas.size)).sum(at => match supplies[at] {
     :on => 0
     :limited => network.areas[at].meter_kw
     :off => network.areas[at].load_kw
   })
-
-  @saved_kw == saved_kw and @shortfall_kw == max(reduction_kw - saved_kw, 0)
 }
 
 // No switch is opened if meters alone would do, or while any meter is idle.
@@ -52,6 +55,16 @@ pub spec fn Shedding.uses_every_meter(self, network: Network) -> Bool {
   }
 }
 
+// An area is limited only if that saves something. Unless switches are opened too, which takes
+// every meter, the order would be missed without it.
+pub spec fn Shedding.needs_each_limit(self, network: Network, reduction_kw: Int) -> Bool {
+  @supplies.size == network.areas.size and every at, area in network.areas {
+    if @supplies[at] == :limited {
+      area.meter_kw > 0 and if @opened.is_empty() { @saved_kw - area.meter_kw < reduction_kw }
+    }
+  }
+}
+
 // `burdens` has each area's recent burden, and `resting` lists the areas that are owed time on.
 pub fn shed(
   network: Network,
@@ -59,12 +72,21 @@ pub fn shed(
   burdens: [Int],
   resting: [Size],
 ) -> Shedding {
+  require burdens.size == network.areas.size
   require every area in resting { area < network.areas.size }
   claim result.spares_protected_sites(network)
   claim result.lists_who_is_off(network)
   claim result.adds_up(network, reduction_kw)
   claim result.uses_meters_first(network, reduction_kw)
+  claim result.needs_each_limit(network, reduction_kw)
   claim every area in resting { result.supplies[area] != :off }
+
+  // Nobody is limited if the meters of areas with lighter burdens could meet the order.
+  claim every at, burden in burdens {
+    if result.supplies[at] == :limited {
+      turns.lighter_meters_kw(network, burdens, burden) < reduction_kw
+    }
+  }
 
   // The grid is never told of more savings than the town has load.
   claim result.saved_kw <= network.areas.sum(area => area.load_kw)
@@ -95,6 +117,15 @@ pub fn shed(
 
   supplies = supplies_under(network, opened, is_limited)
   saved_kw = savings(network, supplies)
+  prove if opened.is_empty() { saved_kw == turns.limited_kw(network, is_limited) }
+  prove if beyond_meters_kw > 0 {
+    turns.limited_kw(network, is_limited) == network.areas.sum(area => area.meter_kw)
+  }
+
+  prove every burden in burdens {
+    turns.lighter_meters_kw(network, burdens, burden) <= network.areas.sum(area => area.meter_kw)
+  }
+
   if saved_kw < reduction_kw {
     every_area_is_spent = every at, area in network.areas {
       is_spent(area, supplies[at], is_barred[area.feeder])
@@ -114,6 +145,9 @@ fn supplies_under(network: Network, opened: [Size], is_limited: [Bool]) -> List<
 }
 
 fn savings(network: Network, supplies: [Supply]) -> Int {
+  require supplies.size == network.areas.size
+  claim result == kw_saved_by(supplies, network)
+
   var saved_kw = 0
   for at, area in network.areas { saved_kw += saving(area, supplies[at]) }
   saved_kw

@@ -1,23 +1,84 @@
 // Whose turn it is. `burdens` is always each area's recent burden. This module only chooses:
 // shedding.stet works out from scratch what a choice saves.
-import ./network { Network }
+import ./network { Kilowatts, Network }
+
+// What the meters of the areas that are marked in `is_limited` save.
+pub spec fn limited_kw(network: Network, is_limited: [Bool]) -> Int {
+  range_list(0, network.areas.size)
+    .sum(at => if is_limited.get(at) == true { network.areas[at].meter_kw } else { 0 })
+}
+
+// What the meters of the areas whose burdens are lighter than `burden` could save.
+pub spec fn lighter_meters_kw(network: Network, burdens: [Int], burden: Int) -> Int {
+  range_list(0, network.areas.size).sum(at => if burdens.get(at) is some(other) and other < burden {
+    network.areas[at].meter_kw
+  } else {
+    0
+  })
+}
 
 // Says for each area whether to limit it: the lightest burdens first, until that saves `wanted_kw`.
-pub fn choose_meters(network: Network, burdens: [Int], wanted_kw: Int) -> List<Bool> {
+pub fn choose_meters(network: Network, burdens: [Int], wanted_kw: Kilowatts) -> List<Bool> {
+  require burdens.size == network.areas.size
   claim result.size == network.areas.size
+  claim limited_kw(network, result) >= min(wanted_kw, network.areas.sum(area => area.meter_kw))
+
+  // Each area that's limited is needed, and those with lighter burdens weren't enough.
+  claim every at, area in network.areas {
+    if result[at] {
+      area.meter_kw > 0 and limited_kw(network, result) - area.meter_kw < wanted_kw
+    }
+  }
+
+  claim every at, burden in burdens {
+    if result[at] { lighter_meters_kw(network, burdens, burden) < wanted_kw }
+  }
 
   var queue = List.filled_by(network.areas.size, area => area)
+  prove queue == range_list(0, network.areas.size)
   queue.sort_by(area => (burdens[area], network.areas[area].meter_kw))
+  prove is_permutation(queue, range_list(0, network.areas.size))
+  prove every i in 0..queue.size {
+    every j in 0..i {
+      queue[j] != queue[i] and burdens[queue[j]] <= burdens[queue[i]]
+    }
+  }
+
+  prove queue.sum(area => network.areas[area].meter_kw) == network.areas.sum(area => area.meter_kw)
 
   var is_limited = List.filled(network.areas.size, false), spare_kw = -wanted_kw
-  for area in queue {
+  for done, area in queue {
+    invariant is_limited.size == network.areas.size
+    invariant spare_kw + wanted_kw == limited_kw(network, is_limited)
+    invariant spare_kw + wanted_kw == queue[..done].sum(other => network.areas[other].meter_kw)
+    invariant every later in done..queue.size { not is_limited[queue[later]] }
+    invariant every at, each in network.areas {
+      if is_limited[at] {
+        each.meter_kw > 0 and lighter_meters_kw(network, burdens, burdens[at]) < wanted_kw
+      }
+    }
+
     if spare_kw >= 0 { break }
+    proof lighter_areas_come_first(network, burdens, queue, done)
     is_limited[area] = network.areas[area].meter_kw > 0
     spare_kw += network.areas[area].meter_kw
   }
 
   // The last area may have saved enough to let earlier ones off.
-  for area in reverse queue {
+  for done, area in reverse queue {
+    invariant is_limited.size == network.areas.size
+    invariant spare_kw + wanted_kw == limited_kw(network, is_limited)
+    invariant spare_kw + wanted_kw >= min(wanted_kw, network.areas.sum(each => each.meter_kw))
+    invariant every at, each in network.areas {
+      if is_limited[at] {
+        each.meter_kw > 0 and lighter_meters_kw(network, burdens, burdens[at]) < wanted_kw
+      }
+    }
+
+    invariant every kept in queue[done..] {
+      if is_limited[kept] { network.areas[kept].meter_kw > spare_kw }
+    }
+
     if is_limited[area] and network.areas[area].meter_kw <= spare_kw {
       is_limited[area] = false
       spare_kw -= network.areas[area].meter_kw
@@ -25,6 +86,16 @@ pub fn choose_meters(network: Network, burdens: [Int], wanted_kw: Int) -> List<B
   }
 
   is_limited
+}
+
+proof fn lighter_areas_come_first(network: Network, burdens: [Int], queue: [Int], at: Int) {
+  require burdens.size == network.areas.size and 0 <= at < queue.size
+  require every area in queue { 0 <= area < network.areas.size }
+  require is_permutation(queue, range_list(0, network.areas.size))
+  require every later in at..queue.size { burdens[queue[at]] <= burdens[queue[later]] }
+
+  claim lighter_meters_kw(network, burdens, burdens[queue[at]])
+    <= queue[..at].sum(area => network.areas[area].meter_kw)
 }
 
 // What opening a feeder's switch would add to the savings so far, given that every meter is
