@@ -38,8 +38,29 @@ pub spec fn Network.feeds(self, upper: Int, lower: Int) -> Bool {
 
 // The feeders between this one and the national grid, nearest first.
 pub fn Network.above(self, feeder: Size) -> List<Size> {
+  require feeder < @feeders.size
+  claim every upper in result { upper < feeder and @feeds(upper, feeder) }
+  claim every upper in 0..feeder {
+    if @feeds(upper, feeder) { result.has(upper) }
+  }
+
+  claim every at in 0..result.size {
+    every nearer in 0..at { result[at] < result[nearer] }
+  }
+
   var uppers = List<Size>(), at = feeder
   while @feeders[at].parent is some(parent) {
+    invariant at <= feeder and @feeds(at, feeder)
+    invariant every upper in uppers { at <= upper < feeder and @feeds(upper, feeder) }
+    invariant every upper in 0..feeder {
+      if @feeds(upper, feeder) { uppers.has(upper) or (upper < at and @feeds(upper, at)) }
+    }
+
+    invariant every later in 0..uppers.size {
+      every nearer in 0..later { uppers[later] < uppers[nearer] }
+    }
+
+    proof feeding_is_transitive(self, parent, at, feeder)
     uppers.push(parent)
     at = parent
   }

@@ -1,6 +1,8 @@
 // Whose turn it is. `burdens` is always each area's recent burden. This module only chooses:
 // shedding.stet works out from scratch what a choice saves.
-import ./network { Kilowatts, Network }
+part proofs/turns
+
+import ./network { Area, Kilowatts, Network }
 
 // What the meters of the areas that are marked in `is_limited` save.
 pub spec fn limited_kw(network: Network, is_limited: [Bool]) -> Int {
@@ -88,14 +90,19 @@ pub fn choose_meters(network: Network, burdens: [Int], wanted_kw: Kilowatts) -> 
   is_limited
 }
 
-proof fn lighter_areas_come_first(network: Network, burdens: [Int], queue: [Int], at: Int) {
-  require burdens.size == network.areas.size and 0 <= at < queue.size
-  require every area in queue { 0 <= area < network.areas.size }
-  require is_permutation(queue, range_list(0, network.areas.size))
-  require every later in at..queue.size { burdens[queue[at]] <= burdens[queue[later]] }
+// What switching off the areas at or below `feeder` would save on top of their meters, leaving out
+// those that `opened` has switched off already.
+pub spec fn branch_kw(network: Network, feeder: Int, opened: [Size]) -> Int {
+  claim result >= 0
 
-  claim lighter_meters_kw(network, burdens, burdens[queue[at]])
-    <= queue[..at].sum(area => network.areas[area].meter_kw)
+  network.areas.sum(area => {
+    is_added = network.feeds(feeder, area.feeder) and not is_cut_off(network, area.feeder, opened)
+    if is_added { area.load_kw - area.meter_kw } else { 0 }
+  })
+}
+
+pub spec fn is_cut_off(network: Network, feeder: Int, opened: [Size]) -> Bool {
+  any upper in opened { network.feeds(upper, feeder) }
 }
 
 // What opening a feeder's switch would add to the savings so far, given that every meter is
@@ -116,8 +123,18 @@ fn Branch.candidate(self, feeder: Size) -> Candidate {
 }
 
 fn branches_of(network: Network, burdens: [Int]) -> List<Branch> {
+  claim result.size == network.feeders.size
+  claim every feeder, branch in result {
+    branch.own_kw == own_kw(network.areas, feeder) and branch.kw == branch_kw(network, feeder, [])
+  }
+
   var branches = List.filled(network.feeders.size, Branch {})
   for at, area in network.areas {
+    invariant branches.size == network.feeders.size
+    invariant every feeder, each in branches {
+      each.own_kw == own_kw(network.areas[..at], feeder) and each.kw == each.own_kw
+    }
+
     kw = area.load_kw - area.meter_kw
     edit branch = branches[area.feeder]
     branch.own_kw += kw
@@ -125,12 +142,20 @@ fn branches_of(network: Network, burdens: [Int]) -> List<Branch> {
     branch.burden_times_kw += i128(burdens[at]) * kw
   }
 
+  proof nothing_is_gathered_at_first(network)
   for at, feeder in reverse network.feeders {
+    invariant branches.size == network.feeders.size
+    invariant every upper, branch in branches {
+      branch.own_kw == own_kw(network.areas, upper) and branch.kw == gathered_kw(network, upper, at)
+    }
+
+    proof a_parent_gathers_its_child(network, at)
     parent = feeder.parent else continue
     branches[parent].kw += branches[at].kw
     branches[parent].burden_times_kw += branches[at].burden_times_kw
   }
 
+  proof everything_is_gathered_at_last(network)
   branches
 }
 

@@ -1,0 +1,99 @@
+// The lemmas for turns.stet, and the terms that only its helpers' claims use.
+part of turns
+
+proof fn lighter_areas_come_first(network: Network, burdens: [Int], queue: [Int], at: Int) {
+  require burdens.size == network.areas.size and 0 <= at < queue.size
+  require every area in queue { 0 <= area < network.areas.size }
+  require is_permutation(queue, range_list(0, network.areas.size))
+  require every later in at..queue.size { burdens[queue[at]] <= burdens[queue[later]] }
+
+  claim lighter_meters_kw(network, burdens, burdens[queue[at]])
+    <= queue[..at].sum(area => network.areas[area].meter_kw)
+}
+
+// What switching off the areas on the feeder itself would save on top of their meters.
+spec fn own_kw(areas: [Area], feeder: Int) -> Int {
+  claim result >= 0
+
+  areas.sum(area => if area.feeder == feeder { area.load_kw - area.meter_kw } else { 0 })
+}
+
+// Whether the load on `lower` has reached `upper`, once the feeders from `done` on have each been
+// added to their parents.
+spec fn is_gathered(network: Network, upper: Int, lower: Int, done: Int) -> Bool {
+  decreases max(lower, 0)
+  claim if result { upper <= lower }
+
+  if upper == lower { return true }
+  feeder = network.feeders.get(lower) else return false
+  lower >= done
+    and feeder.parent is some(parent)
+    and parent < lower
+    and is_gathered(network, upper, parent, done)
+}
+
+spec fn gathered_kw(network: Network, upper: Int, done: Int) -> Int {
+  network.areas.sum(area => if is_gathered(network, upper, area.feeder, done) {
+    area.load_kw - area.meter_kw
+  } else {
+    0
+  })
+}
+
+proof fn nothing_is_gathered_at_first(network: Network) {
+  claim every upper in 0..network.feeders.size {
+    gathered_kw(network, upper, network.feeders.size) == own_kw(network.areas, upper)
+  }
+}
+
+proof fn a_parent_gathers_its_child(network: Network, child: Int) {
+  require 0 <= child < network.feeders.size
+
+  claim every upper in 0..network.feeders.size {
+    gathered_kw(network, upper, child)
+      == gathered_kw(network, upper, child + 1)
+        + if network.feeders[child].parent == upper {
+          gathered_kw(network, child, child + 1)
+        } else {
+          0
+        }
+  } by {
+    prove every area in network.areas { is_gathered_once(network, upper, area.feeder, child) } by {
+      loads_are_gathered_once(network, upper, area.feeder, child)
+    }
+  }
+}
+
+spec fn is_gathered_once(network: Network, upper: Int, lower: Int, child: Int) -> Bool {
+  earlier = is_gathered(network, upper, lower, child + 1)
+  now = network.feeders.get(child) is some(feeder)
+    and feeder.parent is some(parent)
+    and parent == upper
+    and is_gathered(network, child, lower, child + 1)
+  is_gathered(network, upper, lower, child) == (earlier or now) and not (earlier and now)
+}
+
+proof fn loads_are_gathered_once(network: Network, upper: Int, lower: Int, child: Int) {
+  decreases max(lower, 0)
+  claim is_gathered_once(network, upper, lower, child)
+
+  if network.feeders.get(lower) is some(feeder) and feeder.parent is some(parent) {
+    loads_are_gathered_once(network, upper, parent, child)
+  }
+}
+
+proof fn everything_is_gathered_at_last(network: Network) {
+  claim every upper in 0..network.feeders.size {
+    gathered_kw(network, upper, 0) == branch_kw(network, upper, [])
+  } by {
+    prove every area in network.areas {
+      is_gathered(network, upper, area.feeder, 0) == network.feeds(upper, area.feeder)
+    } by {
+      gathering_ends_at_feeding(network, upper, area.feeder)
+    }
+  }
+}
+
+proof fn gathering_ends_at_feeding(network: Network, upper: Int, lower: Int) {
+  claim is_gathered(network, upper, lower, 0) == network.feeds(upper, lower)
+}
