@@ -148,9 +148,16 @@ pub fn Network.needed_by(self, kept: [Size]) -> List<Bool> {
   is_needed
 }
 
-proof fn feeding_is_transitive(network: Network, upper: Int, middle: Int, lower: Int) {
+pub proof fn feeding_is_transitive(network: Network, upper: Int, middle: Int, lower: Int) {
   claim if network.feeds(upper, middle) and network.feeds(middle, lower) {
     network.feeds(upper, lower)
+  }
+}
+
+// Two feeders that both feed a third are on one line from the grid.
+pub proof fn feeding_is_linear(network: Network, one: Int, other: Int, lower: Int) {
+  claim if network.feeds(one, lower) and network.feeds(other, lower) {
+    network.feeds(one, other) or network.feeds(other, one)
   }
 }
 

@@ -2,7 +2,7 @@
 // shedding.stet works out from scratch what a choice saves.
 part proofs/turns
 
-import ./network { Area, Kilowatts, Network }
+import ./network { Area, Kilowatts, Network, feeding_is_linear, feeding_is_transitive }
 
 // What the meters of the areas that are marked in `is_limited` save.
 pub spec fn limited_kw(network: Network, is_limited: [Bool]) -> Int {
@@ -98,6 +98,15 @@ pub spec fn branch_kw(network: Network, feeder: Int, opened: [Size]) -> Int {
   network.areas.sum(area => {
     is_added = network.feeds(feeder, area.feeder) and not is_cut_off(network, area.feeder, opened)
     if is_added { area.load_kw - area.meter_kw } else { 0 }
+  })
+}
+
+// What these switches save on top of the meters.
+pub spec fn switched_kw(network: Network, opened: [Size]) -> Int {
+  network.areas.sum(area => if is_cut_off(network, area.feeder, opened) {
+    area.load_kw - area.meter_kw
+  } else {
+    0
   })
 }
 
@@ -198,14 +207,37 @@ fn pick_lightest(
 ) -> List<Candidate> {
   require is_barred.size == network.feeders.size
   claim every pick in result { pick.feeder < is_barred.size and not is_barred[pick.feeder] }
+  claim each_adds_its_branch(network, result)
+  claim result.sum(pick => pick.kw) == switched_kw(network, feeders_of(result))
 
   var branches = branches_of(network, burdens), queue = Heap<Candidate>()
   for feeder, branch in branches {
+    invariant every waiting in queue.items() {
+      waiting.feeder < branches.size and branches[waiting.feeder].own_kw > 0
+    }
+
     if branch.own_kw > 0 { queue.push(branch.candidate(feeder), (a, b) => a < b) }
   }
 
   var picks = List<Candidate>(), is_picked = List.filled(branches.size, false), left_kw = wanted_kw
   while left_kw > 0 {
+    invariant branches.size == network.feeders.size and is_picked.size == branches.size
+    invariant every pick in picks { pick.feeder < is_barred.size and not is_barred[pick.feeder] }
+    invariant every feeder, marked in is_picked { marked == feeders_of(picks).has(feeder) }
+    invariant every feeder, each in branches { each.own_kw == own_kw(network.areas, feeder) }
+    invariant every feeder, each in branches {
+      is_cut_off(network, feeder, feeders_of(picks))
+        or each.kw == branch_kw(network, feeder, feeders_of(picks))
+    }
+
+    invariant every waiting in queue.items() {
+      waiting.feeder < branches.size and own_kw(network.areas, waiting.feeder) > 0
+    }
+
+    invariant each_adds_its_branch(network, picks)
+    invariant left_kw == wanted_kw - switched_kw(network, feeders_of(picks))
+    invariant left_kw == wanted_kw - picks.sum(pick => pick.kw)
+
     next = queue.pop((a, b) => a < b) else break
     branch = branches[next.feeder]
     is_out_of_date = next.kw != branch.kw
@@ -215,12 +247,31 @@ fn pick_lightest(
     if branch.kw - branch.own_kw >= left_kw { continue }
 
     above = network.above(next.feeder)
-    if above.any(upper => is_picked[upper]) { continue }
+    if is_picked[next.feeder] or above.any(upper => is_picked[upper]) { continue }
+
+    spec earlier = feeders_of(picks)
+    spec before = branches
+    prove not is_cut_off(network, next.feeder, earlier)
+    proof a_branch_includes_its_own_load(network, next.feeder, earlier)
+    proof a_switch_saves_its_branch(network, next.feeder, earlier)
+    proof a_switch_shrinks_the_branches_above(network, next.feeder, earlier)
 
     picks.push(next)
+    prove feeders_of(picks) == earlier + [next.feeder]
+    prove each_adds_its_branch(network, picks)
     is_picked[next.feeder] = true
     left_kw -= branch.kw
-    for upper in above {
+    for done, upper in above {
+      invariant branches.size == before.size
+      invariant every feeder, each in branches { each.own_kw == before[feeder].own_kw }
+      invariant every feeder, each in branches {
+        each.kw == before[feeder].kw - if above[..done].has(feeder) { next.kw } else { 0 }
+      }
+
+      invariant every waiting in queue.items() {
+        waiting.feeder < branches.size and own_kw(network.areas, waiting.feeder) > 0
+      }
+
       edit rest = branches[upper]
       rest.kw -= branch.kw
       rest.burden_times_kw -= branch.burden_times_kw

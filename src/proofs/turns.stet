@@ -97,3 +97,46 @@ proof fn everything_is_gathered_at_last(network: Network) {
 proof fn gathering_ends_at_feeding(network: Network, upper: Int, lower: Int) {
   claim is_gathered(network, upper, lower, 0) == network.feeds(upper, lower)
 }
+
+spec fn feeders_of(picks: [Candidate]) -> [Size] { picks.map(pick => pick.feeder) }
+
+// Each pick saves something, and is credited with just what it adds to the picks before it.
+spec fn each_adds_its_branch(network: Network, picks: [Candidate]) -> Bool {
+  every at, pick in picks {
+    earlier = feeders_of(picks[..at])
+    not is_cut_off(network, pick.feeder, earlier)
+      and 0 < pick.kw == branch_kw(network, pick.feeder, earlier)
+  }
+}
+
+proof fn a_branch_includes_its_own_load(network: Network, feeder: Int, opened: [Size]) {
+  require not is_cut_off(network, feeder, opened)
+
+  claim own_kw(network.areas, feeder) <= branch_kw(network, feeder, opened)
+}
+
+proof fn a_switch_saves_its_branch(network: Network, feeder: Size, opened: [Size]) {
+  claim switched_kw(network, opened + [feeder])
+    == switched_kw(network, opened) + branch_kw(network, feeder, opened)
+}
+
+proof fn a_switch_shrinks_the_branches_above(network: Network, feeder: Size, opened: [Size]) {
+  claim every upper in 0..network.feeders.size {
+    if not network.feeds(feeder, upper) {
+      branch_kw(network, upper, opened + [feeder])
+        == branch_kw(network, upper, opened)
+          - if network.feeds(upper, feeder) { branch_kw(network, feeder, opened) } else { 0 }
+    }
+  } by {
+    prove every area in network.areas {
+      if network.feeds(feeder, area.feeder) {
+        network.feeds(upper, area.feeder) == network.feeds(upper, feeder)
+      }
+    } by {
+      feeding_is_linear(network, upper, feeder, area.feeder)
+      feeding_is_transitive(network, upper, feeder, area.feeder)
+    }
+
+    cases network.feeds(upper, feeder)
+  }
+}
