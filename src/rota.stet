@@ -65,6 +65,10 @@ pub fn plan(town: Town) -> Rota {
   }
 
   claim every at, shedding in result.sheddings {
+    shedding.needs_each_switch(town.network, town.periods[at].reduction_kw)
+  }
+
+  claim every at, shedding in result.sheddings {
     gives_time_on(town, result.sheddings[..at], shedding, town.periods[at].span.start)
   }
 

@@ -65,6 +65,20 @@ pub spec fn Shedding.needs_each_limit(self, network: Network, reduction_kw: Int)
   }
 }
 
+// No open switch is above another. Closing any one again, with the meters below it limiting
+// instead, would miss the order or add to the shortfall.
+pub spec fn Shedding.needs_each_switch(self, network: Network, reduction_kw: Int) -> Bool {
+  turns.none_is_above_another(network, @opened) and every feeder in @opened {
+    lost_kw = network.areas.sum(area => if network.feeds(feeder, area.feeder) {
+      area.load_kw - area.meter_kw
+    } else {
+      0
+    })
+
+    @saved_kw - lost_kw < min(@saved_kw, reduction_kw)
+  }
+}
+
 // `burdens` has each area's recent burden, and `resting` lists the areas that are owed time on.
 pub fn shed(
   network: Network,
@@ -79,6 +93,7 @@ pub fn shed(
   claim result.adds_up(network, reduction_kw)
   claim result.uses_meters_first(network, reduction_kw)
   claim result.needs_each_limit(network, reduction_kw)
+  claim result.needs_each_switch(network, reduction_kw)
   claim every area in resting { result.supplies[area] != :off }
 
   // Nobody is limited if the meters of areas with lighter burdens could meet the order.
@@ -117,6 +132,10 @@ pub fn shed(
 
   supplies = supplies_under(network, opened, is_limited)
   saved_kw = savings(network, supplies)
+  prove if beyond_meters_kw > 0 {
+    saved_kw == network.areas.sum(area => area.meter_kw) + turns.switched_kw(network, opened)
+  }
+
   prove if opened.is_empty() { saved_kw == turns.limited_kw(network, is_limited) }
   prove if beyond_meters_kw > 0 {
     turns.limited_kw(network, is_limited) == network.areas.sum(area => area.meter_kw)

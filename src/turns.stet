@@ -114,6 +114,12 @@ pub spec fn is_cut_off(network: Network, feeder: Int, opened: [Size]) -> Bool {
   any upper in opened { network.feeds(upper, feeder) }
 }
 
+pub spec fn none_is_above_another(network: Network, opened: [Size]) -> Bool {
+  every at, feeder in opened {
+    every other in 0..opened.size { other == at or not network.feeds(opened[other], feeder) }
+  }
+}
+
 // What opening a feeder's switch would add to the savings so far, given that every meter is
 // limiting already.
 data Branch {
@@ -178,6 +184,12 @@ pub fn choose_switches(
 ) -> List<Size> {
   require is_barred.size == network.feeders.size
   claim every feeder in result { feeder < is_barred.size and not is_barred[feeder] }
+  claim none_is_above_another(network, result)
+
+  // Each switch saves something, and too little would be saved without it.
+  claim every feeder in result {
+    branch_kw(network, feeder, []) > max(switched_kw(network, result) - wanted_kw, 0)
+  }
 
   picks = pick_lightest(network, burdens, is_barred, wanted_kw)
 
@@ -185,8 +197,30 @@ pub fn choose_switches(
   // were picked below it, so going backward settles it before them.
   var spare_kw = picks.sum(pick => pick.kw) - wanted_kw
   var is_open = List.filled(network.feeders.size, false), opened = List<Size>()
-  for pick in reverse picks {
+  for done, pick in reverse picks {
+    invariant is_open.size == network.feeders.size
+    invariant every feeder, marked in is_open { marked == opened.has(feeder) }
+    invariant every feeder in opened { feeder < is_barred.size and not is_barred[feeder] }
+    invariant every feeder in opened { not is_cut_off(network, feeder, feeders_of(picks[..done])) }
+    invariant every feeder in opened { branch_kw(network, feeder, []) > max(spare_kw, 0) }
+    invariant none_is_above_another(network, opened)
+    invariant spare_kw + wanted_kw == switched_kw(network, feeders_of(picks[..done]) + opened)
+
+    spec earlier = feeders_of(picks[..done])
+    prove feeders_of(picks[..done + 1]) == earlier + [pick.feeder]
+    prove not is_cut_off(network, pick.feeder, earlier)
+      and 0 < pick.kw == branch_kw(network, pick.feeder, earlier)
+    prove every feeder in opened {
+      not network.feeds(pick.feeder, feeder) and not is_cut_off(network, feeder, earlier)
+    }
+
+    proof a_pick_adds_its_branch_unless_it_is_cut_off(network, pick.feeder, earlier, opened)
+    prove branch_kw(network, pick.feeder, earlier) <= branch_kw(network, pick.feeder, [])
+    prove switched_kw(network, earlier + [pick.feeder] + opened)
+      == switched_kw(network, earlier + (opened + [pick.feeder]))
+
     if network.above(pick.feeder).any(upper => is_open[upper]) { continue }
+    prove not is_cut_off(network, pick.feeder, opened)
     if pick.kw <= spare_kw {
       spare_kw -= pick.kw
     } else {
@@ -195,6 +229,8 @@ pub fn choose_switches(
     }
   }
 
+  prove switched_kw(network, opened) == spare_kw + wanted_kw
+  prove switched_kw(network, opened.sorted()) == switched_kw(network, opened)
   opened.sorted()
 }
 

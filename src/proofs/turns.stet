@@ -140,3 +140,27 @@ proof fn a_switch_shrinks_the_branches_above(network: Network, feeder: Size, ope
     cases network.feeds(upper, feeder)
   }
 }
+
+proof fn a_pick_adds_its_branch_unless_it_is_cut_off(
+  network: Network,
+  pick: Size,
+  earlier: [Size],
+  later: [Size],
+) {
+  require every feeder in later { not network.feeds(pick, feeder) }
+
+  claim switched_kw(network, earlier + [pick] + later)
+    == switched_kw(network, earlier + later)
+      + if is_cut_off(network, pick, later) { 0 } else { branch_kw(network, pick, earlier) }
+
+  prove every area in network.areas {
+    every upper in later {
+      if network.feeds(pick, area.feeder) {
+        network.feeds(upper, area.feeder) == network.feeds(upper, pick)
+      }
+    }
+  } by {
+    feeding_is_linear(network, upper, pick, area.feeder)
+    feeding_is_transitive(network, upper, pick, area.feeder)
+  }
+}
