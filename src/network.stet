@@ -36,6 +36,15 @@ pub spec fn Network.feeds(self, upper: Int, lower: Int) -> Bool {
   feeder.parent is some(parent) and parent < lower and @feeds(upper, parent)
 }
 
+// Whether every feeder above a marked one is marked too.
+pub spec fn Network.marks_all_above(self, marks: [Bool]) -> Bool {
+  every lower in 0..marks.size {
+    every upper in 0..lower {
+      if marks[lower] and @feeds(upper, lower) { marks[upper] }
+    }
+  }
+}
+
 // The feeders between this one and the national grid, nearest first.
 pub fn Network.above(self, feeder: Size) -> List<Size> {
   require feeder < @feeders.size
@@ -104,6 +113,16 @@ pub fn Network.needed_by(self, kept: [Size]) -> List<Bool> {
   claim result.size == @feeders.size
   claim every upper, is_needed in result {
     is_needed == any lower in kept { @feeds(upper, lower) }
+  }
+
+  claim @marks_all_above(result) by {
+    prove every lower in 0..result.size {
+      every upper in 0..lower {
+        if result[lower] and @feeds(upper, lower) { result[upper] }
+      }
+    } by {
+      marks_reach_the_top(self, result, upper, lower)
+    }
   }
 
   var is_needed = List.filled(@feeders.size, false)

@@ -145,12 +145,14 @@ pub fn shed(
     turns.lighter_meters_kw(network, burdens, burden) <= network.areas.sum(area => area.meter_kw)
   }
 
-  if saved_kw < reduction_kw {
-    every_area_is_spent = every at, area in network.areas {
-      is_spent(area, supplies[at], is_barred[area.feeder])
-    }
+  prove every area in network.areas {
+    if turns.is_cut_off(network, area.feeder, opened) { not is_barred[area.feeder] }
+  }
 
-    if not every_area_is_spent { panic("the choice falls short, though more could be shed") }
+  prove every area in network.areas {
+    if saved_kw < reduction_kw and not is_barred[area.feeder] and area.meter_kw < area.load_kw {
+      turns.is_cut_off(network, area.feeder, opened)
+    }
   }
 
   Shedding { opened, supplies, saved_kw, shortfall_kw: max(reduction_kw - saved_kw, 0) }
@@ -178,9 +180,4 @@ pub fn saving(area: Area, supply: Supply) -> Kilowatts {
     :limited => area.meter_kw
     :off => area.load_kw
   }
-}
-
-// Whether an area already saves all that it may.
-fn is_spent(area: Area, supply: Supply, is_barred: Bool) -> Bool {
-  saving(area, supply) == if is_barred { area.meter_kw } else { area.load_kw }
 }

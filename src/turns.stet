@@ -110,6 +110,15 @@ pub spec fn switched_kw(network: Network, opened: [Size]) -> Int {
   })
 }
 
+// What opening every switch that isn't barred would save on top of the meters.
+pub spec fn allowed_kw(network: Network, is_barred: [Bool]) -> Int {
+  network.areas.sum(area => if is_barred.get(area.feeder) == false {
+    area.load_kw - area.meter_kw
+  } else {
+    0
+  })
+}
+
 pub spec fn is_cut_off(network: Network, feeder: Int, opened: [Size]) -> Bool {
   any upper in opened { network.feeds(upper, feeder) }
 }
@@ -183,8 +192,10 @@ pub fn choose_switches(
   wanted_kw: Int,
 ) -> List<Size> {
   require is_barred.size == network.feeders.size
+  proved require network.marks_all_above(is_barred)
   claim every feeder in result { feeder < is_barred.size and not is_barred[feeder] }
   claim none_is_above_another(network, result)
+  claim switched_kw(network, result) >= min(wanted_kw, allowed_kw(network, is_barred))
 
   // Each switch saves something, and too little would be saved without it.
   claim every feeder in result {
@@ -204,6 +215,7 @@ pub fn choose_switches(
     invariant every feeder in opened { not is_cut_off(network, feeder, feeders_of(picks[..done])) }
     invariant every feeder in opened { branch_kw(network, feeder, []) > max(spare_kw, 0) }
     invariant none_is_above_another(network, opened)
+    invariant spare_kw + wanted_kw >= min(wanted_kw, allowed_kw(network, is_barred))
     invariant spare_kw + wanted_kw == switched_kw(network, feeders_of(picks[..done]) + opened)
 
     spec earlier = feeders_of(picks[..done])
@@ -242,12 +254,18 @@ fn pick_lightest(
   wanted_kw: Int,
 ) -> List<Candidate> {
   require is_barred.size == network.feeders.size
+  proved require network.marks_all_above(is_barred)
   claim every pick in result { pick.feeder < is_barred.size and not is_barred[pick.feeder] }
   claim each_adds_its_branch(network, result)
+  claim switched_kw(network, feeders_of(result)) >= min(wanted_kw, allowed_kw(network, is_barred))
   claim result.sum(pick => pick.kw) == switched_kw(network, feeders_of(result))
 
   var branches = branches_of(network, burdens), queue = Heap<Candidate>()
   for feeder, branch in branches {
+    invariant every other in 0..feeder {
+      if branches[other].own_kw > 0 { is_queued(queue.items(), other, branches[other].kw) }
+    }
+
     invariant every waiting in queue.items() {
       waiting.feeder < branches.size and branches[waiting.feeder].own_kw > 0
     }
@@ -271,10 +289,27 @@ fn pick_lightest(
     }
 
     invariant each_adds_its_branch(network, picks)
+
+    // A feeder that could still be picked only leaves the queue while those below it are enough.
+    invariant every feeder, each in branches {
+      if each.own_kw > 0
+          and not is_barred[feeder]
+          and not is_cut_off(network, feeder, feeders_of(picks)) {
+        is_queued(queue.items(), feeder, each.kw) or each.kw - each.own_kw >= left_kw
+      }
+    }
+
     invariant left_kw == wanted_kw - switched_kw(network, feeders_of(picks))
     invariant left_kw == wanted_kw - picks.sum(pick => pick.kw)
 
+    spec waited = queue.items()
     next = queue.pop((a, b) => a < b) else break
+    prove every feeder, each in branches {
+      if is_queued(waited, feeder, each.kw) {
+        is_queued(queue.items(), feeder, each.kw) or (next.feeder == feeder and next.kw == each.kw)
+      }
+    }
+
     branch = branches[next.feeder]
     is_out_of_date = next.kw != branch.kw
     if is_barred[next.feeder] or is_out_of_date { continue }
@@ -287,6 +322,7 @@ fn pick_lightest(
 
     spec earlier = feeders_of(picks)
     spec before = branches
+    spec queued = queue.items()
     prove not is_cut_off(network, next.feeder, earlier)
     proof a_branch_includes_its_own_load(network, next.feeder, earlier)
     proof a_switch_saves_its_branch(network, next.feeder, earlier)
@@ -299,6 +335,11 @@ fn pick_lightest(
     left_kw -= branch.kw
     for done, upper in above {
       invariant branches.size == before.size
+      invariant every waiting in queued { queue.items().has(waiting) }
+      invariant every feeder in above[..done] {
+        if branches[feeder].own_kw > 0 { is_queued(queue.items(), feeder, branches[feeder].kw) }
+      }
+
       invariant every feeder, each in branches { each.own_kw == before[feeder].own_kw }
       invariant every feeder, each in branches {
         each.kw == before[feeder].kw - if above[..done].has(feeder) { next.kw } else { 0 }
@@ -313,6 +354,12 @@ fn pick_lightest(
       rest.burden_times_kw -= branch.burden_times_kw
       if rest.own_kw > 0 { queue.push(rest.candidate(upper), (a, b) => a < b) }
     }
+  }
+
+  prove if left_kw > 0 {
+    switched_kw(network, feeders_of(picks)) >= allowed_kw(network, is_barred)
+  } by {
+    nothing_is_left(network, is_barred, feeders_of(picks))
   }
 
   picks

@@ -164,3 +164,62 @@ proof fn a_pick_adds_its_branch_unless_it_is_cut_off(
     feeding_is_transitive(network, upper, pick, area.feeder)
   }
 }
+
+spec fn is_queued(queue: [Candidate], feeder: Int, kw: Int) -> Bool {
+  any waiting in queue { waiting.feeder == feeder and waiting.kw == kw }
+}
+
+spec fn could_be_picked(network: Network, is_barred: [Bool], opened: [Size], feeder: Int) -> Bool {
+  own_kw(network.areas, feeder) > 0
+    and is_barred.get(feeder) == false
+    and not is_cut_off(network, feeder, opened)
+}
+
+spec fn all_have_more_below(network: Network, is_barred: [Bool], opened: [Size]) -> Bool {
+  every feeder in 0..network.feeders.size {
+    if could_be_picked(network, is_barred, opened, feeder) {
+      branch_kw(network, feeder, opened) > own_kw(network.areas, feeder)
+    }
+  }
+}
+
+// If each feeder that could be picked has more load below it, there's no lowest one, and so none.
+proof fn nothing_is_left(network: Network, is_barred: [Bool], opened: [Size]) {
+  require is_barred.size == network.feeders.size and network.marks_all_above(is_barred)
+  require all_have_more_below(network, is_barred, opened)
+
+  claim switched_kw(network, opened) >= allowed_kw(network, is_barred)
+
+  prove every area in network.areas {
+    not could_be_picked(network, is_barred, opened, area.feeder)
+  } by {
+    none_is_lowest(network, is_barred, opened, area.feeder)
+  }
+
+  prove every area in network.areas {
+    area.load_kw - area.meter_kw <= own_kw(network.areas, area.feeder)
+  }
+}
+
+proof fn none_is_lowest(network: Network, is_barred: [Bool], opened: [Size], feeder: Int) {
+  require is_barred.size == network.feeders.size and network.marks_all_above(is_barred)
+  require all_have_more_below(network, is_barred, opened)
+  require 0 <= feeder < network.feeders.size
+  decreases network.feeders.size - feeder
+
+  claim not could_be_picked(network, is_barred, opened, feeder)
+
+  spec found = network.areas.first_where(area => {
+    area.feeder != feeder
+      and network.feeds(feeder, area.feeder)
+      and area.meter_kw < area.load_kw
+      and not is_cut_off(network, area.feeder, opened)
+  })
+
+  if found is some(below) {
+    none_is_lowest(network, is_barred, opened, below.feeder)
+    prove own_kw(network.areas, below.feeder) > 0
+  } else {
+    prove branch_kw(network, feeder, opened) <= own_kw(network.areas, feeder)
+  }
+}
