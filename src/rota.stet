@@ -69,6 +69,14 @@ pub fn plan(town: Town) -> Rota {
   }
 
   claim every at, shedding in result.sheddings {
+    shedding.spares_trunks(town.network, town.periods[at].reduction_kw)
+  }
+
+  claim every at, shedding in result.sheddings {
+    if town.periods[at].reduction_kw == 0 { shedding.supplies.all(supply => supply == :on) }
+  }
+
+  claim every at, shedding in result.sheddings {
     gives_time_on(town, result.sheddings[..at], shedding, town.periods[at].span.start)
   }
 

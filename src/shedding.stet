@@ -79,6 +79,13 @@ pub spec fn Shedding.needs_each_switch(self, network: Network, reduction_kw: Int
   }
 }
 
+// No switch is opened if the meters and the feeders below it could meet the order.
+pub spec fn Shedding.spares_trunks(self, network: Network, reduction_kw: Int) -> Bool {
+  every feeder in @opened {
+    network.areas.sum(area => area.meter_kw) + turns.below_kw(network, feeder) < reduction_kw
+  }
+}
+
 // `burdens` has each area's recent burden, and `resting` lists the areas that are owed time on.
 pub fn shed(
   network: Network,
@@ -94,6 +101,7 @@ pub fn shed(
   claim result.uses_meters_first(network, reduction_kw)
   claim result.needs_each_limit(network, reduction_kw)
   claim result.needs_each_switch(network, reduction_kw)
+  claim result.spares_trunks(network, reduction_kw)
   claim every area in resting { result.supplies[area] != :off }
 
   // Nobody is limited if the meters of areas with lighter burdens could meet the order.
@@ -101,6 +109,11 @@ pub fn shed(
     if result.supplies[at] == :limited {
       turns.lighter_meters_kw(network, burdens, burden) < reduction_kw
     }
+  }
+
+  // Nobody loses anything if nothing is ordered.
+  claim if reduction_kw == 0 {
+    result.opened.is_empty() and result.supplies.all(supply => supply == :on)
   }
 
   // The grid is never told of more savings than the town has load.

@@ -101,6 +101,14 @@ pub spec fn branch_kw(network: Network, feeder: Int, opened: [Size]) -> Int {
   })
 }
 
+// The same for just the areas on the feeders below this one.
+pub spec fn below_kw(network: Network, feeder: Int) -> Int {
+  network.areas.sum(area => {
+    is_below = area.feeder != feeder and network.feeds(feeder, area.feeder)
+    if is_below { area.load_kw - area.meter_kw } else { 0 }
+  })
+}
+
 // What these switches save on top of the meters.
 pub spec fn switched_kw(network: Network, opened: [Size]) -> Int {
   network.areas.sum(area => if is_cut_off(network, area.feeder, opened) {
@@ -202,6 +210,9 @@ pub fn choose_switches(
     branch_kw(network, feeder, []) > max(switched_kw(network, result) - wanted_kw, 0)
   }
 
+  // A trunk isn't opened if the feeders below it would do.
+  claim every feeder in result { below_kw(network, feeder) < wanted_kw }
+
   picks = pick_lightest(network, burdens, is_barred, wanted_kw)
 
   // The last pick may have saved enough to let earlier ones off. A feeder is picked after any that
@@ -215,6 +226,7 @@ pub fn choose_switches(
     invariant every feeder in opened { not is_cut_off(network, feeder, feeders_of(picks[..done])) }
     invariant every feeder in opened { branch_kw(network, feeder, []) > max(spare_kw, 0) }
     invariant none_is_above_another(network, opened)
+    invariant every feeder in opened { below_kw(network, feeder) < wanted_kw }
     invariant spare_kw + wanted_kw >= min(wanted_kw, allowed_kw(network, is_barred))
     invariant spare_kw + wanted_kw == switched_kw(network, feeders_of(picks[..done]) + opened)
 
@@ -257,6 +269,7 @@ fn pick_lightest(
   proved require network.marks_all_above(is_barred)
   claim every pick in result { pick.feeder < is_barred.size and not is_barred[pick.feeder] }
   claim each_adds_its_branch(network, result)
+  claim every pick in result { below_kw(network, pick.feeder) < wanted_kw }
   claim switched_kw(network, feeders_of(result)) >= min(wanted_kw, allowed_kw(network, is_barred))
   claim result.sum(pick => pick.kw) == switched_kw(network, feeders_of(result))
 
@@ -289,6 +302,7 @@ fn pick_lightest(
     }
 
     invariant each_adds_its_branch(network, picks)
+    invariant every pick in picks { below_kw(network, pick.feeder) < wanted_kw }
 
     // A feeder that could still be picked only leaves the queue while those below it are enough.
     invariant every feeder, each in branches {
@@ -325,6 +339,7 @@ fn pick_lightest(
     spec queued = queue.items()
     prove not is_cut_off(network, next.feeder, earlier)
     proof a_branch_includes_its_own_load(network, next.feeder, earlier)
+    proof what_is_below_is_on_or_switched(network, next.feeder, earlier)
     proof a_switch_saves_its_branch(network, next.feeder, earlier)
     proof a_switch_shrinks_the_branches_above(network, next.feeder, earlier)
 
