@@ -6,6 +6,8 @@ import ./network { Area }
 // An outage takes all of an area's load, and a limit takes some number of these parts.
 const whole_load = 10_000
 
+type Parts = Int where 0 <= it <= whole_load
+
 // The burden of one minute without power, outside the evening. It's large enough that every burden
 // is a whole number.
 pub const plain_minute = 100 * whole_load
@@ -14,6 +16,9 @@ pub type Hour = Int where 0 <= it <= 24
 
 // The limit keeps a burden of any length from overflowing.
 pub type EveningPercent = Int where 100 <= it <= 10_000
+
+// The burden of one minute without power, in the heaviest evening there can be.
+const heaviest_minute = 10_000 * whole_load
 
 // A minute of the evening counts as `percent` percent of any other minute.
 pub data Evening { start_hour: Hour = 17, end_hour: Hour = 21, percent: EveningPercent = 200 }
@@ -28,7 +33,26 @@ fn Evening.weight_until(self, end: Minute) -> Int {
 }
 
 pub fn Evening.weigh(self, span: Span) -> Int {
+  claim span.minutes() * 100 <= result <= span.minutes() * 10_000
+
+  proof each_minute_has_a_weight(self, span.start, span.end)
   @weight_until(span.end) - @weight_until(span.start)
+}
+
+proof fn each_minute_has_a_weight(evening: Evening, start: Minute, end: Minute) {
+  require start <= end
+  decreases end
+
+  claim (end - start) * 100
+    <= evening.weight_until(end) - evening.weight_until(start)
+    <= (end - start) * 10_000
+
+  if start < end {
+    each_minute_has_a_weight(evening, start, end - 1)
+    prove 100 <= evening.weight_until(end) - evening.weight_until(end - 1) <= 10_000 by {
+      cases end % 1440 == 0
+    }
+  }
 }
 
 // A minute counts extra just when it's in the evening, and a span counts for the sum of its parts.
@@ -52,9 +76,34 @@ type Entry { spell: Spell, burden_before: Int }
 // One area's spells, in order of time and with no overlaps.
 pub type Ledger {
   evening: Evening,
-  parts_limited: Int,
+  parts_limited: Parts,
   entries: List<Entry> = [],
   pub readonly total: Int = 0,
+}
+  claim every at, entry in @entries {
+    every earlier in 0..at { @entries[earlier].spell.span.end <= entry.spell.span.start }
+  }
+  claim every at, entry in @entries {
+    entry.burden_before
+      == @entries[..at].sum(earlier => burden_since(@evening, @parts_limited, earlier.spell, 0))
+  }
+  claim @total == @entries.sum(entry => burden_since(@evening, @parts_limited, entry.spell, 0))
+  claim 0
+    <= @total
+    <= heaviest_minute * if @entries.last() is some(last) { last.spell.span.end } else { 0 }
+
+// The burden of the part of a spell that comes after `start`.
+spec fn burden_since(evening: Evening, parts_limited: Parts, spell: Spell, start: Int) -> Int {
+  claim result >= 0
+
+  if spell.span.end <= start { return 0 }
+  later_part = Span { start: max(start, spell.span.start), end: spell.span.end }
+  evening.weigh(later_part) * if spell.cut == :off { whole_load } else { parts_limited }
+}
+
+// When the ledger's last spell ends.
+pub spec fn Ledger.end(self) -> Int {
+  if @entries.last() is some(last) { last.spell.span.end } else { 0 }
 }
 
 // The history may be in any order. A minute that it gives twice counts once, and as off if either
@@ -88,6 +137,9 @@ pub fn Ledger.new(area: Area, evening: Evening, history: [Spell]) -> Ledger {
 }
 
 fn Ledger.burden_of(self, spell: Spell) -> Int {
+  claim result == burden_since(@evening, @parts_limited, spell, 0)
+  claim 0 <= result <= heaviest_minute * spell.span.minutes()
+
   @evening.weigh(spell.span) * match spell.cut {
     :off => whole_load
     :limited => @parts_limited
@@ -96,15 +148,31 @@ fn Ledger.burden_of(self, spell: Spell) -> Int {
 
 pub fn Ledger.add(edit self, spell: Spell) {
   require if @entries.last() is some(last) { last.spell.span.end <= spell.span.start }
+  claim @end() == spell.span.end
 
+  burden = @burden_of(spell)
   @entries.push(Entry { spell, burden_before: @total })
-  @total += @burden_of(spell)
+  @total += burden
 }
 
 // The burden from `start` on. A spell that began earlier counts for its later part.
 pub fn Ledger.since(self, start: Int) -> Int {
+  claim result == @entries.sum(entry => burden_since(@evening, @parts_limited, entry.spell, start))
+  claim 0 <= result <= @total
+
   first = @entries.partition_point(entry => entry.spell.span.end <= start)
+  prove every entry in @entries[..first] { entry.spell.span.end <= start }
+  prove @entries[..first].sum(entry => burden_since(@evening, @parts_limited, entry.spell, start))
+    == 0
   Entry { spell, burden_before } = @entries.get(first) else return 0
+  prove every entry in @entries[first + 1..] { start < entry.spell.span.start }
+  prove @entries[first + 1..].sum(
+    entry => burden_since(@evening, @parts_limited, entry.spell, start)
+  ) == @entries[first + 1..].sum(entry => burden_since(@evening, @parts_limited, entry.spell, 0))
+  prove @total
+    == burden_before
+      + burden_since(@evening, @parts_limited, spell, 0)
+      + @entries[first + 1..].sum(entry => burden_since(@evening, @parts_limited, entry.spell, 0))
   from_first = @total - burden_before
   if start <= spell.span.start { return from_first }
   from_first - @burden_of(Spell { ..spell, span: Span { ..spell.span, end: start } })
@@ -119,6 +187,16 @@ pub type Percent = Decimal(2)
 // Each ledger's part of the whole burden. Each is rounded by itself, so that equal burdens get
 // equal shares, and so they may not add up to exactly 100.
 pub fn shares(ledgers: [Ledger]) -> List<Percent> {
+  spec all = ledgers.sum(ledger => ledger.total)
+  claim result.size == ledgers.size
+  claim every at, share in result {
+    if all == 0 {
+      share == Percent.units(0)
+    } else {
+      -all <= 2 * (share.units * all - ledgers[at].total * 10_000) <= all
+    }
+  }
+
   var whole: i128 = 0
   for ledger in ledgers { whole += ledger.total }
   if whole == 0 { return List.filled(ledgers.size, Percent.units(0)) }
