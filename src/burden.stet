@@ -1,5 +1,7 @@
 // What outages and limits have cost each area. A burden is time, times how much that time of day
 // matters, times how much of the area's load was taken.
+part proofs/burden
+
 import ./clock { Minute, Span, minutes_per_day }
 import ./network { Area }
 
@@ -37,22 +39,6 @@ pub fn Evening.weigh(self, span: Span) -> Int {
 
   proof each_minute_has_a_weight(self, span.start, span.end)
   @weight_until(span.end) - @weight_until(span.start)
-}
-
-proof fn each_minute_has_a_weight(evening: Evening, start: Minute, end: Minute) {
-  require start <= end
-  decreases end
-
-  claim (end - start) * 100
-    <= evening.weight_until(end) - evening.weight_until(start)
-    <= (end - start) * 10_000
-
-  if start < end {
-    each_minute_has_a_weight(evening, start, end - 1)
-    prove 100 <= evening.weight_until(end) - evening.weight_until(end - 1) <= 10_000 by {
-      cases end % 1440 == 0
-    }
-  }
 }
 
 // A minute counts extra just when it's in the evening, and a span counts for the sum of its parts.
@@ -106,21 +92,98 @@ pub spec fn Ledger.end(self) -> Int {
   if @entries.last() is some(last) { last.spell.span.end } else { 0 }
 }
 
+// A spell's start, where `change` is 1, or its end, where it's -1.
+data Edge { minute: Minute, cut: Cut, change: Int }
+
+pub spec fn Ledger.spells(self) -> [Spell] { @entries.map(entry => entry.spell) }
+
+pub spec fn Spell.covers(self, cut: Cut, minute: Int) -> Bool {
+  @cut == cut and @span.start <= minute < @span.end
+}
+
+// How these spells cut the supply in one minute, if they did.
+pub spec fn cut_at(spells: [Spell], minute: Int) -> Cut? {
+  if spells.any(spell => spell.covers(:off, minute)) { return :off }
+  if spells.any(spell => spell.covers(:limited, minute)) { :limited } else { none }
+}
+
 // The history may be in any order. A minute that it gives twice counts once, and as off if either
 // spell was an outage.
 pub fn Ledger.new(area: Area, evening: Evening, history: [Spell]) -> Ledger {
+  claim every minute: Minute { cut_at(result.spells(), minute) == cut_at(history, minute) }
+  claim every end: Minute {
+    if history.all(spell => spell.span.end <= end) { result.end() <= end }
+  }
+
   parts_limited = if area.meter_kw == 0 { 0 } else { area.meter_kw * whole_load / area.load_kw }
   var ledger = Ledger { evening, parts_limited }
 
-  var edges = List<(Minute, Cut, Int)>()
-  for spell in history {
-    edges.push((spell.span.start, spell.cut, 1))
-    edges.push((spell.span.end, spell.cut, -1))
+  var edges = List<Edge>()
+  for done, spell in history {
+    invariant every edge in edges { edge.change == 1 or edge.change == -1 }
+    invariant every edge in edges {
+      any other in history { edge.minute <= other.span.end }
+    }
+
+    invariant every minute: Minute {
+      every cut: Cut {
+        open_at(edges, cut, minute) == history[..done].count(other => other.covers(cut, minute))
+      }
+    }
+
+    invariant every other in history[..done] {
+      any edge in edges { edge.minute == other.span.end }
+    }
+
+    edges.push(Edge { minute: spell.span.start, cut: spell.cut, change: 1 })
+    edges.push(Edge { minute: spell.span.end, cut: spell.cut, change: -1 })
   }
 
-  edges.sort_by(edge => edge.0)
+  spec unsorted = edges
+  edges.sort_by(edge => edge.minute)
+  prove every minute: Minute {
+    every cut: Cut {
+      open_at(edges, cut, minute) == open_at(unsorted, cut, minute)
+    }
+  }
+
+  prove every minute: Minute {
+    every cut: Cut {
+      open_at(edges, cut, minute) == history.count(other => other.covers(cut, minute))
+    }
+  }
+
   var start: Minute = 0, outages = 0, limits = 0
-  for (minute, cut, change) in edges {
+  for done, Edge { minute, cut, change } in edges {
+    invariant start == if done == 0 { 0 } else { edges[done - 1].minute }
+    invariant ledger.end() <= start and -done <= outages <= done and -done <= limits <= done
+    invariant outages == changes_to(edges[..done], :off)
+      and limits == changes_to(edges[..done], :limited)
+    invariant every earlier: Minute {
+      cut_at(ledger.spells(), earlier)
+        == if earlier < start { cut_at(history, earlier) } else { none }
+    }
+
+    prove every between: Minute {
+      if start <= between < minute {
+        outages == open_at(edges, :off, between) and limits == open_at(edges, :limited, between)
+      }
+    } by {
+      the_edges_so_far(edges, done, :off, between)
+      the_edges_so_far(edges, done, :limited, between)
+    }
+
+    prove every between: Minute {
+      if start <= between < minute {
+        outages >= 0
+          and limits >= 0
+          and cut_at(history, between)
+            == if outages > 0 { :off } else if limits > 0 { :limited } else { none }
+      }
+    } by {
+      a_count_gives_the_cut(history, between)
+    }
+
     if start < minute and outages + limits > 0 {
       span = Span { start, end: minute }
       ledger.add(Spell { span, cut: if outages > 0 { :off } else { :limited } })
@@ -149,6 +212,7 @@ fn Ledger.burden_of(self, spell: Spell) -> Int {
 pub fn Ledger.add(edit self, spell: Spell) {
   require if @entries.last() is some(last) { last.spell.span.end <= spell.span.start }
   claim @end() == spell.span.end
+  claim @spells() == (old self).spells() + [spell]
 
   burden = @burden_of(spell)
   @entries.push(Entry { spell, burden_before: @total })
