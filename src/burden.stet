@@ -2,7 +2,7 @@
 // matters, times how much of the area's load was taken.
 part proofs/burden
 
-import ./clock { Minute, Span, minutes_per_day }
+import ./clock { Minute, Span, minutes_in_calendar, minutes_per_day }
 import ./network { Area }
 
 // An outage takes all of an area's load, and a limit takes some number of these parts.
@@ -71,15 +71,15 @@ pub type Ledger {
   }
   claim every at, entry in @entries {
     entry.burden_before
-      == @entries[..at].sum(earlier => burden_since(@evening, @parts_limited, earlier.spell, 0))
+      == @entries[..at].sum(earlier => spell_burden(@evening, @parts_limited, earlier.spell, 0))
   }
-  claim @total == @entries.sum(entry => burden_since(@evening, @parts_limited, entry.spell, 0))
+  claim @total == @entries.sum(entry => spell_burden(@evening, @parts_limited, entry.spell, 0))
   claim 0
     <= @total
     <= heaviest_minute * if @entries.last() is some(last) { last.spell.span.end } else { 0 }
 
 // The burden of the part of a spell that comes after `start`.
-spec fn burden_since(evening: Evening, parts_limited: Parts, spell: Spell, start: Int) -> Int {
+spec fn spell_burden(evening: Evening, parts_limited: Parts, spell: Spell, start: Int) -> Int {
   claim result >= 0
 
   if spell.span.end <= start { return 0 }
@@ -107,10 +107,56 @@ pub spec fn cut_at(spells: [Spell], minute: Int) -> Cut? {
   if spells.any(spell => spell.covers(:limited, minute)) { :limited } else { none }
 }
 
+// An area's burden from `start` on, counted a minute at a time.
+pub spec fn burden_since(area: Area, evening: Evening, spells: [Spell], start: Int) -> Int {
+  range_list(0, minutes_in_calendar).sum(minute => {
+    if minute < start { 0 } else { minute_burden(area, evening, cut_at(spells, minute), minute) }
+  })
+}
+
+pub spec fn minute_burden(area: Area, evening: Evening, cut: Cut?, minute: Int) -> Int {
+  if cut is none { return 0 }
+  percent_at(evening, minute) * if cut == :off { whole_load } else { parts_saved(area) }
+}
+
+pub spec fn percent_at(evening: Evening, minute: Int) -> Int {
+  if evening.start_hour <= minute % 1440 / 60 < evening.end_hour { evening.percent } else { 100 }
+}
+
+pub spec fn parts_saved(area: Area) -> Int {
+  if area.load_kw == 0 { 0 } else { area.meter_kw * whole_load / area.load_kw }
+}
+
+// Whether this is the area's ledger, with the same minutes as `spells`.
+pub spec fn Ledger.is_of(self, area: Area, evening: Evening, spells: [Spell]) -> Bool {
+  @evening == evening
+    and @parts_limited == parts_saved(area)
+    and every minute: Minute { cut_at(@spells(), minute) == cut_at(spells, minute) }
+}
+
+pub proof fn counts_each_minute(
+  ledger: Ledger,
+  area: Area,
+  evening: Evening,
+  spells: [Spell],
+  start: Int,
+) {
+  require ledger.is_of(area, evening, spells)
+
+  claim ledger.sum_since(start) == burden_since(area, evening, spells, start)
+  claim ledger.total == ledger.sum_since(0)
+
+  spells_add_up_by_minute(area, evening, ledger.parts_limited, ledger.spells(), start)
+}
+
+pub spec fn Ledger.sum_since(self, start: Int) -> Int {
+  @entries.sum(entry => spell_burden(@evening, @parts_limited, entry.spell, start))
+}
+
 // The history may be in any order. A minute that it gives twice counts once, and as off if either
 // spell was an outage.
 pub fn Ledger.new(area: Area, evening: Evening, history: [Spell]) -> Ledger {
-  claim every minute: Minute { cut_at(result.spells(), minute) == cut_at(history, minute) }
+  claim result.is_of(area, evening, history)
   claim every end: Minute {
     if history.all(spell => spell.span.end <= end) { result.end() <= end }
   }
@@ -156,6 +202,7 @@ pub fn Ledger.new(area: Area, evening: Evening, history: [Spell]) -> Ledger {
   var start: Minute = 0, outages = 0, limits = 0
   for done, Edge { minute, cut, change } in edges {
     invariant start == if done == 0 { 0 } else { edges[done - 1].minute }
+    invariant ledger.evening == evening and ledger.parts_limited == parts_limited
     invariant ledger.end() <= start and -done <= outages <= done and -done <= limits <= done
     invariant outages == changes_to(edges[..done], :off)
       and limits == changes_to(edges[..done], :limited)
@@ -200,7 +247,7 @@ pub fn Ledger.new(area: Area, evening: Evening, history: [Spell]) -> Ledger {
 }
 
 fn Ledger.burden_of(self, spell: Spell) -> Int {
-  claim result == burden_since(@evening, @parts_limited, spell, 0)
+  claim result == spell_burden(@evening, @parts_limited, spell, 0)
   claim 0 <= result <= heaviest_minute * spell.span.minutes()
 
   @evening.weigh(spell.span) * match spell.cut {
@@ -212,6 +259,7 @@ fn Ledger.burden_of(self, spell: Spell) -> Int {
 pub fn Ledger.add(edit self, spell: Spell) {
   require if @entries.last() is some(last) { last.spell.span.end <= spell.span.start }
   claim @end() == spell.span.end
+  claim @evening == old @evening and @parts_limited == old @parts_limited
   claim @spells() == (old self).spells() + [spell]
 
   burden = @burden_of(spell)
@@ -221,22 +269,22 @@ pub fn Ledger.add(edit self, spell: Spell) {
 
 // The burden from `start` on. A spell that began earlier counts for its later part.
 pub fn Ledger.since(self, start: Int) -> Int {
-  claim result == @entries.sum(entry => burden_since(@evening, @parts_limited, entry.spell, start))
+  claim result == @sum_since(start)
   claim 0 <= result <= @total
 
   first = @entries.partition_point(entry => entry.spell.span.end <= start)
   prove every entry in @entries[..first] { entry.spell.span.end <= start }
-  prove @entries[..first].sum(entry => burden_since(@evening, @parts_limited, entry.spell, start))
+  prove @entries[..first].sum(entry => spell_burden(@evening, @parts_limited, entry.spell, start))
     == 0
   Entry { spell, burden_before } = @entries.get(first) else return 0
   prove every entry in @entries[first + 1..] { start < entry.spell.span.start }
   prove @entries[first + 1..].sum(
-    entry => burden_since(@evening, @parts_limited, entry.spell, start)
-  ) == @entries[first + 1..].sum(entry => burden_since(@evening, @parts_limited, entry.spell, 0))
+    entry => spell_burden(@evening, @parts_limited, entry.spell, start)
+  ) == @entries[first + 1..].sum(entry => spell_burden(@evening, @parts_limited, entry.spell, 0))
   prove @total
     == burden_before
-      + burden_since(@evening, @parts_limited, spell, 0)
-      + @entries[first + 1..].sum(entry => burden_since(@evening, @parts_limited, entry.spell, 0))
+      + spell_burden(@evening, @parts_limited, spell, 0)
+      + @entries[first + 1..].sum(entry => spell_burden(@evening, @parts_limited, entry.spell, 0))
   from_first = @total - burden_before
   if start <= spell.span.start { return from_first }
   from_first - @burden_of(Spell { ..spell, span: Span { ..spell.span, end: start } })

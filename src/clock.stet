@@ -8,8 +8,10 @@ pub const minutes_per_day = 24 * 60
 pub const days_in_calendar = 3_652_425
 const days_before_1970 = 719_528
 
+pub const minutes_in_calendar = days_in_calendar * minutes_per_day
+
 // Minutes since the start of the year 0.
-pub type Minute = Int where 0 <= it < days_in_calendar * minutes_per_day
+pub type Minute = Int where 0 <= it < minutes_in_calendar
 
 // From `start` up to, but not including, `end`.
 pub data Span { start: Minute, end: Minute } where start < end

@@ -38,3 +38,90 @@ proof fn a_count_gives_the_cut(spells: [Spell], minute: Int) {
   claim cut_at(spells, minute)
     == if outages > 0 { :off } else if limits > 0 { :limited } else { none }
 }
+
+proof fn weights_add_up(evening: Evening, start: Minute, end: Minute) {
+  require start <= end
+  decreases end
+
+  claim evening.weight_until(end) - evening.weight_until(start)
+    == range_list(start, end).sum(minute => percent_at(evening, minute))
+
+  if start < end {
+    weights_add_up(evening, start, end - 1)
+    prove evening.weight_until(end) - evening.weight_until(end - 1)
+        == percent_at(evening, end - 1) by {
+      cases end % 1440 == 0
+    }
+  }
+}
+
+proof fn only_the_span_counts(evening: Evening, taken: Int, from: Int, to: Int, end: Int) {
+  require 0 <= from <= to and 0 <= end
+  decreases end
+
+  claim range_list(0, end)
+      .sum(minute => if from <= minute < to { percent_at(evening, minute) * taken } else { 0 })
+    == range_list(from, end.clamp(from, to)).sum(minute => percent_at(evening, minute)) * taken
+
+  if end > 0 { only_the_span_counts(evening, taken, from, to, end - 1) }
+}
+
+proof fn a_spell_adds_up_by_minute(
+  area: Area,
+  evening: Evening,
+  parts: Parts,
+  spell: Spell,
+  start: Int,
+) {
+  require parts == parts_saved(area)
+
+  claim spell_burden(evening, parts, spell, start) == burden_since(area, evening, [spell], start)
+
+  if start < spell.span.end {
+    spec from = max(start, spell.span.start)
+    spec taken = if spell.cut == :off { whole_load } else { parts }
+    weights_add_up(evening, from, spell.span.end)
+    prove burden_since(area, evening, [spell], start)
+      == range_list(0, minutes_in_calendar).sum(minute => if from <= minute < spell.span.end {
+        percent_at(evening, minute) * taken
+      } else {
+        0
+      })
+
+    only_the_span_counts(evening, taken, from, spell.span.end, minutes_in_calendar)
+  }
+}
+
+proof fn spells_add_up_by_minute(
+  area: Area,
+  evening: Evening,
+  parts: Parts,
+  spells: [Spell],
+  start: Int,
+) {
+  require parts == parts_saved(area)
+  require every at, spell in spells {
+    every earlier in 0..at { spells[earlier].span.end <= spell.span.start }
+  }
+
+  decreases spells.size
+
+  claim spells.sum(spell => spell_burden(evening, parts, spell, start))
+    == burden_since(area, evening, spells, start)
+
+  if spells.last() is some(last) {
+    spec earlier = spells[..spells.size - 1]
+    spells_add_up_by_minute(area, evening, parts, earlier, start)
+    a_spell_adds_up_by_minute(area, evening, parts, last, start)
+    prove every minute in 0..minutes_in_calendar {
+      if minute < last.span.start {
+        cut_at(spells, minute) == cut_at(earlier, minute) and cut_at([last], minute) is none
+      } else {
+        cut_at(spells, minute) == cut_at([last], minute) and cut_at(earlier, minute) is none
+      }
+    }
+
+    prove burden_since(area, evening, spells, start)
+      == burden_since(area, evening, earlier, start) + burden_since(area, evening, [last], start)
+  }
+}
