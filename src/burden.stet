@@ -134,6 +134,26 @@ pub spec fn Ledger.is_of(self, area: Area, evening: Evening, spells: [Spell]) ->
     and every minute: Minute { cut_at(@spells(), minute) == cut_at(spells, minute) }
 }
 
+// Whether this is the `earlier` ledger with one more spell.
+pub spec fn Ledger.follows(self, earlier: Ledger, spell: Spell) -> Bool {
+  @evening == earlier.evening
+    and @parts_limited == earlier.parts_limited
+    and @spells() == earlier.spells() + [spell]
+}
+
+pub proof fn keeps_one_more(
+  earlier: Ledger,
+  later: Ledger,
+  area: Area,
+  evening: Evening,
+  spells: [Spell],
+  spell: Spell,
+) {
+  claim if earlier.is_of(area, evening, spells) and later.follows(earlier, spell) {
+    later.is_of(area, evening, spells + [spell])
+  }
+}
+
 pub proof fn counts_each_minute(
   ledger: Ledger,
   area: Area,
@@ -259,8 +279,7 @@ fn Ledger.burden_of(self, spell: Spell) -> Int {
 pub fn Ledger.add(edit self, spell: Spell) {
   require if @entries.last() is some(last) { last.spell.span.end <= spell.span.start }
   claim @end() == spell.span.end
-  claim @evening == old @evening and @parts_limited == old @parts_limited
-  claim @spells() == (old self).spells() + [spell]
+  claim @follows(old self, spell)
 
   burden = @burden_of(spell)
   @entries.push(Entry { spell, burden_before: @total })

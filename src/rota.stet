@@ -1,8 +1,10 @@
 // Plans a town's periods one after another, so that each is judged by the outages before it.
+part proofs/rota
+
 import ./burden { Ledger, Spell }
 import ./clock { Minute, Span, minutes_per_day }
 import ./network { Area }
-import ./shedding { Shedding, feeds_protected_site, shed }
+import ./shedding { Shedding, Supply, feeds_protected_site, shed }
 import ./town { Period, Town }
 
 pub data Rota {
@@ -48,6 +50,35 @@ pub spec fn sheds_all_it_may(
   }
 }
 
+// An area's spells, in its history and in the `earlier` periods.
+pub spec fn spells_of(town: Town, earlier: [Shedding], area: Int) -> [Spell] {
+  last = earlier.last() else return town.history.get(area) else []
+  before = spells_of(town, earlier[..earlier.size - 1], area)
+  period = town.periods.get(earlier.size - 1) else return before
+  match last.supplies.get(area) else :on {
+    :on => before
+    :limited => before + [Spell { span: period.span, cut: :limited }]
+    :off => before + [Spell { span: period.span, cut: :off }]
+  }
+}
+
+// Each area's burden from `start` on, in its history and in the `earlier` periods.
+pub spec fn burdens_since(town: Town, earlier: [Shedding], start: Int) -> [Int] {
+  range_list(0, town.network.areas.size).map(at => {
+    burden.burden_since(town.network.areas[at], town.evening, spells_of(town, earlier, at), start)
+  })
+}
+
+pub spec fn limits_in_turn(
+  town: Town,
+  earlier: [Shedding],
+  shedding: Shedding,
+  period: Period,
+) -> Bool {
+  burdens = burdens_since(town, earlier, period.span.start - town.recent_days * 1440)
+  shedding.limits_lightest_first(town.network, period.reduction_kw, burdens)
+}
+
 pub fn plan(town: Town) -> Rota {
   claim result.sheddings.size == town.periods.size
   claim every shedding in result.sheddings { shedding.spares_protected_sites(town.network) }
@@ -86,6 +117,12 @@ pub fn plan(town: Town) -> Rota {
     }
   }
 
+  claim every at, shedding in result.sheddings {
+    limits_in_turn(town, result.sheddings[..at], shedding, town.periods[at])
+  }
+
+  claim result.ledgers.map(ledger => ledger.total) == burdens_since(town, result.sheddings, 0)
+
   areas = town.network.areas
   var ledgers = List.filled_by(areas.size, at => Ledger(areas[at], town.evening, town.history[at]))
   var back_on = town.history.map(spells => end_of_last_outage(spells))
@@ -93,16 +130,26 @@ pub fn plan(town: Town) -> Rota {
   for done, Period { span, reduction_kw } in town.periods {
     invariant sheddings.size == done and back_on.size == areas.size
     invariant every area, since in back_on { is_last_outage(town, sheddings, area, since) }
+    invariant are_up_to_date(town, sheddings, ledgers)
+    invariant every at, past in sheddings {
+      limits_in_turn(town, sheddings[..at], past, town.periods[at])
+    }
+
     invariant every at, past in sheddings {
       gives_time_on(town, sheddings[..at], past, town.periods[at].span.start)
     }
 
     recent_start = span.start - town.recent_days * minutes_per_day
     burdens = ledgers.map(ledger => ledger.since(recent_start))
+    proof ledgers_hold_the_burdens(town, sheddings, ledgers, recent_start)
+    prove burdens == burdens_since(town, sheddings, recent_start)
     resting = resting_areas(town, back_on, span.start)
     shedding = shed(town.network, reduction_kw, burdens, resting)
 
+    prove limits_in_turn(town, sheddings, shedding, town.periods[done])
+    spec before = ledgers
     record(edit ledgers, shedding, span)
+    proof recording_keeps_up_to_date(town, sheddings, shedding, before, ledgers)
     for area, supply in shedding.supplies {
       if supply == :off { back_on[area] = span.end }
     }
@@ -110,6 +157,7 @@ pub fn plan(town: Town) -> Rota {
     sheddings.push(shedding)
   }
 
+  proof ledgers_hold_the_burdens(town, sheddings, ledgers, 0)
   Rota { sheddings, ledgers }
 }
 
@@ -141,7 +189,18 @@ fn is_too_soon(area: Area, back_on: Minute?, start: Minute) -> Bool {
 }
 
 fn record(edit ledgers: [Ledger], shedding: Shedding, span: Span) {
+  require ledgers.size == shedding.supplies.size
+  claim every area, supply in shedding.supplies {
+    is_recorded((old ledgers)[area], ledgers[area], supply, span)
+  }
+
   for area, supply in shedding.supplies {
+    invariant every done in 0..area {
+      is_recorded((old ledgers)[done], ledgers[done], shedding.supplies[done], span)
+    }
+
+    invariant every later in area..ledgers.size { ledgers[later] == (old ledgers)[later] }
+
     match supply {
       :on => {}
       :limited => ledgers[area].add(Spell { span, cut: :limited })

@@ -65,6 +65,20 @@ pub spec fn Shedding.needs_each_limit(self, network: Network, reduction_kw: Int)
   }
 }
 
+// Nobody is limited if the meters of the areas with lighter burdens could meet the order.
+pub spec fn Shedding.limits_lightest_first(
+  self,
+  network: Network,
+  reduction_kw: Int,
+  burdens: [Int],
+) -> Bool {
+  @supplies.size == burdens.size and every at, burden in burdens {
+    if @supplies[at] == :limited {
+      turns.lighter_meters_kw(network, burdens, burden) < reduction_kw
+    }
+  }
+}
+
 // No open switch is above another. Closing any one again, with the meters below it limiting
 // instead, would miss the order or add to the shortfall.
 pub spec fn Shedding.needs_each_switch(self, network: Network, reduction_kw: Int) -> Bool {
@@ -100,16 +114,10 @@ pub fn shed(
   claim result.adds_up(network, reduction_kw)
   claim result.uses_meters_first(network, reduction_kw)
   claim result.needs_each_limit(network, reduction_kw)
+  claim result.limits_lightest_first(network, reduction_kw, burdens)
   claim result.needs_each_switch(network, reduction_kw)
   claim result.spares_trunks(network, reduction_kw)
   claim every area in resting { result.supplies[area] != :off }
-
-  // Nobody is limited if the meters of areas with lighter burdens could meet the order.
-  claim every at, burden in burdens {
-    if result.supplies[at] == :limited {
-      turns.lighter_meters_kw(network, burdens, burden) < reduction_kw
-    }
-  }
 
   // Nobody loses anything if nothing is ordered.
   claim if reduction_kw == 0 {

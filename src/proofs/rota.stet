@@ -1,0 +1,67 @@
+// The lemmas for rota.stet, and the terms that only its proofs use.
+part of rota
+
+spec fn are_up_to_date(town: Town, earlier: [Shedding], ledgers: [Ledger]) -> Bool {
+  ledgers.size == town.network.areas.size and every at, ledger in ledgers {
+    ledger.is_of(town.network.areas[at], town.evening, spells_of(town, earlier, at))
+  }
+}
+
+spec fn is_recorded(before: Ledger, after: Ledger, supply: Supply, span: Span) -> Bool {
+  match supply {
+    :on => after == before
+    :limited => after.follows(before, Spell { span, cut: :limited })
+    :off => after.follows(before, Spell { span, cut: :off })
+  }
+}
+
+proof fn ledgers_hold_the_burdens(town: Town, earlier: [Shedding], ledgers: [Ledger], start: Int) {
+  require are_up_to_date(town, earlier, ledgers)
+
+  claim ledgers.map(ledger => ledger.sum_since(start)) == burdens_since(town, earlier, start)
+  claim every ledger in ledgers { ledger.total == ledger.sum_since(0) }
+
+  prove every at, ledger in ledgers {
+    ledger.sum_since(start) == burdens_since(town, earlier, start)[at]
+  } by {
+    burden.counts_each_minute(
+      ledger,
+      town.network.areas[at],
+      town.evening,
+      spells_of(town, earlier, at),
+      start,
+    )
+  }
+}
+
+proof fn recording_keeps_up_to_date(
+  town: Town,
+  earlier: [Shedding],
+  shedding: Shedding,
+  before: [Ledger],
+  after: [Ledger],
+) {
+  require are_up_to_date(town, earlier, before) and earlier.size < town.periods.size
+  require after.size == before.size == shedding.supplies.size
+  require every at, supply in shedding.supplies {
+    is_recorded(before[at], after[at], supply, town.periods[earlier.size].span)
+  }
+
+  claim are_up_to_date(town, earlier + [shedding], after)
+
+  spec span = town.periods[earlier.size].span
+  prove every at, ledger in after {
+    ledger.is_of(town.network.areas[at], town.evening, spells_of(town, earlier + [shedding], at))
+  } by {
+    spec cut = if shedding.supplies[at] == :off { burden.Cut.off } else { burden.Cut.limited }
+    burden.keeps_one_more(
+      before[at],
+      ledger,
+      town.network.areas[at],
+      town.evening,
+      spells_of(town, earlier, at),
+      Spell { span, cut },
+    )
+    cases shedding.supplies[at]
+  }
+}
