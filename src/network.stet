@@ -3,6 +3,9 @@
 // The limit is a terawatt, far above any grid, and keeps totals from overflowing.
 pub type Kilowatts = Int where 0 <= it <= 1_000_000_000
 
+// No Map of names can hold more. With the limit above, it keeps a town's whole load within an Int.
+const most_areas = 1 << 32
+
 // A line with a switch at its head. One with no parent is fed by the national grid.
 pub data Feeder { name: Text, parent: Size? }
 
@@ -20,7 +23,8 @@ pub data Site { name: Text, feeder: Size }
 
 // Each feeder comes after its parent, so there are no loops, and one pass covers the tree.
 pub data Network { feeders: List<Feeder>, areas: List<Area>, protected_sites: List<Site> }
-  where every area in areas { area.feeder < feeders.size },
+  where areas.size <= most_areas,
+    every area in areas { area.feeder < feeders.size },
     every site in protected_sites { site.feeder < feeders.size },
     every at, feeder in feeders {
       if feeder.parent is some(parent) { parent < at }

@@ -80,6 +80,10 @@ pub spec fn limits_in_turn(
 }
 
 pub fn plan(town: Town) -> Rota {
+  // Every town gets a rota.
+  claim never panics
+  claim terminates
+
   claim result.sheddings.size == town.periods.size
   claim every shedding in result.sheddings { shedding.spares_protected_sites(town.network) }
   claim every shedding in result.sheddings { shedding.lists_who_is_off(town.network) }
@@ -130,6 +134,10 @@ pub fn plan(town: Town) -> Rota {
   for done, Period { span, reduction_kw } in town.periods {
     invariant sheddings.size == done and back_on.size == areas.size
     invariant every area, since in back_on { is_last_outage(town, sheddings, area, since) }
+    invariant every ledger in ledgers {
+      done == town.periods.size or ledger.end() <= town.periods[done].span.start
+    }
+
     invariant are_up_to_date(town, sheddings, ledgers)
     invariant every at, past in sheddings {
       limits_in_turn(town, sheddings[..at], past, town.periods[at])

@@ -79,3 +79,20 @@ test "a month evens out an unfair history" {
   // They end no further apart than one evening period.
   expect burdens[7] - burdens[0] <= 240
 }
+
+test "the largest loads and burdens still take turns" {
+  billion = 1_000_000_000
+  network = network_of([(none, billion, 0), (0, billion, 0), (0, billion, 0)])
+  history: List<(Size, Cut, Span)> = [
+    (1, :off, hours(0, 87_658_001)),
+    (2, :off, hours(0, 87_658_000)),
+  ]
+  town = Town {
+    ..town_of(network, [87_658_002, 87_658_004], billion, history),
+    evening: Evening { start_hour: 0, end_hour: 24, percent: 10_000 },
+    recent_days: clock.days_in_calendar,
+  }
+
+  expect opened(town) == [[2], [1]]
+  expect burden.shares(plan(town).ledgers).map(share => share.text()) == ["0.00", "50.00", "50.00"]
+}

@@ -155,16 +155,16 @@ fn Branch.candidate(self, feeder: Size) -> Candidate {
 }
 
 fn branches_of(network: Network, burdens: [Int]) -> List<Branch> {
-  claim result.size == network.feeders.size
-  claim every feeder, branch in result {
-    branch.own_kw == own_kw(network.areas, feeder) and branch.kw == branch_kw(network, feeder, [])
-  }
+  require burdens.size == network.areas.size
+  claim are_current(network, burdens, result, [])
 
   var branches = List.filled(network.feeders.size, Branch {})
   for at, area in network.areas {
     invariant branches.size == network.feeders.size
     invariant every feeder, each in branches {
-      each.own_kw == own_kw(network.areas[..at], feeder) and each.kw == each.own_kw
+      each.own_kw == own_kw(network.areas[..at], feeder)
+        and each.kw == each.own_kw
+        and each.burden_times_kw == own_burden(network, burdens, feeder, at)
     }
 
     kw = area.load_kw - area.meter_kw
@@ -174,20 +174,22 @@ fn branches_of(network: Network, burdens: [Int]) -> List<Branch> {
     branch.burden_times_kw += i128(burdens[at]) * kw
   }
 
-  proof nothing_is_gathered_at_first(network)
+  proof nothing_is_gathered_at_first(network, burdens)
   for at, feeder in reverse network.feeders {
     invariant branches.size == network.feeders.size
     invariant every upper, branch in branches {
-      branch.own_kw == own_kw(network.areas, upper) and branch.kw == gathered_kw(network, upper, at)
+      branch.own_kw == own_kw(network.areas, upper)
+        and branch.kw == gathered_kw(network, upper, at)
+        and branch.burden_times_kw == gathered_burden(network, burdens, upper, at)
     }
 
-    proof a_parent_gathers_its_child(network, at)
+    proof a_parent_gathers_its_child(network, burdens, at)
     parent = feeder.parent else continue
     branches[parent].kw += branches[at].kw
     branches[parent].burden_times_kw += branches[at].burden_times_kw
   }
 
-  proof everything_is_gathered_at_last(network)
+  proof everything_is_gathered_at_last(network, burdens)
   branches
 }
 
@@ -197,9 +199,9 @@ pub fn choose_switches(
   network: Network,
   burdens: [Int],
   is_barred: [Bool],
-  wanted_kw: Int,
+  wanted_kw: Kilowatts,
 ) -> List<Size> {
-  require is_barred.size == network.feeders.size
+  require burdens.size == network.areas.size and is_barred.size == network.feeders.size
   proved require network.marks_all_above(is_barred)
   claim every feeder in result { feeder < is_barred.size and not is_barred[feeder] }
   claim none_is_above_another(network, result)
@@ -263,9 +265,9 @@ fn pick_lightest(
   network: Network,
   burdens: [Int],
   is_barred: [Bool],
-  wanted_kw: Int,
+  wanted_kw: Kilowatts,
 ) -> List<Candidate> {
-  require is_barred.size == network.feeders.size
+  require burdens.size == network.areas.size and is_barred.size == network.feeders.size
   proved require network.marks_all_above(is_barred)
   claim every pick in result { pick.feeder < is_barred.size and not is_barred[pick.feeder] }
   claim each_adds_its_branch(network, result)
@@ -274,6 +276,10 @@ fn pick_lightest(
   claim result.sum(pick => pick.kw) == switched_kw(network, feeders_of(result))
 
   var branches = branches_of(network, burdens), queue = Heap<Candidate>()
+  prove every feeder, branch in branches { branch.own_kw <= branch.kw } by {
+    a_branch_includes_its_own_load(network, feeder, [])
+  }
+
   for feeder, branch in branches {
     invariant every other in 0..feeder {
       if branches[other].own_kw > 0 { is_queued(queue.items(), other, branches[other].kw) }
@@ -288,15 +294,11 @@ fn pick_lightest(
 
   var picks = List<Candidate>(), is_picked = List.filled(branches.size, false), left_kw = wanted_kw
   while left_kw > 0 {
-    invariant branches.size == network.feeders.size and is_picked.size == branches.size
+    decreases (max(left_kw, 0), queue.size)
+    invariant is_picked.size == network.feeders.size
     invariant every pick in picks { pick.feeder < is_barred.size and not is_barred[pick.feeder] }
     invariant every feeder, marked in is_picked { marked == feeders_of(picks).has(feeder) }
-    invariant every feeder, each in branches { each.own_kw == own_kw(network.areas, feeder) }
-    invariant every feeder, each in branches {
-      is_cut_off(network, feeder, feeders_of(picks))
-        or each.kw == branch_kw(network, feeder, feeders_of(picks))
-    }
-
+    invariant are_current(network, burdens, branches, feeders_of(picks))
     invariant every waiting in queue.items() {
       waiting.feeder < branches.size and own_kw(network.areas, waiting.feeder) > 0
     }
@@ -341,7 +343,19 @@ fn pick_lightest(
     proof a_branch_includes_its_own_load(network, next.feeder, earlier)
     proof what_is_below_is_on_or_switched(network, next.feeder, earlier)
     proof a_switch_saves_its_branch(network, next.feeder, earlier)
-    proof a_switch_shrinks_the_branches_above(network, next.feeder, earlier)
+    proof a_switch_shrinks_the_branches_above(network, burdens, next.feeder, earlier)
+    prove every upper in above { not is_cut_off(network, upper, earlier + [next.feeder]) }
+    prove every upper in above {
+      own_kw(network.areas, upper) <= branch_kw(network, upper, earlier + [next.feeder])
+    } by {
+      a_branch_includes_its_own_load(network, upper, earlier + [next.feeder])
+    }
+
+    prove every upper in above { before[upper].own_kw <= before[upper].kw - branch.kw }
+    prove every upper in above {
+      before[upper].burden_times_kw - branch.burden_times_kw
+        == branch_burden(network, burdens, upper, earlier + [next.feeder])
+    }
 
     picks.push(next)
     prove feeders_of(picks) == earlier + [next.feeder]
@@ -355,9 +369,12 @@ fn pick_lightest(
         if branches[feeder].own_kw > 0 { is_queued(queue.items(), feeder, branches[feeder].kw) }
       }
 
-      invariant every feeder, each in branches { each.own_kw == before[feeder].own_kw }
       invariant every feeder, each in branches {
-        each.kw == before[feeder].kw - if above[..done].has(feeder) { next.kw } else { 0 }
+        if above[..done].has(feeder) {
+          each.is_without(branch, before[feeder])
+        } else {
+          each == before[feeder]
+        }
       }
 
       invariant every waiting in queue.items() {

@@ -18,6 +18,78 @@ spec fn own_kw(areas: [Area], feeder: Int) -> Int {
   areas.sum(area => if area.feeder == feeder { area.load_kw - area.meter_kw } else { 0 })
 }
 
+// The next three are own_kw, gathered_kw and branch_kw, with each kilowatt times its area's burden.
+spec fn own_burden(network: Network, burdens: [Int], feeder: Int, areas_done: Int) -> Int {
+  weighted_total(network, burdens, areas_done, lower => lower == feeder)
+}
+
+spec fn gathered_burden(network: Network, burdens: [Int], upper: Int, done: Int) -> Int {
+  weighted_total(
+    network,
+    burdens,
+    network.areas.size,
+    lower => is_gathered(network, upper, lower, done),
+  )
+}
+
+spec fn branch_burden(network: Network, burdens: [Int], feeder: Int, opened: [Size]) -> Int {
+  weighted_total(
+    network,
+    burdens,
+    network.areas.size,
+    lower => network.feeds(feeder, lower) and not is_cut_off(network, lower, opened),
+  )
+}
+
+// Covers those of the first `count` areas whose feeders are included. It always fits in an i128.
+spec fn weighted_total(
+  network: Network,
+  burdens: [Int],
+  count: Int,
+  includes: fn(Int) -> Bool,
+) -> Int {
+  claim -(1 << 125) <= result <= 1 << 125
+
+  areas = range_list(0, count.clamp(0, network.areas.size))
+  proof sum_bounds(
+    areas,
+    at => if includes(network.areas[at].feeder) { weighted(network, burdens, at) } else { 0 },
+    -(1 << 93),
+    1 << 93,
+  )
+  areas.sum(at => if includes(network.areas[at].feeder) {
+    weighted(network, burdens, at)
+  } else {
+    0
+  })
+}
+
+spec fn weighted(network: Network, burdens: [Int], at: Int) -> Int {
+  claim -(1 << 93) <= result <= 1 << 93
+
+  area = network.areas.get(at) else return 0
+  burden = burdens.get(at) else return 0
+  if -(1 << 63) <= burden < 1 << 63 { burden * (area.load_kw - area.meter_kw) } else { 0 }
+}
+
+// Each feeder that still has power knows what its switch would add to those in `opened`.
+spec fn are_current(network: Network, burdens: [Int], branches: [Branch], opened: [Size]) -> Bool {
+  branches.size == network.feeders.size and every feeder, branch in branches {
+    branch.own_kw == own_kw(network.areas, feeder)
+      and branch.kw >= 0
+      and if not is_cut_off(network, feeder, opened) {
+        branch.kw == branch_kw(network, feeder, opened)
+          and branch.burden_times_kw == branch_burden(network, burdens, feeder, opened)
+      }
+  }
+}
+
+spec fn Branch.is_without(self, lower: Branch, whole: Branch) -> Bool {
+  @own_kw == whole.own_kw
+    and @kw == whole.kw - lower.kw
+    and @burden_times_kw == whole.burden_times_kw - lower.burden_times_kw
+}
+
 // Whether the load on `lower` has reached `upper`, once the feeders from `done` on have each been
 // added to their parents.
 spec fn is_gathered(network: Network, upper: Int, lower: Int, done: Int) -> Bool {
@@ -40,27 +112,45 @@ spec fn gathered_kw(network: Network, upper: Int, done: Int) -> Int {
   })
 }
 
-proof fn nothing_is_gathered_at_first(network: Network) {
+proof fn nothing_is_gathered_at_first(network: Network, burdens: [Int]) {
+  claim every upper in 0..network.feeders.size {
+    gathered_burden(network, burdens, upper, network.feeders.size)
+      == own_burden(network, burdens, upper, network.areas.size)
+  }
+
   claim every upper in 0..network.feeders.size {
     gathered_kw(network, upper, network.feeders.size) == own_kw(network.areas, upper)
   }
 }
 
-proof fn a_parent_gathers_its_child(network: Network, child: Int) {
+proof fn a_parent_gathers_its_child(network: Network, burdens: [Int], child: Int) {
   require 0 <= child < network.feeders.size
 
   claim every upper in 0..network.feeders.size {
-    gathered_kw(network, upper, child)
-      == gathered_kw(network, upper, child + 1)
-        + if network.feeders[child].parent == upper {
-          gathered_kw(network, child, child + 1)
-        } else {
-          0
-        }
-  } by {
-    prove every area in network.areas { is_gathered_once(network, upper, area.feeder, child) } by {
-      loads_are_gathered_once(network, upper, area.feeder, child)
+    added = if network.feeders[child].parent == upper {
+      gathered_kw(network, child, child + 1)
+    } else {
+      0
     }
+
+    gathered_kw(network, upper, child) == gathered_kw(network, upper, child + 1) + added
+  }
+
+  claim every upper in 0..network.feeders.size {
+    added = if network.feeders[child].parent == upper {
+      gathered_burden(network, burdens, child, child + 1)
+    } else {
+      0
+    }
+
+    gathered_burden(network, burdens, upper, child)
+      == gathered_burden(network, burdens, upper, child + 1) + added
+  }
+
+  prove every upper in 0..network.feeders.size {
+    every area in network.areas { is_gathered_once(network, upper, area.feeder, child) }
+  } by {
+    loads_are_gathered_once(network, upper, area.feeder, child)
   }
 }
 
@@ -82,9 +172,10 @@ proof fn loads_are_gathered_once(network: Network, upper: Int, lower: Int, child
   }
 }
 
-proof fn everything_is_gathered_at_last(network: Network) {
+proof fn everything_is_gathered_at_last(network: Network, burdens: [Int]) {
   claim every upper in 0..network.feeders.size {
     gathered_kw(network, upper, 0) == branch_kw(network, upper, [])
+      and gathered_burden(network, burdens, upper, 0) == branch_burden(network, burdens, upper, [])
   } by {
     prove every area in network.areas {
       is_gathered(network, upper, area.feeder, 0) == network.feeds(upper, area.feeder)
@@ -127,12 +218,24 @@ proof fn a_switch_saves_its_branch(network: Network, feeder: Size, opened: [Size
     == switched_kw(network, opened) + branch_kw(network, feeder, opened)
 }
 
-proof fn a_switch_shrinks_the_branches_above(network: Network, feeder: Size, opened: [Size]) {
+proof fn a_switch_shrinks_the_branches_above(
+  network: Network,
+  burdens: [Int],
+  feeder: Size,
+  opened: [Size],
+) {
   claim every upper in 0..network.feeders.size {
     if not network.feeds(feeder, upper) {
       branch_kw(network, upper, opened + [feeder])
-        == branch_kw(network, upper, opened)
-          - if network.feeds(upper, feeder) { branch_kw(network, feeder, opened) } else { 0 }
+          == branch_kw(network, upper, opened)
+            - if network.feeds(upper, feeder) { branch_kw(network, feeder, opened) } else { 0 }
+        and branch_burden(network, burdens, upper, opened + [feeder])
+          == branch_burden(network, burdens, upper, opened)
+            - if network.feeds(upper, feeder) {
+              branch_burden(network, burdens, feeder, opened)
+            } else {
+              0
+            }
     }
   } by {
     prove every area in network.areas {
