@@ -41,6 +41,8 @@
 - Also refused: an unknown field, a feeder or area that's unknown or named twice, a loop of feeders,
   metered households that draw more than their area's load, and a limit of 0 W. Names match exactly,
   and can't be blank or hold control characters.
+- In a period's lists, a name with a comma, a quote or a space at either end is printed in quotes, with
+  its own quotes doubled, so that it can't be read as other names.
 - A limit at or above a household's usual draw saves nothing, and isn't applied.
 - A feeder with no load of its own to shed is never opened. The feeders below it are opened instead.
 - Kilowatts, watts and households go up to a billion, and the evening's weight from 100 to 10,000

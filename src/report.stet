@@ -36,7 +36,14 @@ fn areas_with(supply: Supply, network: Network, shedding: Shedding) -> List<Text
 }
 
 fn names_line(label: Str, names: [Text]) -> Text {
-  if names.is_empty() { "" } else { "  {label} {names.join(", ")}\n" }
+  if names.is_empty() { "" } else { "  {label} {names.map(name => listed(name)).join(", ")}\n" }
+}
+
+// Without quotes, a feeder named "South, North" would read as an order to open South, which may
+// feed a hospital. So would one named "South ".
+fn listed(name: Str) -> Text {
+  is_clear = not name.has(',') and not name.has('"') and unicode.trim(name) == name
+  if is_clear { name } else { `"` + name.replace(`"`, `""`) + `"` }
 }
 
 fn shares_text(network: Network, ledgers: [Ledger]) -> Text {
