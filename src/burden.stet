@@ -191,6 +191,7 @@ pub fn Ledger.new(area: Area, evening: Evening, history: [Spell]) -> Ledger {
       any other in history { edge.minute <= other.span.end }
     }
 
+    // The edges up to any minute add up to the number of spells that cover it.
     invariant every minute: Minute {
       every cut: Cut {
         open_at(edges, cut, minute) == history[..done].count(other => other.covers(cut, minute))
@@ -205,13 +206,7 @@ pub fn Ledger.new(area: Area, evening: Evening, history: [Spell]) -> Ledger {
     edges.push(Edge { minute: spell.span.end, cut: spell.cut, change: -1 })
   }
 
-  spec unsorted = edges
   edges.sort_by(edge => edge.minute)
-  prove every minute: Minute {
-    every cut: Cut {
-      open_at(edges, cut, minute) == open_at(unsorted, cut, minute)
-    }
-  }
 
   prove every minute: Minute {
     every cut: Cut {
@@ -222,7 +217,6 @@ pub fn Ledger.new(area: Area, evening: Evening, history: [Spell]) -> Ledger {
   var start: Minute = 0, outages = 0, limits = 0
   for done, Edge { minute, cut, change } in edges {
     invariant start == if done == 0 { 0 } else { edges[done - 1].minute }
-    invariant ledger.evening == evening and ledger.parts_limited == parts_limited
     invariant ledger.end() <= start and -done <= outages <= done and -done <= limits <= done
     invariant outages == changes_to(edges[..done], :off)
       and limits == changes_to(edges[..done], :limited)
@@ -292,11 +286,9 @@ pub fn Ledger.since(self, start: Int) -> Int {
   claim 0 <= result <= @total
 
   first = @entries.partition_point(entry => entry.spell.span.end <= start)
-  prove every entry in @entries[..first] { entry.spell.span.end <= start }
   prove @entries[..first].sum(entry => spell_burden(@evening, @parts_limited, entry.spell, start))
     == 0
   Entry { spell, burden_before } = @entries.get(first) else return 0
-  prove every entry in @entries[first + 1..] { start < entry.spell.span.start }
   prove @entries[first + 1..].sum(
     entry => spell_burden(@evening, @parts_limited, entry.spell, start)
   ) == @entries[first + 1..].sum(entry => spell_burden(@evening, @parts_limited, entry.spell, 0))

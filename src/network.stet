@@ -63,14 +63,9 @@ pub fn Network.above(self, feeder: Size) -> List<Size> {
 
   var uppers = List<Size>(), at = feeder
   while @feeders[at].parent is some(parent) {
-    invariant at <= feeder and @feeds(at, feeder)
     invariant every upper in uppers { at <= upper < feeder and @feeds(upper, feeder) }
     invariant every upper in 0..feeder {
       if @feeds(upper, feeder) { uppers.has(upper) or (upper < at and @feeds(upper, at)) }
-    }
-
-    invariant every later in 0..uppers.size {
-      every nearer in 0..later { uppers[later] < uppers[nearer] }
     }
 
     proof feeding_is_transitive(self, parent, at, feeder)
@@ -90,11 +85,7 @@ pub fn Network.cut_off_by(self, opened: [Size]) -> List<Bool> {
   }
 
   var is_cut = List.filled(@feeders.size, false)
-  for done, feeder in opened {
-    invariant every lower, cut in is_cut { cut == opened[..done].has(lower) }
-
-    is_cut[feeder] = true
-  }
+  for feeder in opened { is_cut[feeder] = true }
 
   for at, feeder in @feeders {
     // The feeders still to come are marked only for their own switches.
@@ -138,6 +129,8 @@ pub fn Network.needed_by(self, kept: [Size]) -> List<Bool> {
 
   for at, feeder in reverse @feeders {
     invariant every lower in kept { is_needed[lower] }
+
+    // No feeder is marked without a reason.
     invariant every upper, needed in is_needed {
       if needed {
         any lower in kept { @feeds(upper, lower) }
@@ -158,14 +151,6 @@ pub fn Network.needed_by(self, kept: [Size]) -> List<Bool> {
 
       is_needed[parent] = true
     }
-  }
-
-  prove every upper in 0..is_needed.size {
-    every lower in kept {
-      if @feeds(upper, lower) { is_needed[upper] }
-    }
-  } by {
-    marks_reach_the_top(self, is_needed, upper, lower)
   }
 
   is_needed

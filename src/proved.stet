@@ -56,7 +56,6 @@ pub proof fn an_outage_in_the_history_earns_time_on(
     a_route_feeds_its_start(request, town.network, route)
     spec areas = town.network.areas
     spec names = areas.map(kept => kept.name)
-    prove keeps_history(request.history, town.history, names)
     prove any at, spells in town.history {
       outage.area == names[at] and any spell in spells { outage.describes(spell) }
     }

@@ -154,7 +154,6 @@ pub fn plan(town: Town) -> Rota {
     resting = resting_areas(town, back_on, span.start)
     shedding = shed(town.network, reduction_kw, burdens, resting)
 
-    prove limits_in_turn(town, sheddings, shedding, town.periods[done])
     spec before = ledgers
     record(edit ledgers, shedding, span)
     proof recording_keeps_up_to_date(town, sheddings, shedding, before, ledgers)
@@ -203,10 +202,6 @@ fn record(edit ledgers: [Ledger], shedding: Shedding, span: Span) {
   }
 
   for area, supply in shedding.supplies {
-    invariant every done in 0..area {
-      is_recorded((old ledgers)[done], ledgers[done], shedding.supplies[done], span)
-    }
-
     invariant every later in area..ledgers.size { ledgers[later] == (old ledgers)[later] }
 
     match supply {

@@ -39,26 +39,12 @@ pub fn choose_meters(network: Network, burdens: [Int], wanted_kw: Kilowatts) -> 
   var queue = List.filled_by(network.areas.size, area => area)
   prove queue == range_list(0, network.areas.size)
   queue.sort_by(area => (burdens[area], network.areas[area].meter_kw))
-  prove is_permutation(queue, range_list(0, network.areas.size))
-  prove every i in 0..queue.size {
-    every j in 0..i {
-      queue[j] != queue[i] and burdens[queue[j]] <= burdens[queue[i]]
-    }
-  }
-
-  prove queue.sum(area => network.areas[area].meter_kw) == network.areas.sum(area => area.meter_kw)
 
   var is_limited = List.filled(network.areas.size, false), spare_kw = -wanted_kw
   for done, area in queue {
-    invariant is_limited.size == network.areas.size
     invariant spare_kw + wanted_kw == limited_kw(network, is_limited)
     invariant spare_kw + wanted_kw == queue[..done].sum(other => network.areas[other].meter_kw)
     invariant every later in done..queue.size { not is_limited[queue[later]] }
-    invariant every at, each in network.areas {
-      if is_limited[at] {
-        each.meter_kw > 0 and lighter_meters_kw(network, burdens, burdens[at]) < wanted_kw
-      }
-    }
 
     if spare_kw >= 0 { break }
     proof lighter_areas_come_first(network, burdens, queue, done)
@@ -68,9 +54,7 @@ pub fn choose_meters(network: Network, burdens: [Int], wanted_kw: Kilowatts) -> 
 
   // The last area may have saved enough to let earlier ones off.
   for done, area in reverse queue {
-    invariant is_limited.size == network.areas.size
     invariant spare_kw + wanted_kw == limited_kw(network, is_limited)
-    invariant spare_kw + wanted_kw >= min(wanted_kw, network.areas.sum(each => each.meter_kw))
     invariant every at, each in network.areas {
       if is_limited[at] {
         each.meter_kw > 0 and lighter_meters_kw(network, burdens, burdens[at]) < wanted_kw
@@ -160,7 +144,6 @@ fn branches_of(network: Network, burdens: [Int]) -> List<Branch> {
 
   var branches = List.filled(network.feeders.size, Branch {})
   for at, area in network.areas {
-    invariant branches.size == network.feeders.size
     invariant every feeder, each in branches {
       each.own_kw == own_kw(network.areas[..at], feeder)
         and each.kw == each.own_kw
@@ -176,7 +159,6 @@ fn branches_of(network: Network, burdens: [Int]) -> List<Branch> {
 
   proof nothing_is_gathered_at_first(network, burdens)
   for at, feeder in reverse network.feeders {
-    invariant branches.size == network.feeders.size
     invariant every upper, branch in branches {
       branch.own_kw == own_kw(network.areas, upper)
         and branch.kw == gathered_kw(network, upper, at)
@@ -347,8 +329,6 @@ fn pick_lightest(
     prove every upper in above { not is_cut_off(network, upper, earlier + [next.feeder]) }
     prove every upper in above {
       own_kw(network.areas, upper) <= branch_kw(network, upper, earlier + [next.feeder])
-    } by {
-      a_branch_includes_its_own_load(network, upper, earlier + [next.feeder])
     }
 
     prove every upper in above { before[upper].own_kw <= before[upper].kw - branch.kw }
@@ -359,11 +339,9 @@ fn pick_lightest(
 
     picks.push(next)
     prove feeders_of(picks) == earlier + [next.feeder]
-    prove each_adds_its_branch(network, picks)
     is_picked[next.feeder] = true
     left_kw -= branch.kw
     for done, upper in above {
-      invariant branches.size == before.size
       invariant every waiting in queued { queue.items().has(waiting) }
       invariant every feeder in above[..done] {
         if branches[feeder].own_kw > 0 { is_queued(queue.items(), feeder, branches[feeder].kw) }

@@ -62,6 +62,5 @@ proof fn recording_keeps_up_to_date(
       spells_of(town, earlier, at),
       Spell { span, cut },
     )
-    cases shedding.supplies[at]
   }
 }

@@ -305,10 +305,6 @@ proof fn nothing_is_left(network: Network, is_barred: [Bool], opened: [Size]) {
   } by {
     none_is_lowest(network, is_barred, opened, area.feeder)
   }
-
-  prove every area in network.areas {
-    area.load_kw - area.meter_kw <= own_kw(network.areas, area.feeder)
-  }
 }
 
 proof fn none_is_lowest(network: Network, is_barred: [Bool], opened: [Size], feeder: Int) {
@@ -326,10 +322,5 @@ proof fn none_is_lowest(network: Network, is_barred: [Bool], opened: [Size], fee
       and not is_cut_off(network, area.feeder, opened)
   })
 
-  if found is some(below) {
-    none_is_lowest(network, is_barred, opened, below.feeder)
-    prove own_kw(network.areas, below.feeder) > 0
-  } else {
-    prove branch_kw(network, feeder, opened) <= own_kw(network.areas, feeder)
-  }
+  if found is some(below) { none_is_lowest(network, is_barred, opened, below.feeder) }
 }
