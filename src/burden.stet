@@ -69,6 +69,7 @@ pub type Ledger {
   claim every at, entry in @entries {
     every earlier in 0..at { @entries[earlier].spell.span.end <= entry.spell.span.start }
   }
+  // The running totals are never out of date, and can't overflow.
   claim every at, entry in @entries {
     entry.burden_before
       == @entries[..at].sum(earlier => spell_burden(@evening, @parts_limited, earlier.spell, 0))
@@ -91,9 +92,6 @@ spec fn spell_burden(evening: Evening, parts_limited: Parts, spell: Spell, start
 pub spec fn Ledger.end(self) -> Int {
   if @entries.last() is some(last) { last.spell.span.end } else { 0 }
 }
-
-// A spell's start, where `change` is 1, or its end, where it's -1.
-data Edge { minute: Minute, cut: Cut, change: Int }
 
 pub spec fn Ledger.spells(self) -> [Spell] { @entries.map(entry => entry.spell) }
 
@@ -141,37 +139,13 @@ pub spec fn Ledger.follows(self, earlier: Ledger, spell: Spell) -> Bool {
     and @spells() == earlier.spells() + [spell]
 }
 
-pub proof fn keeps_one_more(
-  earlier: Ledger,
-  later: Ledger,
-  area: Area,
-  evening: Evening,
-  spells: [Spell],
-  spell: Spell,
-) {
-  claim if earlier.is_of(area, evening, spells) and later.follows(earlier, spell) {
-    later.is_of(area, evening, spells + [spell])
-  }
-}
-
-pub proof fn counts_each_minute(
-  ledger: Ledger,
-  area: Area,
-  evening: Evening,
-  spells: [Spell],
-  start: Int,
-) {
-  require ledger.is_of(area, evening, spells)
-
-  claim ledger.sum_since(start) == burden_since(area, evening, spells, start)
-  claim ledger.total == ledger.sum_since(0)
-
-  spells_add_up_by_minute(area, evening, ledger.parts_limited, ledger.spells(), start)
-}
-
+// What `since` returns. The lemma counts_each_minute shows that it equals `burden_since`.
 pub spec fn Ledger.sum_since(self, start: Int) -> Int {
   @entries.sum(entry => spell_burden(@evening, @parts_limited, entry.spell, start))
 }
+
+// A spell's start, where `change` is 1, or its end, where it's -1.
+data Edge { minute: Minute, cut: Cut, change: Int }
 
 // The history may be in any order. A minute that it gives twice counts once, and as off if either
 // spell was an outage.
@@ -220,6 +194,8 @@ pub fn Ledger.new(area: Area, evening: Evening, history: [Spell]) -> Ledger {
     invariant ledger.end() <= start and -done <= outages <= done and -done <= limits <= done
     invariant outages == changes_to(edges[..done], :off)
       and limits == changes_to(edges[..done], :limited)
+
+    // The ledger agrees with the history up to `start`, and has nothing after it.
     invariant every earlier: Minute {
       cut_at(ledger.spells(), earlier)
         == if earlier < start { cut_at(history, earlier) } else { none }
@@ -286,6 +262,8 @@ pub fn Ledger.since(self, start: Int) -> Int {
   claim 0 <= result <= @total
 
   first = @entries.partition_point(entry => entry.spell.span.end <= start)
+
+  // The spells before `first` count for nothing, and those after it count in full.
   prove @entries[..first].sum(entry => spell_burden(@evening, @parts_limited, entry.spell, start))
     == 0
   Entry { spell, burden_before } = @entries.get(first) else return 0
@@ -312,6 +290,8 @@ pub type Percent = Decimal(2)
 pub fn shares(ledgers: [Ledger]) -> List<Percent> {
   spec all = ledgers.sum(ledger => ledger.total)
   claim result.size == ledgers.size
+
+  // Each share is to the nearest 0.01%.
   claim every at, share in result {
     if all == 0 {
       share == Percent.units(0)

@@ -1,9 +1,7 @@
 // The harms that must never happen, from the town's request right through to its rota. They're in
 // the town's own names, so they don't depend on what position anything was given.
 import ./network { Network }
-import ./request {
-  AreaRow, HistoryRow, Request, SiteRow, is_fed_from, keeps_feeders, keeps_history,
-}
+import ./request { AreaRow, HistoryRow, Request, SiteRow, is_fed_from, keeps_feeders }
 import ./rota
 import ./shedding { Shedding }
 

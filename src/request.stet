@@ -277,6 +277,7 @@ fn feeders_from_the_top(rows: [FeederRow]) -> List<Feeder> {
   sorted = rows.sorted_by(row => row.name[..])
   prove rows_differ(sorted)
   for done, row in sorted {
+    // The rows' names differ, so no name is put in a list twice.
     invariant feeders_differ(feeders)
     invariant every feeder in feeders {
       any earlier in sorted[..done] { earlier.name == feeder.name }
@@ -289,6 +290,8 @@ fn feeders_from_the_top(rows: [FeederRow]) -> List<Feeder> {
     }
 
     invariant every _, names in children { names_differ(names) }
+
+    // Each name is put where its row says.
     invariant every listed in rows { children.has(listed.name) }
     invariant every upper, names in children {
       every name in names { is_fed_from(rows, name, upper) }
@@ -310,6 +313,8 @@ fn feeders_from_the_top(rows: [FeederRow]) -> List<Feeder> {
   while parent < feeders.size {
     decreases children.size
     invariant parent <= feeders.size
+
+    // A feeder leaves `children` when its own are listed, so none is reached twice.
     invariant every at in parent..feeders.size { children.has(feeders[at].name) }
     invariant every _, below in children { names_differ(below) }
     invariant every feeder in feeders {
@@ -321,6 +326,8 @@ fn feeders_from_the_top(rows: [FeederRow]) -> List<Feeder> {
     }
 
     invariant every feeder in feeders { is_as_listed(rows, feeders, feeder) }
+
+    // No feeder is lost: one that's never reached is still in `children` at the end.
     invariant every row in rows {
       children.has(row.name) or any feeder in feeders { feeder.name == row.name }
     }

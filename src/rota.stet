@@ -69,6 +69,7 @@ pub spec fn burdens_since(town: Town, earlier: [Shedding], start: Int) -> [Int] 
   })
 }
 
+// The meters are taken in order of each area's burden in the recent days before the period.
 pub spec fn limits_in_turn(
   town: Town,
   earlier: [Shedding],

@@ -166,6 +166,7 @@ pub fn shed(
     turns.lighter_meters_kw(network, burdens, burden) <= network.areas.sum(area => area.meter_kw)
   }
 
+  // Only feeders that aren't barred are cut off, so to save all that they could takes them all.
   prove every area in network.areas {
     if turns.is_cut_off(network, area.feeder, opened) { not is_barred[area.feeder] }
   }

@@ -61,6 +61,7 @@ pub fn choose_meters(network: Network, burdens: [Int], wanted_kw: Kilowatts) -> 
       }
     }
 
+    // What's spare only shrinks, so an area that was needed stays needed.
     invariant every kept in queue[done..] {
       if is_limited[kept] { network.areas[kept].meter_kw > spare_kw }
     }
@@ -212,6 +213,8 @@ pub fn choose_switches(
     invariant none_is_above_another(network, opened)
     invariant every feeder in opened { below_kw(network, feeder) < wanted_kw }
     invariant spare_kw + wanted_kw >= min(wanted_kw, allowed_kw(network, is_barred))
+
+    // What's spare counts the picks that aren't settled yet as open.
     invariant spare_kw + wanted_kw == switched_kw(network, feeders_of(picks[..done]) + opened)
 
     spec earlier = feeders_of(picks[..done])

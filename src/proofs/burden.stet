@@ -125,3 +125,31 @@ proof fn spells_add_up_by_minute(
       == burden_since(area, evening, earlier, start) + burden_since(area, evening, [last], start)
   }
 }
+
+pub proof fn keeps_one_more(
+  earlier: Ledger,
+  later: Ledger,
+  area: Area,
+  evening: Evening,
+  spells: [Spell],
+  spell: Spell,
+) {
+  claim if earlier.is_of(area, evening, spells) and later.follows(earlier, spell) {
+    later.is_of(area, evening, spells + [spell])
+  }
+}
+
+pub proof fn counts_each_minute(
+  ledger: Ledger,
+  area: Area,
+  evening: Evening,
+  spells: [Spell],
+  start: Int,
+) {
+  require ledger.is_of(area, evening, spells)
+
+  claim ledger.sum_since(start) == burden_since(area, evening, spells, start)
+  claim ledger.total == ledger.sum_since(0)
+
+  spells_add_up_by_minute(area, evening, ledger.parts_limited, ledger.spells(), start)
+}

@@ -69,6 +69,8 @@ spec fn weighted(network: Network, burdens: [Int], at: Int) -> Int {
 
   area = network.areas.get(at) else return 0
   burden = burdens.get(at) else return 0
+
+  // The code's burdens always fit in 64 bits, but a spec's list could hold any numbers.
   if -(1 << 63) <= burden < 1 << 63 { burden * (area.load_kw - area.meter_kw) } else { 0 }
 }
 
