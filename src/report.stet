@@ -35,15 +35,19 @@ fn areas_with(supply: Supply, network: Network, shedding: Shedding) -> List<Text
   names
 }
 
-fn names_line(label: Str, names: [Text]) -> Text {
-  if names.is_empty() { "" } else { "  {label} {names.map(name => listed(name)).join(", ")}\n" }
+fn names_line(label: Str, take names: List<Text>) -> Text {
+  if names.is_empty() { return "" }
+  for edit name in names {
+    if needs_quotes(name) { name = `"` + name.replace(`"`, `""`) + `"` }
+  }
+
+  "  {label} {names.join(", ")}\n"
 }
 
 // Without quotes, a feeder named "South, North" would read as an order to open South, which may
 // feed a hospital. So would one named "South ".
-fn listed(name: Str) -> Text {
-  is_clear = not name.has(',') and not name.has('"') and unicode.trim(name) == name
-  if is_clear { name } else { `"` + name.replace(`"`, `""`) + `"` }
+fn needs_quotes(name: Str) -> Bool {
+  name.bytes.any(byte => byte is ',' | '"') or unicode.trim(name).size != name.size
 }
 
 fn shares_text(network: Network, ledgers: [Ledger]) -> Text {
