@@ -34,10 +34,17 @@ fn drawn_evening(edit rng: random.Rng) -> Evening {
   Evening { start_hour, end_hour: start_hour + 1 + rng.below(24 - start_hour), percent }
 }
 
-// A small town, with its lists in no order. It has few different numbers, so that there are many
-// ties, and for the same reason half of the towns keep to whole hours.
+// Half of these are a whole number of steps, which the gap between two outages often equals. The
+// rest are a minute more.
+fn drawn_min_on(edit rng: random.Rng, step: Int) -> Int {
+  drawn_minutes(edit rng, step, 420) + rng.below(2)
+}
+
+// A small town, with its lists in no order. Ties are wanted, so it has few different numbers, and
+// half of the towns keep to whole hours. In a third, the areas start out alike, so names decide.
 fn drawn_request(edit rng: random.Rng) -> Request {
   step = [60, 60, 15, 1][rng.below(4)]
+  is_even = rng.below(3) == 0
   feeder_names = drawn_names(edit rng)
   area_names = drawn_names(edit rng)
   var feeders = List<FeederRow>(), areas = List<AreaRow>(), protected_sites = List<SiteRow>()
@@ -52,8 +59,8 @@ fn drawn_request(edit rng: random.Rng) -> Request {
       protected_sites.push(SiteRow { name: "Clinic", feeder: name })
     }
 
-    for _ in 0..rng.below(3) {
-      load_kw = rng.below(5) * 10
+    for _ in 0..if is_even { 1 } else { rng.below(3) } {
+      load_kw = if is_even { 10 } else { rng.below(5) * 10 }
       limit_watts = [400, 400, 400, 1, 1000, 1200][rng.below(6)]
       meters = Meters { households: rng.below(load_kw + 1), usual_watts: 1000, limit_watts }
       areas.push(AreaRow {
@@ -61,7 +68,7 @@ fn drawn_request(edit rng: random.Rng) -> Request {
         feeder: name,
         load_kw,
         meters: if rng.below(3) == 0 { meters } else { none },
-        min_on_minutes: if rng.below(4) == 0 { rng.below(400) } else { none },
+        min_on_minutes: if rng.below(4) == 0 { drawn_min_on(edit rng, step) } else { none },
       })
     }
   }
@@ -69,7 +76,7 @@ fn drawn_request(edit rng: random.Rng) -> Request {
   // Half of the history is in its last hours, where it overlaps and leaves areas owed time on.
   var history = List<HistoryRow>(), now = 4 * day + drawn_minutes(edit rng, step, day)
   for area in areas {
-    for _ in 0..rng.below(4) {
+    for _ in 0..if is_even { 0 } else { rng.below(4) } {
       end = now - drawn_minutes(edit rng, step, if rng.below(2) == 0 { 480 } else { 3 * day })
       history.push(HistoryRow {
         area: area.name,
@@ -93,7 +100,7 @@ fn drawn_request(edit rng: random.Rng) -> Request {
   }
 
   var town = Request {
-    min_on_minutes: drawn_minutes(edit rng, step, 240),
+    min_on_minutes: drawn_min_on(edit rng, step),
     recent_days: [1, 1, 2, 3, 30][rng.below(5)],
     evening: drawn_evening(edit rng),
     feeders,
