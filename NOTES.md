@@ -18,6 +18,9 @@
 6. **What are "recent" and "evening"?** The town may set both. The defaults are 30 days, and 17:00 to
    21:00 counted twice.
 7. **Do loads vary through the day?** Taken as no: an area has one load for the whole rota.
+8. **Is a switch "needed" if a lower one would do in its place?** Taken as yes, so long as closing it
+   would miss the order. A trunk is weighed against its branches only when it's picked. So if a later
+   pick overshoots, the trunk's own areas can stay off where opening just its branches would now do.
 
 ## Rules that must always hold
 1. A protected site never loses power: no switch above it is opened.

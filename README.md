@@ -69,20 +69,44 @@ A `Request` can be built in code too. `to_town` fails with a `request.Problem`, 
 and `report.text` writes what the command prints. Only src/main.stet does any input or output.
 
 ## What's proved, and what's tested
-**Proved** of every rota that `rota.plan` returns:
+The proofs begin at a `Request` and end at a `Rota` and its shares. Reading the file and printing are
+outside them. They take Stet's standard library on trust, and suppose that memory doesn't run out.
+
+**Proved** of every request that `to_town` accepts:
+- The town has just the feeders, protected sites, areas, history and periods that were given. Each
+  feeder keeps its parent, each site and area its feeder, each area its load and minimum time on, and
+  each entry of the history its area and times. Meters' savings are rounded down.
+- Following the town's own names, no switch is opened between a protected site and the grid, or between
+  an area and the grid before it has had its minimum time on (src/proved.stet).
+
+**Proved** of `rota.plan`, for every town:
+- It returns a rota. It never panics or runs forever.
 - No switch is opened above a protected site.
 - An area is listed as off exactly when a switch above it is open.
 - The kilowatts saved count each area once: its load if it's off, or what its meters save if it's
   limited. The shortfall is exactly what that leaves of the order.
+- A period is short only if every meter is limiting, and any area with more to give is on a feeder that
+  also feeds a protected site or an area that's owed time on.
 - No area goes off before it has had its minimum time on, after any outage in the history or the rota.
 - No switch is opened if meters alone would do, or while an area that's on has meters left to use.
+- No open switch is above another, and closing any one again would miss the order or add to the
+  shortfall. None is opened if the meters and the feeders below it could meet the whole order.
+- An area is limited only if its meters save something. If no switch is opened, the order would be
+  missed without it. An order of 0 kW leaves everyone on.
+- No area is limited if the meters of those with lighter recent burdens could meet the order.
+- An area's burden counts each minute of its history and the rota once, with evenings weighted and
+  limits credited in part.
 
-It's also proved that meters' savings are rounded down, and that a minute gets the evening's weight
-exactly when it's in the evening.
+It's also proved that `burden.shares` gives each area's part of the whole burden to the nearest 0.01%.
 
-**Checked on every call:** a period is short only if nothing more may be shed in it. If that check
-failed, the program would stop without printing a rota.
+**Checked at run time:** whenever a `Town` is built, that its positions exist, and that its periods are
+in order and come after its history. `to_town` refuses a request that would fail this, which is only
+tested.
 
-**Only tested:** adding up burdens and shares, whose turn it is, and that every open switch is needed,
-mostly against a slow model on generated towns. So are reading the town's file and printing the rota,
-for which test/city.py checks a large printed rota against its input.
+**Only tested:**
+- Which feeders' turn it is, how ties are broken, and which meters are let off. The proofs would allow
+  any set of switches that keeps the rules above, however unfair. src/model.tests compares whole rotas
+  and their printed shares with a slow model, on generated towns.
+- That a sound request is accepted, and that each refusal gives the right reason.
+- Reading the JSON and its times, and printing, including the Off and Limited columns. test/city.py
+  checks a large printed rota and its shares against the input.

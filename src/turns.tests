@@ -44,3 +44,7 @@ test "an open trunk stands in for the switches below it" {
 test "a trunk is judged by the areas that are still on" {
   expect switches([(none, 1, 0), (0, 99, 0), (none, 1, 0)], [1000, 0, 500], 100) == [1, 2]
 }
+
+test "a trunk that was picked stays open, even if its branch would do after a later pick" {
+  expect switches([(none, 10, 0), (0, 10, 0), (none, 25, 0)], [0, 1, 2], 35) == [0, 2]
+}
