@@ -45,6 +45,7 @@ test "a trunk is judged by the areas that are still on" {
   expect switches([(none, 1, 0), (0, 99, 0), (none, 1, 0)], [1000, 0, 500], 100) == [1, 2]
 }
 
-test "a trunk that was picked stays open, even if its branch would do after a later pick" {
-  expect switches([(none, 10, 0), (0, 10, 0), (none, 25, 0)], [0, 1, 2], 35) == [0, 2]
+test "a trunk's own area is let off if its branch would do after a later pick" {
+  expect switches([(none, 5000, 0), (0, 100, 0), (none, 6000, 0)], [0, 2, 3], 6100) == [1, 2]
+  expect switches([(none, 10, 0), (0, 10, 0), (none, 25, 0)], [0, 1, 2], 35) == [1, 2]
 }
