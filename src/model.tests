@@ -114,6 +114,19 @@ fn drawn_request(edit rng: random.Rng) -> Request {
   town
 }
 
+// A town where every trunk may be opened, and where uneven loads often overshoot an order by far.
+fn drawn_uneven_request(edit rng: random.Rng) -> Request {
+  var town = Request { ..drawn_request(edit rng), min_on_minutes: 0, protected_sites: [] }
+  for edit area in town.areas {
+    area.load_kw += rng.below([10, 100, 300][rng.below(3)])
+    area.min_on_minutes = none
+  }
+
+  load_kw = town.areas.sum(area => area.load_kw)
+  for edit period in town.periods { period.reduction_kw = rng.below(1 + load_kw) }
+  town
+}
+
 fn shuffle_lists(edit rng: random.Rng, edit town: Request) {
   rng.shuffle(edit town.feeders)
   rng.shuffle(edit town.areas)
@@ -247,7 +260,8 @@ fn share_line(town: Request, area: AreaRow, whole_burden: Int) -> Text {
 
 test "a rota matches the model" (seed: u32) {
   var rng = random.new(seed)
-  var model = drawn_request(edit rng)
+  is_uneven = each(false, true)
+  var model = if is_uneven { drawn_uneven_request(edit rng) } else { drawn_request(edit rng) }
   town = model.to_town()
   planned = rota.plan(town)
   areas = model.areas.sorted_by(area => area.name[..])
@@ -292,6 +306,27 @@ test "a rota matches the model" (seed: u32) {
   printed = report.text(town, planned)
   expect printed.lines().last_items(areas.size).map(line => line.words().list().join(" "))
     == areas.map(area => share_line(model, area, burdens.sum()))
+}
+
+// This knows nothing of how turns are chosen. It tries every set of the feeders that are cut off.
+test "no other switches would meet the order with just some of the same areas off" (seed: u32) {
+  var rng = random.new(seed)
+  request = drawn_uneven_request(edit rng)
+  town = request.to_town()
+  for at, shedding in rota.plan(town).sheddings {
+    opened = shedding.opened.map(feeder => town.network.feeders[feeder].name)
+    var choices: List<List<Text>> = [[]]
+    for FeederRow { name, .. } in request.feeders {
+      if path_to(request, name).any(upper => opened.has(upper)) {
+        choices += choices.map(others => others + [name])
+      }
+    }
+
+    planned_kw = saved_kw(request, opened)
+    for others in choices {
+      expect not (town.periods[at].reduction_kw <= saved_kw(request, others) < planned_kw)
+    }
+  }
 }
 
 test "the order of the town's lists doesn't change the rota" (seed: u32) {

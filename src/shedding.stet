@@ -79,11 +79,11 @@ pub spec fn Shedding.limits_lightest_first(
   }
 }
 
-// No open switch is above another. Closing any one again, with the meters below it limiting
-// instead, would miss the order or add to the shortfall.
+// No open switch is above another. Closing any one again would miss the order or add to the
+// shortfall, even with its areas' meters limiting and every feeder below it opened in its place.
 pub spec fn Shedding.needs_each_switch(self, network: Network, reduction_kw: Int) -> Bool {
   turns.none_is_above_another(network, @opened) and every feeder in @opened {
-    lost_kw = network.areas.sum(area => if network.feeds(feeder, area.feeder) {
+    lost_kw = network.areas.sum(area => if area.feeder == feeder {
       area.load_kw - area.meter_kw
     } else {
       0

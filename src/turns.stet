@@ -94,6 +94,13 @@ pub spec fn below_kw(network: Network, feeder: Int) -> Int {
   })
 }
 
+// What switching off the areas on the feeder itself would save on top of their meters.
+pub spec fn own_kw(areas: [Area], feeder: Int) -> Int {
+  claim result >= 0
+
+  areas.sum(area => if area.feeder == feeder { area.load_kw - area.meter_kw } else { 0 })
+}
+
 // What these switches save on top of the meters.
 pub spec fn switched_kw(network: Network, opened: [Size]) -> Int {
   network.areas.sum(area => if is_cut_off(network, area.feeder, opened) {
@@ -190,9 +197,9 @@ pub fn choose_switches(
   claim none_is_above_another(network, result)
   claim switched_kw(network, result) >= min(wanted_kw, allowed_kw(network, is_barred))
 
-  // Each switch saves something, and too little would be saved without it.
+  // Each switch has load of its own, and too little would be saved without that.
   claim every feeder in result {
-    branch_kw(network, feeder, []) > max(switched_kw(network, result) - wanted_kw, 0)
+    own_kw(network.areas, feeder) > max(switched_kw(network, result) - wanted_kw, 0)
   }
 
   // A trunk isn't opened if the feeders below it would do.

@@ -11,13 +11,6 @@ proof fn lighter_areas_come_first(network: Network, burdens: [Int], queue: [Int]
     <= queue[..at].sum(area => network.areas[area].meter_kw)
 }
 
-// What switching off the areas on the feeder itself would save on top of their meters.
-spec fn own_kw(areas: [Area], feeder: Int) -> Int {
-  claim result >= 0
-
-  areas.sum(area => if area.feeder == feeder { area.load_kw - area.meter_kw } else { 0 })
-}
-
 // The next three are own_kw, gathered_kw and branch_kw, with each kilowatt times its area's burden.
 spec fn own_burden(network: Network, burdens: [Int], feeder: Int, areas_done: Int) -> Int {
   weighted_total(network, burdens, areas_done, lower => lower == feeder)
