@@ -18,9 +18,6 @@
 6. **What are "recent" and "evening"?** The town may set both. The defaults are 30 days, and 17:00 to
    21:00 counted twice.
 7. **Do loads vary through the day?** Taken as no: an area has one load for the whole rota.
-8. **Is a switch "needed" if a lower one would do in its place?** Taken as yes, so long as closing it
-   would miss the order. A trunk is weighed against its branches only when it's picked. So if a later
-   pick overshoots, the trunk's own areas can stay off where opening just its branches would now do.
 
 ## Rules that must always hold
 1. A protected site never loses power: no switch above it is opened.
@@ -28,13 +25,15 @@
 3. Each period meets its reduction in whole kilowatts, or says exactly how far short it is, and it's
    short only if nothing more may be shed in that period.
 4. Every area gets its minimum time on between outages, including after those in its history.
-5. Nobody is switched off while meters could still save more, or by a switch that isn't needed.
+5. Nobody is switched off while meters could still save more, or by a switch that isn't needed. One
+   isn't needed if the feeders below it would do in its place.
 6. Turns go to those who have had the least lately, and an evening outage counts for more.
 
 ## Other rules
 - Time under a limit counts as time on. Households on a protected site's feeder can be limited.
 - A tie goes to the smaller saving. Then feeders go by their level in the tree and the names on the way
-  down to them, and meters by their area's name. The order of the town's lists never matters.
+  down to them, and meters by their area's name. Letting off breaks ties the other way round. The order
+  of the town's lists never matters.
 - "Recent" is counted back from the start of each period, and takes in the rota's earlier periods. An
   outage that began before then counts for its later part.
 - A minute that the history gives twice counts once, and as off if either entry is an outage.

@@ -51,6 +51,8 @@ meters take a quarter off the load, it counts as a quarter of an outage. In each
    add. It's passed over if it feeds a protected site or an area that's owed time on, or if the
    feeders below it could meet the rest of the order without it.
 3. If the last pick saves more than was needed, earlier picks are let off, latest first.
+4. If there's still enough to spare, a trunk's own areas are let off and its branches are opened
+   instead, heaviest burden first.
 
 An area's **share** is its part of the town's whole burden, over all the history and this rota.
 
@@ -89,8 +91,8 @@ outside them. They take Stet's standard library on trust, and suppose that memor
   also feeds a protected site or an area that's owed time on.
 - No area goes off before it has had its minimum time on, after any outage in the history or the rota.
 - No switch is opened if meters alone would do, or while an area that's on has meters left to use.
-- No open switch is above another, and closing any one again would miss the order or add to the
-  shortfall. None is opened if the meters and the feeders below it could meet the whole order.
+- No open switch is above another, and each is needed: closing it would miss the order or add to the
+  shortfall, even if every feeder below it were opened instead.
 - An area is limited only if its meters save something. If no switch is opened, the order would be
   missed without it. An order of 0 kW leaves everyone on.
 - No area is limited if the meters of those with lighter recent burdens could meet the order.

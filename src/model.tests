@@ -207,20 +207,36 @@ fn meters_to_limit(town: Request, burdens: Map<Name, Int>, reduction_kw: Int) ->
   picks.map(area => area.name)
 }
 
+fn children_of(town: Request, feeder: Str) -> List<Text> {
+  town.feeders.filter(row => row.fed_from == feeder).map(row => row.name)
+}
+
+// A mean burden, a saving, a depth and a path. The lowest is first to go off, and last to come
+// back.
+type Rank = (Int, Int, Int, List<Text>)
+
+fn rank(town: Request, burdens: Map<Name, Int>, feeder: Str, areas: [AreaRow]) -> Rank {
+  kw = areas.sum(area => area.load_kw - meter_kw(area))
+  weighted = areas.sum(area => burdens[area.name] * (area.load_kw - meter_kw(area)))
+  path = path_to(town, feeder)
+  (if kw == 0 { Int.max_value() } else { weighted / kw }, kw, path.size, path)
+}
+
+fn with_branches_instead(town: Request, opened: [Text], trunk: Str) -> List<Text> {
+  opened.filter(other => other != trunk) + children_of(town, trunk)
+}
+
 fn switches_to_open(town: Request, burdens: Map<Name, Int>, period: PeriodRow) -> List<Text> {
   var picks = List<Text>()
   while saved_kw(town, picks) < period.reduction_kw {
-    var choices = List<(Int, Int, Int, List<Text>)>()
+    var choices = List<Rank>()
     for FeederRow { name, .. } in town.feeders {
-      children = town.feeders.filter(row => row.fed_from == name).map(row => row.name)
-      with_children = saved_kw(town, picks + children)
+      with_children = saved_kw(town, picks + children_of(town, name))
       if not may_open(town, name, period.start) or with_children >= period.reduction_kw { continue }
       if saved_kw(town, picks + [name]) == with_children { continue }
 
       hit = town.areas.filter(area => is_off(town, area, [name]) and not is_off(town, area, picks))
-      kw = hit.sum(area => area.load_kw - meter_kw(area))
-      mean = hit.sum(area => burdens[area.name] * (area.load_kw - meter_kw(area))) / kw
-      choices.push((mean, kw, path_to(town, name).size, path_to(town, name)))
+      choices.push(rank(town, burdens, name, hit))
     }
 
     (_, _, depth, path) = choices.min() else break
@@ -233,7 +249,15 @@ fn switches_to_open(town: Request, burdens: Map<Name, Int>, period: PeriodRow) -
     if saved_kw(town, others) >= min(period.reduction_kw, saved_kw(town, picks)) { picks = others }
   }
 
-  picks.sorted()
+  needed_kw = min(period.reduction_kw, saved_kw(town, picks))
+  loop {
+    trunks =
+      picks.filter(name => saved_kw(town, with_branches_instead(town, picks, name)) >= needed_kw)
+    trunk = trunks.max_by(
+      name => rank(town, burdens, name, town.areas.filter(area => area.feeder == name))
+    ) else return picks.sorted()
+    picks = with_branches_instead(town, picks, trunk)
+  }
 }
 
 fn two_digits(number: Int) -> Text { number.zero_pad(2) }

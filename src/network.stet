@@ -49,6 +49,15 @@ pub spec fn Network.marks_all_above(self, marks: [Bool]) -> Bool {
   }
 }
 
+// Whether every feeder below a marked one is marked too.
+pub spec fn Network.marks_all_below(self, marks: [Bool]) -> Bool {
+  every lower in 0..marks.size {
+    every upper in 0..lower {
+      if marks[upper] and @feeds(upper, lower) { marks[lower] }
+    }
+  }
+}
+
 // The feeders between this one and the national grid, nearest first.
 pub fn Network.above(self, feeder: Size) -> List<Size> {
   require feeder < @feeders.size
@@ -84,6 +93,18 @@ pub fn Network.cut_off_by(self, opened: [Size]) -> List<Bool> {
     is_cut == any upper in opened { @feeds(upper, lower) }
   }
 
+  claim @marks_all_below(result) by {
+    prove every upper in opened {
+      every middle in 0..result.size {
+        every lower in 0..result.size {
+          if @feeds(upper, middle) and @feeds(middle, lower) { @feeds(upper, lower) }
+        }
+      }
+    } by {
+      feeding_is_transitive(self, upper, middle, lower)
+    }
+  }
+
   var is_cut = List.filled(@feeders.size, false)
   for feeder in opened { is_cut[feeder] = true }
 
@@ -100,6 +121,39 @@ pub fn Network.cut_off_by(self, opened: [Size]) -> List<Bool> {
   }
 
   is_cut
+}
+
+// The opposite of `cut_off_by`: the fewest switches that cut off just the feeders in `is_cut`.
+pub fn Network.switches_for(self, is_cut: [Bool]) -> List<Size> {
+  require is_cut.size == @feeders.size
+  proved require @marks_all_below(is_cut)
+  claim every feeder in result { feeder < is_cut.size and is_cut[feeder] }
+  claim every lower, marked in is_cut {
+    marked == any upper in result { @feeds(upper, lower) }
+  }
+
+  claim every feeder in result {
+    every upper in 0..feeder { not (is_cut[upper] and @feeds(upper, feeder)) }
+  }
+
+  claim every at in 0..result.size {
+    every earlier in 0..at { result[earlier] < result[at] }
+  }
+
+  var opened = List<Size>()
+  for at, feeder in @feeders {
+    invariant every upper in opened { upper < at and is_cut[upper] }
+    invariant every lower in 0..at {
+      if is_cut[lower] {
+        any upper in opened { @feeds(upper, lower) }
+      }
+    }
+
+    is_cut_above = feeder.parent is some(parent) and is_cut[parent]
+    if is_cut[at] and not is_cut_above { opened.push(at) }
+  }
+
+  opened
 }
 
 // Says for each feeder whether its switch has to stay closed for all of `kept` to have power.

@@ -146,9 +146,15 @@ fn Branch.candidate(self, feeder: Size) -> Candidate {
   Candidate { mean_burden: @burden_times_kw / @kw, kw: @kw, feeder }
 }
 
-fn branches_of(network: Network, burdens: [Int]) -> List<Branch> {
+// Each feeder's branch, as if there were nothing below it.
+fn own_loads(network: Network, burdens: [Int]) -> List<Branch> {
   require burdens.size == network.areas.size
-  claim are_current(network, burdens, result, [])
+  claim result.size == network.feeders.size
+  claim every feeder, each in result {
+    each.own_kw == own_kw(network.areas, feeder)
+      and each.kw == each.own_kw
+      and each.burden_times_kw == own_burden(network, burdens, feeder, network.areas.size)
+  }
 
   var branches = List.filled(network.feeders.size, Branch {})
   for at, area in network.areas {
@@ -165,6 +171,14 @@ fn branches_of(network: Network, burdens: [Int]) -> List<Branch> {
     branch.burden_times_kw += i128(burdens[at]) * kw
   }
 
+  branches
+}
+
+fn branches_of(network: Network, burdens: [Int]) -> List<Branch> {
+  require burdens.size == network.areas.size
+  claim are_current(network, burdens, result, [])
+
+  var branches = own_loads(network, burdens)
   proof nothing_is_gathered_at_first(network, burdens)
   for at, feeder in reverse network.feeders {
     invariant every upper, branch in branches {
@@ -203,7 +217,9 @@ pub fn choose_switches(
   }
 
   // A trunk isn't opened if the feeders below it would do.
-  claim every feeder in result { below_kw(network, feeder) < wanted_kw }
+  claim every feeder in result { below_kw(network, feeder) < wanted_kw } by {
+    prove below_kw(network, feeder) + own_kw(network.areas, feeder) <= switched_kw(network, result)
+  }
 
   picks = pick_lightest(network, burdens, is_barred, wanted_kw)
 
@@ -216,9 +232,6 @@ pub fn choose_switches(
     invariant every feeder, marked in is_open { marked == opened.has(feeder) }
     invariant every feeder in opened { feeder < is_barred.size and not is_barred[feeder] }
     invariant every feeder in opened { not is_cut_off(network, feeder, feeders_of(picks[..done])) }
-    invariant every feeder in opened { branch_kw(network, feeder, []) > max(spare_kw, 0) }
-    invariant none_is_above_another(network, opened)
-    invariant every feeder in opened { below_kw(network, feeder) < wanted_kw }
     invariant spare_kw + wanted_kw >= min(wanted_kw, allowed_kw(network, is_barred))
 
     // What's spare counts the picks that aren't settled yet as open.
@@ -233,7 +246,6 @@ pub fn choose_switches(
     }
 
     proof a_pick_adds_its_branch_unless_it_is_cut_off(network, pick.feeder, earlier, opened)
-    prove branch_kw(network, pick.feeder, earlier) <= branch_kw(network, pick.feeder, [])
     prove switched_kw(network, earlier + [pick.feeder] + opened)
       == switched_kw(network, earlier + (opened + [pick.feeder]))
 
@@ -248,8 +260,48 @@ pub fn choose_switches(
   }
 
   prove switched_kw(network, opened) == spare_kw + wanted_kw
-  prove switched_kw(network, opened.sorted()) == switched_kw(network, opened)
-  opened.sorted()
+  let_off_trunks(network, burdens, opened, max(spare_kw, 0))
+}
+
+// Gives up to `spare_kw` back to the areas on open trunks, by opening their branches instead. The
+// trunk whose own areas have the heaviest burden goes first.
+fn let_off_trunks(network: Network, burdens: [Int], opened: [Size], spare_kw: Int) -> List<Size> {
+  require burdens.size == network.areas.size and spare_kw >= 0
+  require every feeder in opened { feeder < network.feeders.size }
+
+  spec least_kw = switched_kw(network, opened) - spare_kw
+  claim switched_kw(network, result) >= least_kw
+  claim none_is_above_another(network, result)
+  claim every feeder in result {
+    feeder < network.feeders.size and is_cut_off(network, feeder, opened)
+  }
+
+  claim every feeder in result {
+    own_kw(network.areas, feeder) > switched_kw(network, result) - least_kw
+  }
+
+  loads = own_loads(network, burdens)
+  var is_cut = network.cut_off_by(opened), left_kw = spare_kw
+  loop {
+    decreases is_cut.count(marked => marked)
+    invariant is_cut.size == network.feeders.size and network.marks_all_below(is_cut)
+    invariant every feeder, marked in is_cut {
+      if marked { is_cut_off(network, feeder, opened) }
+    }
+
+    invariant 0 <= left_kw == cut_kw(network, is_cut) - least_kw
+
+    switches = network.switches_for(is_cut)
+    prove switched_kw(network, switches) == cut_kw(network, is_cut)
+    unneeded = switches.filter(feeder => loads[feeder].kw <= left_kw)
+
+    // A feeder with no load costs nothing to let off, and that lets those below it be weighed too.
+    next = unneeded.first_where(feeder => loads[feeder].kw == 0)
+      else unneeded.max_by(feeder => loads[feeder].candidate(feeder))
+      else return switches
+    is_cut[next] = false
+    left_kw -= loads[next].kw
+  }
 }
 
 // Picks the feeder with the lightest mean burden, again and again, until the picks save enough.

@@ -49,3 +49,22 @@ test "a trunk's own area is let off if its branch would do after a later pick" {
   expect switches([(none, 5000, 0), (0, 100, 0), (none, 6000, 0)], [0, 2, 3], 6100) == [1, 2]
   expect switches([(none, 10, 0), (0, 10, 0), (none, 25, 0)], [0, 1, 2], 35) == [1, 2]
 }
+
+test "of two trunks that can't both be let off, the one with the heavier burden is" {
+  rows: List<(Size?, Int, Int)> = [
+    (none, 10, 0),
+    (none, 10, 0),
+    (0, 10, 0),
+    (1, 10, 0),
+    (none, 50, 0),
+  ]
+  expect switches(rows, [1, 0, 2, 5, 9], 80) == [1, 2, 4]
+  expect switches(rows, [0, 1, 2, 5, 9], 80) == [0, 3, 4]
+}
+
+test "letting off goes on down a trunk, and past a feeder with no load" {
+  rows: List<(Size?, Int, Int)> = [(none, 10, 0), (0, 0, 0), (1, 5, 0), (2, 10, 0), (none, 50, 0)]
+  expect switches(rows, [0, 0, 2, 3, 9], 60) == [3, 4]
+  expect switches(rows, [0, 0, 2, 3, 9], 61) == [2, 4]
+  expect switches(rows, [0, 0, 2, 3, 9], 66) == [0, 4]
+}

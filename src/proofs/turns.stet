@@ -270,6 +270,15 @@ proof fn a_pick_adds_its_branch_unless_it_is_cut_off(
   }
 }
 
+// What the feeders that are marked in `is_cut` save on top of the meters.
+spec fn cut_kw(network: Network, is_cut: [Bool]) -> Int {
+  network.areas.sum(area => if is_cut.get(area.feeder) == true {
+    area.load_kw - area.meter_kw
+  } else {
+    0
+  })
+}
+
 spec fn is_queued(queue: [Candidate], feeder: Int, kw: Int) -> Bool {
   any waiting in queue { waiting.feeder == feeder and waiting.kw == kw }
 }
