@@ -89,3 +89,8 @@ test "a field that's misspelled or out of range is refused" {
   expect problem_with("Hill", `Hill\n  Open: East`)
     == `"areas[1].name": can't have control characters`
 }
+
+test "a feeder whose name would print just like the clinic's is refused" {
+  expect problem_with(`{"name": "Main"}`, `{"name": "Main"}, {"name": "East\u200b"}`)
+    == `the feeders "East" and "East<U+200B>" would look alike in the rota`
+}
