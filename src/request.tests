@@ -1,3 +1,6 @@
+import random
+import unicode
+
 const sample = """
   \{
     "min_on_minutes": 240,
@@ -93,4 +96,47 @@ test "a field that's misspelled or out of range is refused" {
 test "a feeder whose name would print just like the clinic's is refused" {
   expect problem_with(`{"name": "Main"}`, `{"name": "Main"}, {"name": "East\u200b"}`)
     == `the feeders "East" and "East<U+200B>" would look alike in the rota`
+}
+
+// Writes the name in a way that a reader can't tell from the original.
+fn disguised(edit rng: random.Rng, name: Str) -> Text {
+  invisible = ["", "", "", "", "\u{200b}", "\u{ad}", "\u{feff}", "\u{2060}", "\u{fe0f}"]
+  spaces = [" ", "  ", "\u{a0}", "\u{202f}"]
+  var written = " ".repeat(rng.below(2))
+  for c in (if rng.below(2) == 0 { unicode.nfd(name) } else { unicode.nfc(name) }).chars {
+    if c == ' ' { written.add(spaces[rng.below(spaces.size)]) } else { written.push_char(c) }
+    written.add(invisible[rng.below(invisible.size)])
+  }
+
+  if written == name { written + " " } else { written }
+}
+
+fn is_accepted(feeders: [Text], areas: [Text]) -> Bool {
+  var request = json.decode_strict<Request>(sample) catch _ { panic("the sample is sound") }
+  for name in feeders { request.feeders.push(FeederRow { name }) }
+  for name in areas {
+    request.areas.push(AreaRow { name, feeder: "Main", load_kw: 1 })
+  }
+
+  _ = request.to_town() catch _ { return false }
+  true
+}
+
+test "two names are accepted just if a reader can tell them apart" (seed: u32) {
+  names = ["South", "south", "South 2", "South2", "Wés", "Wes", "Ṱhoho ya Ndou"]
+  var rng = random.new(seed)
+  one: Text = names[rng.below(names.size)]
+  for other in names {
+    pair = [one, disguised(edit rng, other)]
+    expect is_accepted(pair, []) == (one != other)
+    expect is_accepted([], pair) == (one != other)
+
+    // A feeder and an area are never in one list.
+    expect is_accepted(pair[..1], pair[1..])
+  }
+}
+
+test "a name with nothing to see is refused" {
+  name = each(`\u00a0`, `\u200b`, `\u00ad`, ` \ufe0f`)
+  expect problem_with("Hill", name) == `"areas[1].name": can't be blank`
 }
