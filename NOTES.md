@@ -43,6 +43,8 @@
 - Also refused: an unknown field, a feeder or area that's unknown or named twice, a loop of feeders,
   metered households that draw more than their area's load, and a limit of 0 W. Names match exactly,
   and can't be blank or hold control characters.
+- Two feeders, or two areas, are refused if their names differ only in extra or unusual spaces,
+  invisible characters or how a letter is encoded. Case and accents do tell names apart.
 - In a period's lists, a name with a comma, a quote or a space at either end is printed in quotes, with
   its own quotes doubled, so that it can't be read as other names.
 - A limit at or above a household's usual draw saves nothing, and isn't applied.

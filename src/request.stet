@@ -3,12 +3,13 @@
 import json { Json }
 import ./burden { Cut, Evening, Spell }
 import ./clock { Span, Time }
+import ./lookalikes { is_visible, spelled_out }
 import ./network { Area, Feeder, Kilowatts, Network, Site }
 import ./town { Period, RecentDays, Town }
 
 // A line break in a name could pass for a line of the rota.
 pub type Name = Text
-  where not it.is_blank(), "can't be blank",
+  where it.chars.any(c => is_visible(c)), "can't be blank",
     not it.chars.any(c => c.is_unsafe_to_print()), "can't have control characters"
 
 // These limits keep households times watts from overflowing. A limit of 0 W would be an outage that
@@ -54,6 +55,8 @@ pub data PeriodRow { start: Time, end: Time, reduction_kw: Kilowatts }
 pub type Problem =
   | repeated_feeder(name: Text)
   | repeated_area(name: Text)
+  | feeders_look_alike(Text, Text)
+  | areas_look_alike(Text, Text)
   | unknown_feeder(name: Text, user: Text)
   | unknown_area(name: Text)
   | feeder_loop(name: Text)
@@ -67,6 +70,8 @@ Problem is Shown {
     match self {
       :repeated_feeder(name) => "two feeders are named \"{name}\""
       :repeated_area(name) => "two areas are named \"{name}\""
+      :feeders_look_alike(one, other) => look_alike_text("feeders", one, other)
+      :areas_look_alike(one, other) => look_alike_text("areas", one, other)
       :unknown_feeder(name, user) => "\"{user}\" is fed from \"{name}\", which isn't a feeder"
       :unknown_area(name) => "the history names \"{name}\", which isn't an area"
       :feeder_loop(name) => "feeder \"{name}\" is in a loop, or fed from one"
@@ -77,6 +82,10 @@ Problem is Shown {
         "the history of \"{area}\" has {span}, which ends after the first period starts"
     }
   }
+}
+
+fn look_alike_text(things: Str, one: Str, other: Str) -> Text {
+  "the {things} \"{spelled_out(one)}\" and \"{spelled_out(other)}\" would look alike in the rota"
 }
 
 // Rounds down, so that the grid is never promised a kilowatt that isn't there.
@@ -243,6 +252,7 @@ pub fn Request.to_town(self) -> Town {
   }
 
   prove @keeps_areas(areas, feeders)
+  refuse_lookalikes(feeders, areas)
   periods = periods_in_order(@periods)
   Town {
     network: Network { feeders, areas, protected_sites },
@@ -250,6 +260,17 @@ pub fn Request.to_town(self) -> Town {
     recent_days: @recent_days,
     history: history_by_area(@history, area_rows, periods),
     periods,
+  }
+}
+
+// An order to open one feeder mustn't read as an order to open another, which may feed a hospital.
+fn refuse_lookalikes(feeders: [Feeder], areas: [Area]) {
+  if lookalikes.first_pair(feeders.map(feeder => feeder.name)) is some((one, other)) {
+    fail Problem.feeders_look_alike(one, other)
+  }
+
+  if lookalikes.first_pair(areas.map(area => area.name)) is some((one, other)) {
+    fail Problem.areas_look_alike(one, other)
   }
 }
 
