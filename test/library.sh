@@ -13,9 +13,33 @@ stet add "$library" town/fair_turns
 sed -n '/^```stet$/,/^```$/p' "$library/README.md" | grep -v '^```' > src/readme.stet
 cp "$library/examples/town.json" src/
 cat > src/readme.tests <<'END'
+import town/fair_turns { AreaRow, FeederRow, PeriodRow, Request, Time }
+
 const example: [u8] = embed "town.json"
 
 expect total_shortfall_kw(example) == 1000
+
+fn at(text: Str) -> Time { Time.read(text) else panic("that's a time") }
+
+test "a caller can build a request, read its rota and shares, and see why one is refused" {
+  request = Request {
+    min_on_minutes: 240,
+    feeders: [FeederRow { name: "Main" }],
+    areas: [AreaRow { name: "Mill", feeder: "Main", load_kw: 70 }],
+    protected_sites: [],
+    history: [],
+    periods: [
+      PeriodRow { start: at("2027-01-07 08:00"), end: at("2027-01-07 10:00"), reduction_kw: 50 },
+    ],
+  }
+
+  town = request.to_town()
+  rota = fair_turns.plan(town)
+  expect rota.sheddings[0].supplies == [:off]
+  expect fair_turns.shares(rota).map(share => share.text()) == ["100.00"]
+  expect fair_turns.text(town, rota).contains("Open feeders: Main")
+  expect Request { ..request, feeders: [] }.to_town() fails :unknown_feeder("Main", "Mill")
+}
 END
 
 stet test
