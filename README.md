@@ -57,18 +57,18 @@ meters take a quarter off the load, it counts as a quarter of an outage. In each
 An area's **share** is its part of the town's whole burden, over all the history and this rota.
 
 ## As a library
+In your own project, run `stet add DIR town/fair_turns`, where DIR is this folder.
 ```stet
 import json
-import ./request { Request }
-import ./rota
+import town/fair_turns { Request }
 
 pub fn total_shortfall_kw(town_json: [u8]) -> Int {
   town = json.decode_strict<Request>(town_json).to_town()
-  rota.plan(town).sheddings.sum(shedding => shedding.shortfall_kw)
+  fair_turns.plan(town).sheddings.sum(shedding => shedding.shortfall_kw)
 }
 ```
-A `Request` can be built in code too. `to_town` fails with a `request.Problem`, `plan` never fails,
-and `report.text` writes what the command prints. Only src/main.stet does any input or output.
+A `Request` can be built in code too. `to_town` fails with a `Problem`, `plan` never fails, `shares`
+gives each area's share, and `text` writes what the command prints. The library does no input or output.
 
 ## What's proved, and what's tested
 The proofs begin at a `Request` and end at a `Rota` and its shares. Reading the file and printing are

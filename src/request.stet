@@ -210,7 +210,7 @@ pub spec fn PeriodRow.describes(self, period: Period) -> Bool {
 }
 
 // Everything is sorted on the way in, so the order of the town's lists never decides a turn.
-pub fn Request.to_town(self) -> Town {
+pub fn Request.to_town(self) -> Town fails Problem {
   claim if succeeds { keeps_feeders(@feeders, result.network.feeders) }
   claim if succeeds {
     keeps_sites(@protected_sites, result.network.protected_sites, result.network.feeders)

@@ -1,0 +1,62 @@
+// Chooses which feeders a town switches off to meet each ordered reduction. Read a Request from
+// JSON or build one, check it with `to_town`, and `plan` that town.
+
+pub module
+
+import ./src/burden
+import ./src/clock
+import ./src/network
+import ./src/report
+import ./src/request
+import ./src/rota
+import ./src/shedding
+import ./src/town
+
+// What a town supplies.
+pub type Request = request.Request
+pub type FeederRow = request.FeederRow
+pub type AreaRow = request.AreaRow
+pub type Meters = request.Meters
+pub type SiteRow = request.SiteRow
+pub type HistoryRow = request.HistoryRow
+pub type PeriodRow = request.PeriodRow
+pub type Evening = burden.Evening
+pub type Cut = burden.Cut
+pub type Time = clock.Time
+
+// The values that those may hold.
+pub type Name = request.Name
+pub type Kilowatts = network.Kilowatts
+pub type Watts = request.Watts
+pub type Households = request.Households
+pub type RecentDays = town.RecentDays
+pub type Hour = burden.Hour
+pub type EveningPercent = burden.EveningPercent
+pub type Minute = clock.Minute
+
+// What `to_town` makes of it.
+pub type Problem = request.Problem
+pub type Town = town.Town
+pub type Period = town.Period
+pub type Network = network.Network
+pub type Feeder = network.Feeder
+pub type Area = network.Area
+pub type Site = network.Site
+pub type Spell = burden.Spell
+pub type Span = clock.Span
+
+// What's planned.
+pub type Rota = rota.Rota
+pub type Shedding = shedding.Shedding
+pub type Supply = shedding.Supply
+pub type Ledger = burden.Ledger
+pub type Percent = burden.Percent
+
+// Plans each of the town's periods. The rules that a rota keeps are the claims in src/rota.stet.
+pub fn plan(town: Town) -> Rota { rota.plan(town) }
+
+// Each area's part of the whole burden, in the order of the town's areas.
+pub fn shares(rota: Rota) -> List<Percent> { burden.shares(rota.ledgers) }
+
+// The town's rota and shares, as the command prints them.
+pub fn text(town: Town, rota: Rota) -> Text { report.text(town, rota) }
