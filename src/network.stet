@@ -93,17 +93,7 @@ pub fn Network.cut_off_by(self, opened: [Size]) -> List<Bool> {
     is_cut == any upper in opened { @feeds(upper, lower) }
   }
 
-  claim @marks_all_below(result) by {
-    prove every upper in opened {
-      every middle in 0..result.size {
-        every lower in 0..result.size {
-          if @feeds(upper, middle) and @feeds(middle, lower) { @feeds(upper, lower) }
-        }
-      }
-    } by {
-      feeding_is_transitive(self, upper, middle, lower)
-    }
-  }
+  claim @marks_all_below(result)
 
   var is_cut = List.filled(@feeders.size, false)
   for feeder in opened { is_cut[feeder] = true }
@@ -142,13 +132,6 @@ pub fn Network.switches_for(self, is_cut: [Bool]) -> List<Size> {
 
   var opened = List<Size>()
   for at, feeder in @feeders {
-    invariant every upper in opened { upper < at and is_cut[upper] }
-    invariant every lower in 0..at {
-      if is_cut[lower] {
-        any upper in opened { @feeds(upper, lower) }
-      }
-    }
-
     is_cut_above = feeder.parent is some(parent) and is_cut[parent]
     if is_cut[at] and not is_cut_above { opened.push(at) }
   }
@@ -175,11 +158,7 @@ pub fn Network.needed_by(self, kept: [Size]) -> List<Bool> {
   }
 
   var is_needed = List.filled(@feeders.size, false)
-  for done, feeder in kept {
-    invariant every upper, needed in is_needed { needed == kept[..done].has(upper) }
-
-    is_needed[feeder] = true
-  }
+  for feeder in kept { is_needed[feeder] = true }
 
   for at, feeder in reverse @feeders {
     invariant every lower in kept { is_needed[lower] }

@@ -139,6 +139,7 @@ pub fn plan(town: Town) -> Rota {
       done == town.periods.size or ledger.end() <= town.periods[done].span.start
     }
 
+    // Each ledger holds its area's history and the rota so far.
     invariant are_up_to_date(town, sheddings, ledgers)
     invariant every at, past in sheddings {
       limits_in_turn(town, sheddings[..at], past, town.periods[at])

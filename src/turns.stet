@@ -284,6 +284,8 @@ fn let_off_trunks(network: Network, burdens: [Int], opened: [Size], spare_kw: In
   var is_cut = network.cut_off_by(opened), left_kw = spare_kw
   loop {
     decreases is_cut.count(marked => marked)
+
+    // Only a feeder at an open switch is let off, so none is on below one that's off.
     invariant is_cut.size == network.feeders.size and network.marks_all_below(is_cut)
     invariant every feeder, marked in is_cut {
       if marked { is_cut_off(network, feeder, opened) }
