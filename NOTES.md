@@ -5,19 +5,32 @@
    area is on one feeder, and the program adds them up the tree. A town that copies a substation's
    reading into an area would overstate what's saved. A suburb on two feeders is two areas.
 2. **May an outage run on into the next period?** Taken as no, the safer reading: otherwise an area
-   could be kept off all day as "one outage". So the minimum time on can cause a shortfall.
+   could be kept off all day as "one outage". So the minimum time on can cause a shortfall. A minimum
+   of 0 is accepted, and does allow an area to be off all day.
 3. **Should fairness give way to avoid a later shortfall?** Taken as no. Periods are planned in order,
    with no looking ahead, so one can be short because of who went off before it. The example's last
    period could have been met by taking Bergsig out of turn that morning.
 4. **What credit do meters earn?** Time under a limit counts as that fraction of an outage which the
    meters took off the area's load. As meters always go first, in a long run of shedding a metered
-   area is seldom off, but can end with a larger share than the others.
+   area is seldom off, but can end with a larger share than the others. The credit is the area's and
+   not the households', so 100 homes in a 10,000 kW area are limited about 50 times as long as the same
+   100 homes in a 200 kW area.
 5. **Must an area on a trunk take as many turns as the rest?** Taken as no. It can only go off with
    everything below it, so it's spared unless the order is that large, and its share may stay low. So
-   may a very small area's, which is let off whenever the order is met without it.
+   may a very small area's, which is let off whenever the order is met without it. But a small area
+   below a large trunk goes off on the trunk's turn, however heavy its own burden.
 6. **What are "recent" and "evening"?** The town may set both. The defaults are 30 days, and 17:00 to
    21:00 counted twice.
 7. **Do loads vary through the day?** Taken as no: an area has one load for the whole rota.
+8. **Should fairness give way to avoid a large overshoot?** Taken as no. To find the last 10 kW, a
+   10,000 kW feeder is opened if its burden is the lightest, though a 20 kW one would do. The meters
+   then still limit, even where the switches alone meet the order.
+9. **Should fractions of a kilowatt from different areas' meters be added up?** Taken as no. Two areas
+   that each save 250.5 kW count as 500, so an order of 501 kW opens a feeder.
+10. **Should older outages break a tie?** Taken as no. If orders come further apart than the recent
+    days, every burden is 0 each time, and the same smallest feeder takes every turn.
+11. **May the meters on a protected site's feeder limit?** Taken as yes, since they're households'. A
+    town has to leave a protected home, such as one with a ventilator, out of its metered households.
 
 ## Rules that must always hold
 1. A protected site never loses power: no switch above it is opened.
@@ -44,7 +57,8 @@
   metered households that draw more than their area's load, and a limit of 0 W. Names match exactly,
   and can't be blank or hold control characters.
 - Two feeders, or two areas, are refused if their names differ only in extra or unusual spaces,
-  invisible characters or how a letter is encoded. Case and accents do tell names apart.
+  invisible characters or how a letter is encoded. Case, accents and alphabets do tell names apart, so
+  a Cyrillic letter that looks like a Latin one isn't caught.
 - In a period's lists, a name with a comma, a quote or a space at either end is printed in quotes, with
   its own quotes doubled, so that it can't be read as other names.
 - A limit at or above a household's usual draw saves nothing, and isn't applied.

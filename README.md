@@ -23,7 +23,8 @@ Part of what that prints (all of it is in [examples/town.txt](examples/town.txt)
 
 With no file it reads standard input. It exits with 0 if every reduction is met, 1 if the rota has a
 shortfall, 2 if the input is refused, and 3 if the output was lost. A month for 5,000 areas with a
-year of history takes about a second.
+year of history takes about a second. Memory grows with the square of the tree's depth, which shows
+only with thousands of feeders in one chain.
 
 ## What the town supplies
 One JSON object, like [examples/town.json](examples/town.json). Times are local, as in
@@ -77,7 +78,9 @@ outside them. They take Stet's standard library on trust, and suppose that memor
 **Proved** of every request that `to_town` accepts:
 - The town has just the feeders, protected sites, areas, history and periods that were given. Each
   feeder keeps its parent, each site and area its feeder, each area its load and minimum time on, and
-  each entry of the history its area and times. Meters' savings are rounded down.
+  each entry of the history its area and times.
+- Each area's saving from meters is rounded down to whole kilowatts. The rules below count only that
+  much, so a period can open a switch or be short where the fractions would have met the order.
 - Following the town's own names, no switch is opened between a protected site and the grid, or between
   an area and the grid before it has had its minimum time on (src/proved.stet).
 
@@ -107,8 +110,11 @@ tested.
 
 **Only tested:**
 - Which feeders' turn it is, how ties are broken, and which meters are let off. The proofs would allow
-  any set of switches that keeps the rules above, however unfair. src/model.tests compares whole rotas
-  and their printed shares with a slow model, on generated towns.
-- That a sound request is accepted, and that each refusal gives the right reason.
+  any set of switches that keeps the rules above, however unfair, and however far it overshoots
+  compared with other feeders. src/model.tests compares whole rotas and their printed shares with a slow
+  model, on generated towns.
+- That a sound request is accepted, that names which look alike are refused, and that each refusal gives
+  the right reason.
 - Reading the JSON and its times, and printing, including the Off and Limited columns. test/city.py
   checks a large printed rota and its shares against the input.
+- Calling the library from another project, which test/library.sh does with the example above.
