@@ -194,7 +194,10 @@ fn may_open(town: Request, feeder: Text, start: Time) -> Bool {
   })
 }
 
-fn meters_to_limit(town: Request, burdens: Map<Name, Int>, reduction_kw: Int) -> List<Text> {
+// Each area's recent burden, and then its whole burden.
+type Burdens = Map<Name, (Int, Int)>
+
+fn meters_to_limit(town: Request, burdens: Burdens, reduction_kw: Int) -> List<Text> {
   var picks = List<AreaRow>()
   for area in town.areas.sorted_by(area => (burdens[area.name], meter_kw(area), area.name[..])) {
     if meter_kw(area) > 0 and picks.sum(meter_kw) < reduction_kw { picks.push(area) }
@@ -211,22 +214,24 @@ fn children_of(town: Request, feeder: Str) -> List<Text> {
   town.feeders.filter(row => row.fed_from == feeder).map(row => row.name)
 }
 
-// A mean burden, a saving, a depth and a path. The lowest is first to go off, and last to come
-// back.
-type Rank = (Int, Int, Int, List<Text>)
+// The mean recent and whole burdens, a saving, a depth and a path. The lowest is first to go off,
+// and last to come back.
+type Rank = (Int, Int, Int, Int, List<Text>)
 
-fn rank(town: Request, burdens: Map<Name, Int>, feeder: Str, areas: [AreaRow]) -> Rank {
+fn rank(town: Request, burdens: Burdens, feeder: Str, areas: [AreaRow]) -> Rank {
   kw = areas.sum(area => area.load_kw - meter_kw(area))
-  weighted = areas.sum(area => burdens[area.name] * (area.load_kw - meter_kw(area)))
+  recent = areas.sum(area => burdens[area.name].0 * (area.load_kw - meter_kw(area)))
+  whole = areas.sum(area => burdens[area.name].1 * (area.load_kw - meter_kw(area)))
   path = path_to(town, feeder)
-  (if kw == 0 { Int.max_value() } else { weighted / kw }, kw, path.size, path)
+  if kw == 0 { return (Int.max_value(), 0, kw, path.size, path) }
+  (recent / kw, whole / kw, kw, path.size, path)
 }
 
 fn with_branches_instead(town: Request, opened: [Text], trunk: Str) -> List<Text> {
   opened.filter(other => other != trunk) + children_of(town, trunk)
 }
 
-fn switches_to_open(town: Request, burdens: Map<Name, Int>, period: PeriodRow) -> List<Text> {
+fn switches_to_open(town: Request, burdens: Burdens, period: PeriodRow) -> List<Text> {
   var picks = List<Text>()
   while saved_kw(town, picks) < period.reduction_kw {
     var choices = List<Rank>()
@@ -239,7 +244,7 @@ fn switches_to_open(town: Request, burdens: Map<Name, Int>, period: PeriodRow) -
       choices.push(rank(town, burdens, name, hit))
     }
 
-    (_, _, depth, path) = choices.min() else break
+    (_, _, _, depth, path) = choices.min() else break
     picks.push(path[depth - 1])
   }
 
@@ -282,10 +287,8 @@ fn share_line(town: Request, area: AreaRow, whole_burden: Int) -> Text {
   "{area.name} {minutes.map(duration).join(" ")} {share / 100}.{two_digits(share % 100)}%"
 }
 
-test "a rota matches the model" (seed: u32) {
-  var rng = random.new(seed)
-  is_uneven = each(false, true)
-  var model = if is_uneven { drawn_uneven_request(edit rng) } else { drawn_request(edit rng) }
+fn compare_with_model(take request: Request, uses_whole_burden: Bool) {
+  var model = request
   town = model.to_town()
   planned = rota.plan(town)
   areas = model.areas.sorted_by(area => area.name[..])
@@ -293,7 +296,11 @@ test "a rota matches the model" (seed: u32) {
 
   for at, period in model.periods.sorted_by(period => period.start.minute) {
     since = period.start.minute - model.recent_days * day
-    burdens = Map.of(areas, area => (area.name, burden_of(model, area, since)))
+    burdens = Map.of(areas, area => {
+      whole = if uses_whole_burden { burden_of(model, area, 0) } else { 0 }
+      (area.name, (burden_of(model, area, since), whole))
+    })
+
     limited = meters_to_limit(model, burdens, period.reduction_kw)
     opened = switches_to_open(model, burdens, period)
     shedding = planned.sheddings[at]
@@ -330,6 +337,33 @@ test "a rota matches the model" (seed: u32) {
   printed = report.text(town, planned)
   expect printed.lines().last_items(areas.size).map(line => line.words().list().join(" "))
     == areas.map(area => share_line(model, area, burdens.sum()))
+}
+
+test "a rota matches the model" (seed: u32) {
+  var rng = random.new(seed)
+  is_uneven = each(false, true)
+  request = if is_uneven { drawn_uneven_request(edit rng) } else { drawn_request(edit rng) }
+  compare_with_model(request, uses_whole_burden: true)
+}
+
+// Every period here begins with a tie, so whole burdens decide it all the way down the tree.
+test "a rota matches the model when orders are further apart than the recent days" (seed: u32) {
+  var rng = random.new(seed)
+  var request = Request { ..drawn_uneven_request(edit rng), recent_days: 1 }
+  request.periods.sort_by(period => period.start.minute)
+  for at, edit period in request.periods {
+    period.end.minute += (at + 1) * day
+    period.start.minute += (at + 1) * day
+  }
+
+  compare_with_model(request, uses_whole_burden: true)
+}
+
+test "whole burdens change nothing if nothing is older than the recent days" (seed: u32) {
+  var rng = random.new(seed)
+  is_uneven = each(false, true)
+  request = if is_uneven { drawn_uneven_request(edit rng) } else { drawn_request(edit rng) }
+  compare_with_model(Request { ..request, recent_days: 365 }, uses_whole_burden: false)
 }
 
 // This knows nothing of how turns are chosen. It tries every set of the feeders that are cut off.

@@ -1,4 +1,5 @@
 // Whose turn it is when recent burdens are equal, from a town's request to its printed rota.
+import random
 import ./clock { Time }
 import ./report
 import ./request { AreaRow, FeederRow, HistoryRow, Meters, Name, PeriodRow, Request }
@@ -109,4 +110,59 @@ test "of two trunks with equal recent burdens, the one with the heavier whole bu
   expect printed(town, "  Open feeders:") == ["Birch, Cedar, Elm"]
   expect printed(town, "  Areas off:") == ["Birch, Cedar, Dune, Elm"]
   expect printed(town, "2027-01-01 10:00 to 12:00") == ["80 kW ordered, 80 kW saved, met"]
+}
+
+// The positions of the areas that are off or limited, in each period.
+fn turns_taken(request: Request) -> List<List<Int>> {
+  rota.plan(request.to_town()).sheddings.map(shedding => {
+    List.filled_by(request.areas.size, at => at).filter(at => shedding.supplies[at] != :on)
+  })
+}
+
+test "a turn goes to whoever had least lately, and then least before that" (seed: u32) {
+  var rng = random.new(seed)
+  var town = town_of(List.filled_by(2 + rng.below(6), at => ("A{at}", 100 + rng.below(50))), 10)
+  has_meters = each(false, true)
+  var hours_off = List<(Int, Int)>()
+  for edit area in town.areas {
+    if has_meters {
+      area.meters = Meters { households: 10 + rng.below(40), usual_watts: 2000, limit_watts: 1000 }
+    }
+
+    (lately, before) = (rng.below(3), rng.below(17))
+    hours_off.push((lately, before))
+    for (date, hours) in [(yesterday, lately), (june, before)] {
+      if hours > 0 {
+        town.history.push(outage(area.name, date, "00:00", "{hours.zero_pad(2)}:00"))
+      }
+    }
+  }
+
+  expect turns_taken(town)[0].map(at => hours_off[at]) == hours_off.sorted()[..1]
+}
+
+test "equal areas stay within one turn of each other, however far apart the orders" (seed: u32) {
+  var rng = random.new(seed)
+  load_kw = 2 + rng.below(1000)
+  var town = town_of(List.filled_by(1 + rng.below(9), at => ("A{at}", load_kw)), 0, months: [])
+  town.recent_days = 1 + rng.below(60)
+  (reduction_kw, minutes) = (1 + rng.below(load_kw), 1 + rng.below(1440))
+  var start = time("2027-01-01", "00:00").minute + rng.below(1440)
+  for _ in 0..1 + rng.below(30) {
+    end = start + minutes
+    town.periods.push(PeriodRow {
+      start: Time { minute: start },
+      end: Time { minute: end },
+      reduction_kw,
+    })
+
+    start += (town.recent_days + 1 + rng.below(400)) * 1440
+  }
+
+  var turns = List.filled(town.areas.size, 0)
+  for taken in turns_taken(town) {
+    expect taken.size == 1
+    turns[taken[0]] += 1
+    expect turns.all(count => turns[taken[0]] - count <= 1)
+  }
 }
