@@ -50,6 +50,7 @@ pub type Rota = rota.Rota
 pub type Shedding = shedding.Shedding
 pub type Supply = shedding.Supply
 pub type Ledger = burden.Ledger
+pub type Burden = burden.Burden
 pub type Percent = burden.Percent
 
 // Plans each of the town's periods. The rules that a rota keeps are the claims in src/rota.stet.

@@ -52,6 +52,17 @@ pub proof fn weighs_each_minute(evening: Evening, start: Minute, middle: Minute,
     == evening.weigh(Span { start, end: middle }) + evening.weigh(Span { start: middle, end })
 }
 
+// What decides whose turn it is. The lighter recent burden goes first, and the whole burden, which
+// includes the recent one, only settles a tie.
+pub data Burden { recent: Int, whole: Int }
+
+pub Burden is Ordered
+
+// The same order for claims, so that they don't depend on the order of the fields.
+pub spec fn Burden.is_lighter_than(self, other: Burden) -> Bool {
+  if @recent == other.recent { @whole < other.whole } else { @recent < other.recent }
+}
+
 // How an area's supply was cut.
 pub type Cut = limited | off
 
@@ -107,12 +118,16 @@ pub spec fn cut_at(spells: [Spell], minute: Int) -> Cut? {
 
 // An area's burden from `start` on, counted a minute at a time.
 pub spec fn burden_since(area: Area, evening: Evening, spells: [Spell], start: Int) -> Int {
+  claim 0 <= result <= heaviest_minute * minutes_in_calendar
+
   range_list(0, minutes_in_calendar).sum(minute => {
     if minute < start { 0 } else { minute_burden(area, evening, cut_at(spells, minute), minute) }
   })
 }
 
 pub spec fn minute_burden(area: Area, evening: Evening, cut: Cut?, minute: Int) -> Int {
+  claim 0 <= result <= heaviest_minute
+
   if cut is none { return 0 }
   percent_at(evening, minute) * if cut == :off { whole_load } else { parts_saved(area) }
 }

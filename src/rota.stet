@@ -1,7 +1,7 @@
 // Plans a town's periods one after another, so that each is judged by the outages before it.
 part proofs/rota
 
-import ./burden { Ledger, Spell }
+import ./burden { Burden, Ledger, Spell }
 import ./clock { Minute, Span, minutes_per_day }
 import ./network { Area }
 import ./shedding { Shedding, Supply, feeds_protected_site, shed }
@@ -69,14 +69,22 @@ pub spec fn burdens_since(town: Town, earlier: [Shedding], start: Int) -> [Int] 
   })
 }
 
-// The meters are taken in order of each area's burden in the recent days before the period.
+// Each area's recent and whole burdens, after the `earlier` periods.
+pub spec fn burdens_of(town: Town, earlier: [Shedding], recent_start: Int) -> [Burden] {
+  recent = burdens_since(town, earlier, recent_start)
+  whole = burdens_since(town, earlier, 0)
+  range_list(0, recent.size).map(at => Burden { recent: recent[at], whole: whole[at] })
+}
+
+// The meters are taken in order of each area's burden in the recent days before the period, and
+// where those are equal, of its whole burden so far.
 pub spec fn limits_in_turn(
   town: Town,
   earlier: [Shedding],
   shedding: Shedding,
   period: Period,
 ) -> Bool {
-  burdens = burdens_since(town, earlier, period.span.start - town.recent_days * 1440)
+  burdens = burdens_of(town, earlier, period.span.start - town.recent_days * 1440)
   shedding.limits_lightest_first(town.network, period.reduction_kw, burdens)
 }
 
@@ -150,9 +158,11 @@ pub fn plan(town: Town) -> Rota {
     }
 
     recent_start = span.start - town.recent_days * minutes_per_day
-    burdens = ledgers.map(ledger => ledger.since(recent_start))
+    burdens =
+      ledgers.map(ledger => Burden { recent: ledger.since(recent_start), whole: ledger.total })
     proof ledgers_hold_the_burdens(town, sheddings, ledgers, recent_start)
-    prove burdens == burdens_since(town, sheddings, recent_start)
+    proof ledgers_hold_the_burdens(town, sheddings, ledgers, 0)
+    prove burdens == burdens_of(town, sheddings, recent_start)
     resting = resting_areas(town, back_on, span.start)
     shedding = shed(town.network, reduction_kw, burdens, resting)
 

@@ -1,3 +1,4 @@
+import ./burden { Burden }
 import ./network { Area, Feeder, Network, Site }
 
 // A network with one area on each feeder, from rows of (parent, load, what meters save).
@@ -9,4 +10,9 @@ pub fn network_of(rows: [(Size?, Int, Int)], protected: [Size] = [], min_on: Siz
   }
 
   Network { feeders, areas, protected_sites: protected.map(feeder => Site { name: "", feeder }) }
+}
+
+// The burdens of areas that have had nothing before the recent days.
+pub fn all_recent(amounts: [Int]) -> List<Burden> {
+  amounts.map(amount => Burden { recent: amount, whole: amount })
 }

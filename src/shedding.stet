@@ -1,4 +1,5 @@
 // What's shed in one period, and the rules that it keeps.
+import ./burden { Burden }
 import ./network { Area, Kilowatts, Network }
 import ./turns
 
@@ -70,7 +71,7 @@ pub spec fn Shedding.limits_lightest_first(
   self,
   network: Network,
   reduction_kw: Int,
-  burdens: [Int],
+  burdens: [Burden],
 ) -> Bool {
   @supplies.size == burdens.size and every at, burden in burdens {
     if @supplies[at] == :limited {
@@ -100,11 +101,11 @@ pub spec fn Shedding.spares_trunks(self, network: Network, reduction_kw: Int) ->
   }
 }
 
-// `burdens` has each area's recent burden, and `resting` lists the areas that are owed time on.
+// `burdens` has one for each area, and `resting` lists the areas that are owed time on.
 pub fn shed(
   network: Network,
   reduction_kw: Kilowatts,
-  burdens: [Int],
+  burdens: [Burden],
   resting: [Size],
 ) -> Shedding {
   require burdens.size == network.areas.size

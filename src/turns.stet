@@ -1,7 +1,8 @@
-// Whose turn it is. `burdens` is always each area's recent burden. This module only chooses:
-// shedding.stet works out from scratch what a choice saves.
+// Whose turn it is. `burdens` always has one for each area. This module only chooses: shedding.stet
+// works out from scratch what a choice saves.
 part proofs/turns
 
+import ./burden { Burden }
 import ./network { Area, Kilowatts, Network, feeding_is_linear, feeding_is_transitive }
 
 // What the meters of the areas that are marked in `is_limited` save.
@@ -11,16 +12,17 @@ pub spec fn limited_kw(network: Network, is_limited: [Bool]) -> Int {
 }
 
 // What the meters of the areas whose burdens are lighter than `burden` could save.
-pub spec fn lighter_meters_kw(network: Network, burdens: [Int], burden: Int) -> Int {
-  range_list(0, network.areas.size).sum(at => if burdens.get(at) is some(other) and other < burden {
-    network.areas[at].meter_kw
-  } else {
-    0
-  })
+pub spec fn lighter_meters_kw(network: Network, burdens: [Burden], burden: Burden) -> Int {
+  range_list(0, network.areas.size)
+    .sum(at => if burdens.get(at) is some(other) and other.is_lighter_than(burden) {
+      network.areas[at].meter_kw
+    } else {
+      0
+    })
 }
 
 // Says for each area whether to limit it: the lightest burdens first, until that saves `wanted_kw`.
-pub fn choose_meters(network: Network, burdens: [Int], wanted_kw: Kilowatts) -> List<Bool> {
+pub fn choose_meters(network: Network, burdens: [Burden], wanted_kw: Kilowatts) -> List<Bool> {
   require burdens.size == network.areas.size
   claim result.size == network.areas.size
   claim limited_kw(network, result) >= min(wanted_kw, network.areas.sum(area => area.meter_kw))
@@ -38,7 +40,7 @@ pub fn choose_meters(network: Network, burdens: [Int], wanted_kw: Kilowatts) -> 
 
   var queue = List.filled_by(network.areas.size, area => area)
   prove queue == range_list(0, network.areas.size)
-  queue.sort_by(area => (burdens[area], network.areas[area].meter_kw))
+  queue.sort_by(area => (burdens[area].recent, network.areas[area].meter_kw))
 
   var is_limited = List.filled(network.areas.size, false), spare_kw = -wanted_kw
   for done, area in queue {
@@ -147,7 +149,7 @@ fn Branch.candidate(self, feeder: Size) -> Candidate {
 }
 
 // Each feeder's branch, as if there were nothing below it.
-fn own_loads(network: Network, burdens: [Int]) -> List<Branch> {
+fn own_loads(network: Network, burdens: [Burden]) -> List<Branch> {
   require burdens.size == network.areas.size
   claim result.size == network.feeders.size
   claim every feeder, each in result {
@@ -168,13 +170,13 @@ fn own_loads(network: Network, burdens: [Int]) -> List<Branch> {
     edit branch = branches[area.feeder]
     branch.own_kw += kw
     branch.kw += kw
-    branch.burden_times_kw += i128(burdens[at]) * kw
+    branch.burden_times_kw += i128(burdens[at].recent) * kw
   }
 
   branches
 }
 
-fn branches_of(network: Network, burdens: [Int]) -> List<Branch> {
+fn branches_of(network: Network, burdens: [Burden]) -> List<Branch> {
   require burdens.size == network.areas.size
   claim are_current(network, burdens, result, [])
 
@@ -201,7 +203,7 @@ fn branches_of(network: Network, burdens: [Int]) -> List<Branch> {
 // saved without opening any that `is_barred`. None of them is above another.
 pub fn choose_switches(
   network: Network,
-  burdens: [Int],
+  burdens: [Burden],
   is_barred: [Bool],
   wanted_kw: Kilowatts,
 ) -> List<Size> {
@@ -265,7 +267,12 @@ pub fn choose_switches(
 
 // Gives up to `spare_kw` back to the areas on open trunks, by opening their branches instead. The
 // trunk whose own areas have the heaviest burden goes first.
-fn let_off_trunks(network: Network, burdens: [Int], opened: [Size], spare_kw: Int) -> List<Size> {
+fn let_off_trunks(
+  network: Network,
+  burdens: [Burden],
+  opened: [Size],
+  spare_kw: Int,
+) -> List<Size> {
   require burdens.size == network.areas.size and spare_kw >= 0
   require every feeder in opened { feeder < network.feeders.size }
 
@@ -309,7 +316,7 @@ fn let_off_trunks(network: Network, burdens: [Int], opened: [Size], spare_kw: In
 // Picks the feeder with the lightest mean burden, again and again, until the picks save enough.
 fn pick_lightest(
   network: Network,
-  burdens: [Int],
+  burdens: [Burden],
   is_barred: [Bool],
   wanted_kw: Kilowatts,
 ) -> List<Candidate> {

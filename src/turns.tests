@@ -1,15 +1,15 @@
-import ./samples { network_of }
+import ./samples { all_recent, network_of }
 
 fn switches(rows: [(Size?, Int, Int)], burdens: [Int], wanted_kw: Int) -> List<Size> {
-  choose_switches(network_of(rows), burdens, List.filled(rows.size, false), wanted_kw)
+  choose_switches(network_of(rows), all_recent(burdens), List.filled(rows.size, false), wanted_kw)
 }
 
 test "meters with the lightest burden go first, and only as many as it takes" {
   network = network_of([(none, 99, 10), (none, 99, 10), (none, 99, 0), (none, 99, 50)])
-  expect choose_meters(network, [2, 1, 0, 3], 0) == [false, false, false, false]
-  expect choose_meters(network, [2, 1, 0, 3], 10) == [false, true, false, false]
-  expect choose_meters(network, [2, 1, 0, 3], 60) == [false, true, false, true]
-  expect choose_meters(network, [2, 1, 0, 3], 999) == [true, true, false, true]
+  expect choose_meters(network, all_recent([2, 1, 0, 3]), 0) == [false, false, false, false]
+  expect choose_meters(network, all_recent([2, 1, 0, 3]), 10) == [false, true, false, false]
+  expect choose_meters(network, all_recent([2, 1, 0, 3]), 60) == [false, true, false, true]
+  expect choose_meters(network, all_recent([2, 1, 0, 3]), 999) == [true, true, false, true]
 }
 
 test "feeders with the lightest burden go first" {
@@ -30,7 +30,7 @@ test "a switch saves only what the meters below it haven't" {
 
 test "a barred switch stays closed, even if that leaves too little" {
   network = network_of([(none, 10, 0), (0, 10, 0), (0, 10, 0)])
-  expect choose_switches(network, [0, 0, 9], [true, true, false], 30) == [2]
+  expect choose_switches(network, all_recent([0, 0, 9]), [true, true, false], 30) == [2]
 }
 
 test "a trunk isn't opened when its branches would do" {

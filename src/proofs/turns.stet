@@ -1,22 +1,24 @@
 // The lemmas for turns.stet, and the terms that only its helpers' claims use.
 part of turns
 
-proof fn lighter_areas_come_first(network: Network, burdens: [Int], queue: [Int], at: Int) {
+proof fn lighter_areas_come_first(network: Network, burdens: [Burden], queue: [Int], at: Int) {
   require burdens.size == network.areas.size and 0 <= at < queue.size
   require every area in queue { 0 <= area < network.areas.size }
   require is_permutation(queue, range_list(0, network.areas.size))
-  require every later in at..queue.size { burdens[queue[at]] <= burdens[queue[later]] }
+  require every later in at..queue.size {
+    not burdens[queue[later]].is_lighter_than(burdens[queue[at]])
+  }
 
   claim lighter_meters_kw(network, burdens, burdens[queue[at]])
     <= queue[..at].sum(area => network.areas[area].meter_kw)
 }
 
 // The next three are own_kw, gathered_kw and branch_kw, with each kilowatt times its area's burden.
-spec fn own_burden(network: Network, burdens: [Int], feeder: Int, areas_done: Int) -> Int {
+spec fn own_burden(network: Network, burdens: [Burden], feeder: Int, areas_done: Int) -> Int {
   weighted_total(network, burdens, areas_done, lower => lower == feeder)
 }
 
-spec fn gathered_burden(network: Network, burdens: [Int], upper: Int, done: Int) -> Int {
+spec fn gathered_burden(network: Network, burdens: [Burden], upper: Int, done: Int) -> Int {
   weighted_total(
     network,
     burdens,
@@ -25,7 +27,7 @@ spec fn gathered_burden(network: Network, burdens: [Int], upper: Int, done: Int)
   )
 }
 
-spec fn branch_burden(network: Network, burdens: [Int], feeder: Int, opened: [Size]) -> Int {
+spec fn branch_burden(network: Network, burdens: [Burden], feeder: Int, opened: [Size]) -> Int {
   weighted_total(
     network,
     burdens,
@@ -37,7 +39,7 @@ spec fn branch_burden(network: Network, burdens: [Int], feeder: Int, opened: [Si
 // Covers those of the first `count` areas whose feeders are included. It always fits in an i128.
 spec fn weighted_total(
   network: Network,
-  burdens: [Int],
+  burdens: [Burden],
   count: Int,
   includes: fn(Int) -> Bool,
 ) -> Int {
@@ -57,18 +59,23 @@ spec fn weighted_total(
   })
 }
 
-spec fn weighted(network: Network, burdens: [Int], at: Int) -> Int {
+spec fn weighted(network: Network, burdens: [Burden], at: Int) -> Int {
   claim -(1 << 93) <= result <= 1 << 93
 
   area = network.areas.get(at) else return 0
-  burden = burdens.get(at) else return 0
+  burden = burdens.get(at)?.recent else return 0
 
   // The code's burdens always fit in 64 bits, but a spec's list could hold any numbers.
   if -(1 << 63) <= burden < 1 << 63 { burden * (area.load_kw - area.meter_kw) } else { 0 }
 }
 
 // Each feeder that still has power knows what its switch would add to those in `opened`.
-spec fn are_current(network: Network, burdens: [Int], branches: [Branch], opened: [Size]) -> Bool {
+spec fn are_current(
+  network: Network,
+  burdens: [Burden],
+  branches: [Branch],
+  opened: [Size],
+) -> Bool {
   branches.size == network.feeders.size and every feeder, branch in branches {
     branch.own_kw == own_kw(network.areas, feeder)
       and branch.kw >= 0
@@ -107,7 +114,7 @@ spec fn gathered_kw(network: Network, upper: Int, done: Int) -> Int {
   })
 }
 
-proof fn nothing_is_gathered_at_first(network: Network, burdens: [Int]) {
+proof fn nothing_is_gathered_at_first(network: Network, burdens: [Burden]) {
   claim every upper in 0..network.feeders.size {
     gathered_burden(network, burdens, upper, network.feeders.size)
       == own_burden(network, burdens, upper, network.areas.size)
@@ -118,7 +125,7 @@ proof fn nothing_is_gathered_at_first(network: Network, burdens: [Int]) {
   }
 }
 
-proof fn a_parent_gathers_its_child(network: Network, burdens: [Int], child: Int) {
+proof fn a_parent_gathers_its_child(network: Network, burdens: [Burden], child: Int) {
   require 0 <= child < network.feeders.size
 
   claim every upper in 0..network.feeders.size {
@@ -167,7 +174,7 @@ proof fn loads_are_gathered_once(network: Network, upper: Int, lower: Int, child
   }
 }
 
-proof fn everything_is_gathered_at_last(network: Network, burdens: [Int]) {
+proof fn everything_is_gathered_at_last(network: Network, burdens: [Burden]) {
   claim every upper in 0..network.feeders.size {
     gathered_kw(network, upper, 0) == branch_kw(network, upper, [])
       and gathered_burden(network, burdens, upper, 0) == branch_burden(network, burdens, upper, [])
@@ -215,7 +222,7 @@ proof fn a_switch_saves_its_branch(network: Network, feeder: Size, opened: [Size
 
 proof fn a_switch_shrinks_the_branches_above(
   network: Network,
-  burdens: [Int],
+  burdens: [Burden],
   feeder: Size,
   opened: [Size],
 ) {
