@@ -27,8 +27,6 @@
    then still limit, even where the switches alone meet the order.
 9. **Should fractions of a kilowatt from different areas' meters be added up?** Taken as no. Two areas
    that each save 250.5 kW count as 500, so an order of 501 kW opens a feeder.
-10. **Should older outages break a tie?** Taken as no. If orders come further apart than the recent
-    days, every burden is 0 each time, and the same smallest feeder takes every turn.
 11. **May the meters on a protected site's feeder limit?** Taken as yes, since they're households'. A
     town has to leave a protected home, such as one with a ventilator, out of its metered households.
 
@@ -41,12 +39,20 @@
 5. Nobody is switched off while meters could still save more, or by a switch that isn't needed. One
    isn't needed if the feeders below it would do in its place.
 6. Turns go to those who have had the least lately, and an evening outage counts for more.
+7. Older outages only ever settle a tie. They never outweigh a difference in recent burden.
+8. Areas on separate feeders from the grid, with equal loads, no meters and no history, each free to go
+   off and able to meet each order alone, end within one turn of each other after a run of like periods
+   that are further apart than the recent days.
+9. Whole burdens change nothing in a town where nothing is ever older than the recent days.
 
 ## Other rules
 - Time under a limit counts as time on. Households on a protected site's feeder can be limited.
-- A tie goes to the smaller saving. Then feeders go by their level in the tree and the names on the way
-  down to them, and meters by their area's name. Letting off breaks ties the other way round. The order
-  of the town's lists never matters.
+- A tie in both recent and whole burden goes to the smaller saving. Then feeders go by their level in
+  the tree and the names on the way down to them, and meters by their area's name. Letting off breaks
+  ties the other way round. The order of the town's lists never matters.
+- A feeder's mean burdens are rounded down to a millionth of a minute before they're compared.
+- A whole burden only knows the history that's given. A town has to keep its old outages in the history,
+  and an area that's new or has a shorter record takes the turns where recent burdens are equal.
 - "Recent" is counted back from the start of each period, and takes in the rota's earlier periods. An
   outage that began before then counts for its later part.
 - A minute that the history gives twice counts once, and as off if either entry is an outage.

@@ -44,12 +44,14 @@ One JSON object, like [examples/town.json](examples/town.json). Times are local,
 
 ## How turns are chosen
 An area's **burden** is its time off, with evenings weighted. Time under a limit counts in part: if
-meters take a quarter off the load, it counts as a quarter of an outage. In each period:
+meters take a quarter off the load, it counts as a quarter of an outage. Its **recent** burden covers
+the recent days, and its **whole** burden all its history and the rota so far. The recent burden decides
+which of two is lighter, and only if those are equal does the whole burden. In each period:
 
-1. If meters can meet the order, the areas with the lightest recent burden are limited until they do.
-2. Otherwise every meter limits, and feeders are picked, lightest recent burden first. A feeder's
-   burden is the mean for the areas that it would put off, weighted by the kilowatts that each would
-   add. It's passed over if it feeds a protected site or an area that's owed time on, or if the
+1. If meters can meet the order, the areas with the lightest burden are limited until they do.
+2. Otherwise every meter limits, and feeders are picked, lightest burden first. A feeder's recent and
+   whole burdens are means for the areas that it would put off, weighted by the kilowatts that each
+   would add. It's passed over if it feeds a protected site or an area that's owed time on, or if the
    feeders below it could meet the rest of the order without it.
 3. If the last pick saves more than was needed, earlier picks are let off, latest first.
 4. If there's still enough to spare, a trunk's own areas are let off and its branches are opened
@@ -98,7 +100,8 @@ outside them. They take Stet's standard library on trust, and suppose that memor
   shortfall, even if every feeder below it were opened instead.
 - An area is limited only if its meters save something. If no switch is opened, the order would be
   missed without it. An order of 0 kW leaves everyone on.
-- No area is limited if the meters of those with lighter recent burdens could meet the order.
+- No area is limited if the meters of those ahead of it could meet the order. They're the areas with a
+  lighter recent burden, or with the same and a lighter whole burden.
 - An area's burden counts each minute of its history and the rota once, with evenings weighted and
   limits credited in part.
 
@@ -109,10 +112,12 @@ in order and come after its history. `to_town` refuses a request that would fail
 tested.
 
 **Only tested:**
-- Which feeders' turn it is, how ties are broken, and which meters are let off. The proofs would allow
-  any set of switches that keeps the rules above, however unfair, and however far it overshoots
-  compared with other feeders. src/model.tests compares whole rotas and their printed shares with a slow
-  model, on generated towns.
+- Which feeders' turn it is, by recent or whole burden, how a tie in both is broken, and which meters
+  are let off. The proofs would allow any set of switches that keeps the rules above, however unfair,
+  and however far it overshoots compared with other feeders. src/model.tests compares whole rotas and
+  their printed shares with a slow model, on generated towns.
+- That equal areas take equal turns when orders are far apart (src/ties.tests), and that whole burdens
+  change nothing if nothing is older than the recent days.
 - That a sound request is accepted, that names which look alike are refused, and that each refusal gives
   the right reason.
 - Reading the JSON and its times, and printing, including the Off and Limited columns. test/city.py

@@ -62,18 +62,15 @@ pub spec fn spells_of(town: Town, earlier: [Shedding], area: Int) -> [Spell] {
   }
 }
 
-// Each area's burden from `start` on, in its history and in the `earlier` periods.
-pub spec fn burdens_since(town: Town, earlier: [Shedding], start: Int) -> [Int] {
-  range_list(0, town.network.areas.size).map(at => {
-    burden.burden_since(town.network.areas[at], town.evening, spells_of(town, earlier, at), start)
-  })
-}
-
-// Each area's recent and whole burdens, after the `earlier` periods.
+// Each area's recent and whole burdens, in its history and in the `earlier` periods.
 pub spec fn burdens_of(town: Town, earlier: [Shedding], recent_start: Int) -> [Burden] {
-  recent = burdens_since(town, earlier, recent_start)
-  whole = burdens_since(town, earlier, 0)
-  range_list(0, recent.size).map(at => Burden { recent: recent[at], whole: whole[at] })
+  range_list(0, town.network.areas.size).map(at => {
+    spells = spells_of(town, earlier, at)
+    Burden {
+      recent: burden.burden_since(town.network.areas[at], town.evening, spells, recent_start),
+      whole: burden.burden_since(town.network.areas[at], town.evening, spells, 0),
+    }
+  })
 }
 
 // The meters are taken in order of each area's burden in the recent days before the period, and
@@ -134,7 +131,8 @@ pub fn plan(town: Town) -> Rota {
     limits_in_turn(town, result.sheddings[..at], shedding, town.periods[at])
   }
 
-  claim result.ledgers.map(ledger => ledger.total) == burdens_since(town, result.sheddings, 0)
+  claim result.ledgers.map(ledger => ledger.total)
+    == burdens_of(town, result.sheddings, 0).map(each => each.whole)
 
   areas = town.network.areas
   var ledgers = List.filled_by(areas.size, at => Ledger(areas[at], town.evening, town.history[at]))
@@ -161,7 +159,6 @@ pub fn plan(town: Town) -> Rota {
     burdens =
       ledgers.map(ledger => Burden { recent: ledger.since(recent_start), whole: ledger.total })
     proof ledgers_hold_the_burdens(town, sheddings, ledgers, recent_start)
-    proof ledgers_hold_the_burdens(town, sheddings, ledgers, 0)
     prove burdens == burdens_of(town, sheddings, recent_start)
     resting = resting_areas(town, back_on, span.start)
     shedding = shed(town.network, reduction_kw, burdens, resting)

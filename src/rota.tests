@@ -30,10 +30,20 @@ test "an evening outage earns a longer break" {
   expect opened(town) == [[0], [1], [2], [1], [2], [0]]
 }
 
-test "an outage counts until it's no longer recent" {
+test "an outage outweighs older ones until it's no longer recent" {
+  history: List<(Size, Cut, Span)> = [
+    (0, :off, hours(10, 12)),
+    (1, :off, hours(0, 5)),
+    (2, :off, hours(0, 5)),
+  ]
+  expect opened(town_of(network_of(three_alike), [30 * 24 + 11], 100, history)) == [[1]]
+  expect opened(town_of(network_of(three_alike), [30 * 24 + 12], 100, history)) == [[0]]
+}
+
+test "an outage that's no longer recent still settles a tie" {
   history: List<(Size, Cut, Span)> = [(0, :off, hours(0, 2))]
   expect opened(town_of(network_of(three_alike), [30 * 24 + 1], 100, history)) == [[1]]
-  expect opened(town_of(network_of(three_alike), [30 * 24 + 2], 100, history)) == [[0]]
+  expect opened(town_of(network_of(three_alike), [30 * 24 + 2], 100, history)) == [[1]]
 }
 
 test "an area's meters earn it fewer outages" {

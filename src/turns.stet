@@ -40,7 +40,7 @@ pub fn choose_meters(network: Network, burdens: [Burden], wanted_kw: Kilowatts) 
 
   var queue = List.filled_by(network.areas.size, area => area)
   prove queue == range_list(0, network.areas.size)
-  queue.sort_by(area => (burdens[area].recent, network.areas[area].meter_kw))
+  queue.sort_by(area => (burdens[area], network.areas[area].meter_kw))
 
   var is_limited = List.filled(network.areas.size, false), spare_kw = -wanted_kw
   for done, area in queue {
@@ -136,16 +136,22 @@ pub spec fn none_is_above_another(network: Network, opened: [Size]) -> Bool {
 data Branch {
   own_kw: Int = 0,  // From the areas on the feeder itself.
   kw: Int = 0,      // From those and the areas below it that are still on.
-  burden_times_kw: i128 = 0,
+  recent_times_kw: i128 = 0,
+  whole_times_kw: i128 = 0,
 }
 
 // The fields are in the order in which they decide who goes first.
-data Candidate { mean_burden: i128, kw: Int, feeder: Size }
+data Candidate { mean_recent: i128, mean_whole: i128, kw: Int, feeder: Size }
 
 Candidate is Ordered
 
 fn Branch.candidate(self, feeder: Size) -> Candidate {
-  Candidate { mean_burden: @burden_times_kw / @kw, kw: @kw, feeder }
+  Candidate {
+    mean_recent: @recent_times_kw / @kw,
+    mean_whole: @whole_times_kw / @kw,
+    kw: @kw,
+    feeder,
+  }
 }
 
 // Each feeder's branch, as if there were nothing below it.
@@ -155,7 +161,9 @@ fn own_loads(network: Network, burdens: [Burden]) -> List<Branch> {
   claim every feeder, each in result {
     each.own_kw == own_kw(network.areas, feeder)
       and each.kw == each.own_kw
-      and each.burden_times_kw == own_burden(network, burdens, feeder, network.areas.size)
+      and each.recent_times_kw
+        == own_burden(network, recent_of(burdens), feeder, network.areas.size)
+      and each.whole_times_kw == own_burden(network, whole_of(burdens), feeder, network.areas.size)
   }
 
   var branches = List.filled(network.feeders.size, Branch {})
@@ -163,14 +171,16 @@ fn own_loads(network: Network, burdens: [Burden]) -> List<Branch> {
     invariant every feeder, each in branches {
       each.own_kw == own_kw(network.areas[..at], feeder)
         and each.kw == each.own_kw
-        and each.burden_times_kw == own_burden(network, burdens, feeder, at)
+        and each.recent_times_kw == own_burden(network, recent_of(burdens), feeder, at)
+        and each.whole_times_kw == own_burden(network, whole_of(burdens), feeder, at)
     }
 
     kw = area.load_kw - area.meter_kw
     edit branch = branches[area.feeder]
     branch.own_kw += kw
     branch.kw += kw
-    branch.burden_times_kw += i128(burdens[at].recent) * kw
+    branch.recent_times_kw += i128(burdens[at].recent) * kw
+    branch.whole_times_kw += i128(burdens[at].whole) * kw
   }
 
   branches
@@ -181,21 +191,26 @@ fn branches_of(network: Network, burdens: [Burden]) -> List<Branch> {
   claim are_current(network, burdens, result, [])
 
   var branches = own_loads(network, burdens)
-  proof nothing_is_gathered_at_first(network, burdens)
+  proof nothing_is_gathered_at_first(network, recent_of(burdens))
+  proof nothing_is_gathered_at_first(network, whole_of(burdens))
   for at, feeder in reverse network.feeders {
     invariant every upper, branch in branches {
       branch.own_kw == own_kw(network.areas, upper)
         and branch.kw == gathered_kw(network, upper, at)
-        and branch.burden_times_kw == gathered_burden(network, burdens, upper, at)
+        and branch.recent_times_kw == gathered_burden(network, recent_of(burdens), upper, at)
+        and branch.whole_times_kw == gathered_burden(network, whole_of(burdens), upper, at)
     }
 
-    proof a_parent_gathers_its_child(network, burdens, at)
+    proof a_parent_gathers_its_child(network, recent_of(burdens), at)
+    proof a_parent_gathers_its_child(network, whole_of(burdens), at)
     parent = feeder.parent else continue
     branches[parent].kw += branches[at].kw
-    branches[parent].burden_times_kw += branches[at].burden_times_kw
+    branches[parent].recent_times_kw += branches[at].recent_times_kw
+    branches[parent].whole_times_kw += branches[at].whole_times_kw
   }
 
-  proof everything_is_gathered_at_last(network, burdens)
+  proof everything_is_gathered_at_last(network, recent_of(burdens))
+  proof everything_is_gathered_at_last(network, whole_of(burdens))
   branches
 }
 
@@ -396,7 +411,8 @@ fn pick_lightest(
     proof a_branch_includes_its_own_load(network, next.feeder, earlier)
     proof what_is_below_is_on_or_switched(network, next.feeder, earlier)
     proof a_switch_saves_its_branch(network, next.feeder, earlier)
-    proof a_switch_shrinks_the_branches_above(network, burdens, next.feeder, earlier)
+    proof a_switch_shrinks_the_branches_above(network, recent_of(burdens), next.feeder, earlier)
+    proof a_switch_shrinks_the_branches_above(network, whole_of(burdens), next.feeder, earlier)
     prove every upper in above { not is_cut_off(network, upper, earlier + [next.feeder]) }
     prove every upper in above {
       own_kw(network.areas, upper) <= branch_kw(network, upper, earlier + [next.feeder])
@@ -404,8 +420,13 @@ fn pick_lightest(
 
     prove every upper in above { before[upper].own_kw <= before[upper].kw - branch.kw }
     prove every upper in above {
-      before[upper].burden_times_kw - branch.burden_times_kw
-        == branch_burden(network, burdens, upper, earlier + [next.feeder])
+      before[upper].recent_times_kw - branch.recent_times_kw
+        == branch_burden(network, recent_of(burdens), upper, earlier + [next.feeder])
+    }
+
+    prove every upper in above {
+      before[upper].whole_times_kw - branch.whole_times_kw
+        == branch_burden(network, whole_of(burdens), upper, earlier + [next.feeder])
     }
 
     picks.push(next)
@@ -432,7 +453,8 @@ fn pick_lightest(
 
       edit rest = branches[upper]
       rest.kw -= branch.kw
-      rest.burden_times_kw -= branch.burden_times_kw
+      rest.recent_times_kw -= branch.recent_times_kw
+      rest.whole_times_kw -= branch.whole_times_kw
       if rest.own_kw > 0 { queue.push(rest.candidate(upper), (a, b) => a < b) }
     }
   }

@@ -20,6 +20,14 @@ test "a tie goes to the smaller load, and then to the first feeder" {
   expect switches([(none, 20, 0), (none, 10, 0), (none, 10, 0)], [0, 0, 0], 5) == [1]
 }
 
+// Exact means would put the second feeder first.
+test "means that round down to the same burden are a tie" {
+  var network = network_of([(none, 1, 0), (none, 3, 0)])
+  network = Network { ..network, areas: network.areas + [network.areas[0]] }
+  expect choose_switches(network, all_recent([1, 0, 0]), [false, false], 1) == [0]
+  expect choose_switches(network, all_recent([2, 0, 0]), [false, false], 1) == [1]
+}
+
 test "an earlier pick is let off if a later one covers it" {
   expect switches([(none, 10, 0), (none, 10, 0), (none, 90, 0)], [0, 1, 2], 100) == [0, 2]
 }
@@ -43,6 +51,14 @@ test "an open trunk stands in for the switches below it" {
 
 test "a trunk is judged by the areas that are still on" {
   expect switches([(none, 1, 0), (0, 99, 0), (none, 1, 0)], [1000, 0, 500], 100) == [1, 2]
+}
+
+test "a trunk's whole burden is also that of the areas that are still on" {
+  network = network_of([(none, 1, 0), (0, 99, 0), (none, 1, 0)])
+  var burdens = [499, 100, 500].map(whole => Burden { recent: 0, whole })
+  expect choose_switches(network, burdens, [false, false, false], 100) == [0]
+  burdens[0].whole = 501
+  expect choose_switches(network, burdens, [false, false, false], 100) == [1, 2]
 }
 
 test "a trunk's own area is let off if its branch would do after a later pick" {

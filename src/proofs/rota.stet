@@ -18,19 +18,13 @@ spec fn is_recorded(before: Ledger, after: Ledger, supply: Supply, span: Span) -
 proof fn ledgers_hold_the_burdens(town: Town, earlier: [Shedding], ledgers: [Ledger], start: Int) {
   require are_up_to_date(town, earlier, ledgers)
 
-  claim ledgers.map(ledger => ledger.sum_since(start)) == burdens_since(town, earlier, start)
-  claim every ledger in ledgers { ledger.total == ledger.sum_since(0) }
-
-  prove every at, ledger in ledgers {
-    ledger.sum_since(start) == burdens_since(town, earlier, start)[at]
+  spec burdens = burdens_of(town, earlier, start)
+  claim every at, ledger in ledgers {
+    ledger.sum_since(start) == burdens[at].recent and ledger.total == burdens[at].whole
   } by {
-    burden.counts_each_minute(
-      ledger,
-      town.network.areas[at],
-      town.evening,
-      spells_of(town, earlier, at),
-      start,
-    )
+    spec spells = spells_of(town, earlier, at)
+    burden.counts_each_minute(ledger, town.network.areas[at], town.evening, spells, start)
+    burden.counts_each_minute(ledger, town.network.areas[at], town.evening, spells, 0)
   }
 }
 

@@ -13,12 +13,17 @@ proof fn lighter_areas_come_first(network: Network, burdens: [Burden], queue: [I
     <= queue[..at].sum(area => network.areas[area].meter_kw)
 }
 
+// Recent and whole burdens are added up alike, so the terms and lemmas below take either.
+spec fn recent_of(burdens: [Burden]) -> [Int] { burdens.map(each => each.recent) }
+
+spec fn whole_of(burdens: [Burden]) -> [Int] { burdens.map(each => each.whole) }
+
 // The next three are own_kw, gathered_kw and branch_kw, with each kilowatt times its area's burden.
-spec fn own_burden(network: Network, burdens: [Burden], feeder: Int, areas_done: Int) -> Int {
+spec fn own_burden(network: Network, burdens: [Int], feeder: Int, areas_done: Int) -> Int {
   weighted_total(network, burdens, areas_done, lower => lower == feeder)
 }
 
-spec fn gathered_burden(network: Network, burdens: [Burden], upper: Int, done: Int) -> Int {
+spec fn gathered_burden(network: Network, burdens: [Int], upper: Int, done: Int) -> Int {
   weighted_total(
     network,
     burdens,
@@ -27,7 +32,7 @@ spec fn gathered_burden(network: Network, burdens: [Burden], upper: Int, done: I
   )
 }
 
-spec fn branch_burden(network: Network, burdens: [Burden], feeder: Int, opened: [Size]) -> Int {
+spec fn branch_burden(network: Network, burdens: [Int], feeder: Int, opened: [Size]) -> Int {
   weighted_total(
     network,
     burdens,
@@ -39,7 +44,7 @@ spec fn branch_burden(network: Network, burdens: [Burden], feeder: Int, opened: 
 // Covers those of the first `count` areas whose feeders are included. It always fits in an i128.
 spec fn weighted_total(
   network: Network,
-  burdens: [Burden],
+  burdens: [Int],
   count: Int,
   includes: fn(Int) -> Bool,
 ) -> Int {
@@ -59,11 +64,11 @@ spec fn weighted_total(
   })
 }
 
-spec fn weighted(network: Network, burdens: [Burden], at: Int) -> Int {
+spec fn weighted(network: Network, burdens: [Int], at: Int) -> Int {
   claim -(1 << 93) <= result <= 1 << 93
 
   area = network.areas.get(at) else return 0
-  burden = burdens.get(at)?.recent else return 0
+  burden = burdens.get(at) else return 0
 
   // The code's burdens always fit in 64 bits, but a spec's list could hold any numbers.
   if -(1 << 63) <= burden < 1 << 63 { burden * (area.load_kw - area.meter_kw) } else { 0 }
@@ -81,7 +86,8 @@ spec fn are_current(
       and branch.kw >= 0
       and if not is_cut_off(network, feeder, opened) {
         branch.kw == branch_kw(network, feeder, opened)
-          and branch.burden_times_kw == branch_burden(network, burdens, feeder, opened)
+          and branch.recent_times_kw == branch_burden(network, recent_of(burdens), feeder, opened)
+          and branch.whole_times_kw == branch_burden(network, whole_of(burdens), feeder, opened)
       }
   }
 }
@@ -89,7 +95,8 @@ spec fn are_current(
 spec fn Branch.is_without(self, lower: Branch, whole: Branch) -> Bool {
   @own_kw == whole.own_kw
     and @kw == whole.kw - lower.kw
-    and @burden_times_kw == whole.burden_times_kw - lower.burden_times_kw
+    and @recent_times_kw == whole.recent_times_kw - lower.recent_times_kw
+    and @whole_times_kw == whole.whole_times_kw - lower.whole_times_kw
 }
 
 // Whether the load on `lower` has reached `upper`, once the feeders from `done` on have each been
@@ -114,7 +121,7 @@ spec fn gathered_kw(network: Network, upper: Int, done: Int) -> Int {
   })
 }
 
-proof fn nothing_is_gathered_at_first(network: Network, burdens: [Burden]) {
+proof fn nothing_is_gathered_at_first(network: Network, burdens: [Int]) {
   claim every upper in 0..network.feeders.size {
     gathered_burden(network, burdens, upper, network.feeders.size)
       == own_burden(network, burdens, upper, network.areas.size)
@@ -125,7 +132,7 @@ proof fn nothing_is_gathered_at_first(network: Network, burdens: [Burden]) {
   }
 }
 
-proof fn a_parent_gathers_its_child(network: Network, burdens: [Burden], child: Int) {
+proof fn a_parent_gathers_its_child(network: Network, burdens: [Int], child: Int) {
   require 0 <= child < network.feeders.size
 
   claim every upper in 0..network.feeders.size {
@@ -174,7 +181,7 @@ proof fn loads_are_gathered_once(network: Network, upper: Int, lower: Int, child
   }
 }
 
-proof fn everything_is_gathered_at_last(network: Network, burdens: [Burden]) {
+proof fn everything_is_gathered_at_last(network: Network, burdens: [Int]) {
   claim every upper in 0..network.feeders.size {
     gathered_kw(network, upper, 0) == branch_kw(network, upper, [])
       and gathered_burden(network, burdens, upper, 0) == branch_burden(network, burdens, upper, [])
@@ -222,7 +229,7 @@ proof fn a_switch_saves_its_branch(network: Network, feeder: Size, opened: [Size
 
 proof fn a_switch_shrinks_the_branches_above(
   network: Network,
-  burdens: [Burden],
+  burdens: [Int],
   feeder: Size,
   opened: [Size],
 ) {
