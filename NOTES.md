@@ -1,34 +1,7 @@
 # Notes
 
 ## Open questions about the spec
-1. **Does a feeder's load include the feeders below it?** Taken as no. Loads are given by area, each
-   area is on one feeder, and the program adds them up the tree. A town that copies a substation's
-   reading into an area would overstate what's saved. A suburb on two feeders is two areas.
-2. **May an outage run on into the next period?** Taken as no, the safer reading: otherwise an area
-   could be kept off all day as "one outage". So the minimum time on can cause a shortfall. A minimum
-   of 0 is accepted, and does allow an area to be off all day.
-3. **Should fairness give way to avoid a later shortfall?** Taken as no. Periods are planned in order,
-   with no looking ahead, so one can be short because of who went off before it. The example's last
-   period could have been met by taking Bergsig out of turn that morning.
-4. **What credit do meters earn?** Time under a limit counts as that fraction of an outage which the
-   meters took off the area's load. As meters always go first, in a long run of shedding a metered
-   area is seldom off, but can end with a larger share than the others. The credit is the area's and
-   not the households', so 100 homes in a 10,000 kW area are limited about 50 times as long as the same
-   100 homes in a 200 kW area.
-5. **Must an area on a trunk take as many turns as the rest?** Taken as no. It can only go off with
-   everything below it, so it's spared unless the order is that large, and its share may stay low. So
-   may a very small area's, which is let off whenever the order is met without it. But a small area
-   below a large trunk goes off on the trunk's turn, however heavy its own burden.
-6. **What are "recent" and "evening"?** The town may set both. The defaults are 30 days, and 17:00 to
-   21:00 counted twice.
-7. **Do loads vary through the day?** Taken as no: an area has one load for the whole rota.
-8. **Should fairness give way to avoid a large overshoot?** Taken as no. To find the last 10 kW, a
-   10,000 kW feeder is opened if its burden is the lightest, though a 20 kW one would do. The meters
-   then still limit, even where the switches alone meet the order.
-9. **Should fractions of a kilowatt from different areas' meters be added up?** Taken as no. Two areas
-   that each save 250.5 kW count as 500, so an order of 501 kW opens a feeder.
-11. **May the meters on a protected site's feeder limit?** Taken as yes, since they're households'. A
-    town has to leave a protected home, such as one with a ventilator, out of its metered households.
+None.
 
 ## Rules that must always hold
 1. A protected site never loses power: no switch above it is opened.
@@ -46,7 +19,33 @@
 9. Whole burdens change nothing in a town where nothing is ever older than the recent days.
 
 ## Other rules
-- Time under a limit counts as time on. Households on a protected site's feeder can be limited.
+- A feeder's load leaves out the feeders below it. Loads are given by area, each area is on one feeder,
+  and the program adds them up the tree. A town that copies a substation's reading into an area would
+  overstate what's saved. A suburb on two feeders is two areas.
+- An area has one load for the whole rota, whatever the time of day.
+- An outage may not run on into the next period, or an area could be kept off all day as "one outage".
+  So the minimum time on can cause a shortfall. A minimum of 0 is accepted, and does allow an area to be
+  off all day.
+- Fairness doesn't give way to avoid a later shortfall. Periods are planned in order, with no looking
+  ahead, so one can be short because of who went off before it. The example's last period could have
+  been met by taking Bergsig out of turn that morning.
+- Nor does it give way to avoid a large overshoot. To find the last 10 kW, a 10,000 kW feeder is opened
+  if its burden is the lightest, though a 20 kW one would do. The meters then still limit, even where
+  the switches alone meet the order.
+- An area on a trunk needn't take as many turns as the rest. It can only go off with everything below
+  it, so it's spared unless the order is that large, and its share may stay low. So may a very small
+  area's, which is let off whenever the order is met without it. But a small area below a large trunk
+  goes off on the trunk's turn, however heavy its own burden.
+- Time under a limit counts as that fraction of an outage which the meters took off the area's load. As
+  meters always go first, in a long run of shedding a metered area is seldom off, but can end with a
+  larger share than the others. The credit is the area's and not the households', so 100 homes in a
+  10,000 kW area are limited about 50 times as long as the same 100 homes in a 200 kW area.
+- Fractions of a kilowatt from different areas' meters aren't added up. Two areas that each save
+  250.5 kW count as 500, so an order of 501 kW opens a feeder.
+- The meters on a protected site's feeder may limit, since they're households'. A town has to leave a
+  protected home, such as one with a ventilator, out of its metered households.
+- Time under a limit counts as time on.
+- The town may set "recent" and "evening". The defaults are 30 days, and 17:00 to 21:00 counted twice.
 - A tie in both recent and whole burden goes to the smaller saving. Then feeders go by their level in
   the tree and the names on the way down to them, and meters by their area's name. Letting off breaks
   ties the other way round. The order of the town's lists never matters.
