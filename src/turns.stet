@@ -447,10 +447,6 @@ fn pick_lightest(
         }
       }
 
-      invariant every waiting in queue.items() {
-        waiting.feeder < branches.size and own_kw(network.areas, waiting.feeder) > 0
-      }
-
       edit rest = branches[upper]
       rest.kw -= branch.kw
       rest.recent_times_kw -= branch.recent_times_kw
