@@ -141,17 +141,15 @@ data Branch {
 }
 
 // The fields are in the order in which they decide who goes first.
-data Candidate { mean_recent: i128, mean_whole: i128, kw: Int, feeder: Size }
+data Candidate { mean_burden: Burden, kw: Int, feeder: Size }
 
 Candidate is Ordered
 
 fn Branch.candidate(self, feeder: Size) -> Candidate {
-  Candidate {
-    mean_recent: @recent_times_kw / @kw,
-    mean_whole: @whole_times_kw / @kw,
-    kw: @kw,
-    feeder,
-  }
+  proved require @kw > 0 and @means_fit()
+
+  mean_burden = Burden { recent: Int(@recent_times_kw / @kw), whole: Int(@whole_times_kw / @kw) }
+  Candidate { mean_burden, kw: @kw, feeder }
 }
 
 // Each feeder's branch, as if there were nothing below it.
@@ -166,8 +164,11 @@ fn own_loads(network: Network, burdens: [Burden]) -> List<Branch> {
       and each.whole_times_kw == own_burden(network, whole_of(burdens), feeder, network.areas.size)
   }
 
+  claim every each in result { each.means_fit() }
+
   var branches = List.filled(network.feeders.size, Branch {})
   for at, area in network.areas {
+    invariant every each in branches { each.means_fit() }
     invariant every feeder, each in branches {
       each.own_kw == own_kw(network.areas[..at], feeder)
         and each.kw == each.own_kw
@@ -303,6 +304,7 @@ fn let_off_trunks(
   }
 
   loads = own_loads(network, burdens)
+  prove every feeder, load in loads { load.kw == own_kw(network.areas, feeder) }
   var is_cut = network.cut_off_by(opened), left_kw = spare_kw
   loop {
     decreases is_cut.count(marked => marked)
@@ -357,6 +359,7 @@ fn pick_lightest(
       waiting.feeder < branches.size and branches[waiting.feeder].own_kw > 0
     }
 
+    proof a_branch_has_means_that_fit(network, burdens, feeder, [])
     if branch.own_kw > 0 { queue.push(branch.candidate(feeder), (a, b) => a < b) }
   }
 
@@ -447,6 +450,7 @@ fn pick_lightest(
         }
       }
 
+      proof a_branch_has_means_that_fit(network, burdens, upper, earlier + [next.feeder])
       edit rest = branches[upper]
       rest.kw -= branch.kw
       rest.recent_times_kw -= branch.recent_times_kw

@@ -66,12 +66,62 @@ spec fn weighted_total(
 
 spec fn weighted(network: Network, burdens: [Int], at: Int) -> Int {
   claim -(1 << 93) <= result <= 1 << 93
+  claim if network.areas.get(at) is some(each) { mean_fits(result, each.load_kw - each.meter_kw) }
 
   area = network.areas.get(at) else return 0
   burden = burdens.get(at) else return 0
 
   // The code's burdens always fit in 64 bits, but a spec's list could hold any numbers.
   if -(1 << 63) <= burden < 1 << 63 { burden * (area.load_kw - area.meter_kw) } else { 0 }
+}
+
+// Whether `total` divided by `kw` is within 64 bits.
+spec fn mean_fits(total: Int, kw: Int) -> Bool { -(1 << 63) * kw <= total <= ((1 << 63) - 1) * kw }
+
+spec fn Branch.means_fit(self) -> Bool {
+  mean_fits(@recent_times_kw, @kw) and mean_fits(@whole_times_kw, @kw)
+}
+
+proof fn a_branch_has_means_that_fit(
+  network: Network,
+  burdens: [Burden],
+  feeder: Int,
+  opened: [Size],
+) {
+  spec kw = branch_kw(network, feeder, opened)
+  claim mean_fits(branch_burden(network, recent_of(burdens), feeder, opened), kw)
+  claim mean_fits(branch_burden(network, whole_of(burdens), feeder, opened), kw)
+
+  a_mean_fits_so_far(network, recent_of(burdens), feeder, opened, network.areas.size)
+  a_mean_fits_so_far(network, whole_of(burdens), feeder, opened, network.areas.size)
+}
+
+proof fn a_mean_fits_so_far(
+  network: Network,
+  burdens: [Int],
+  feeder: Int,
+  opened: [Size],
+  count: Int,
+) {
+  require 0 <= count <= network.areas.size
+  decreases count
+
+  spec total = weighted_total(
+    network,
+    burdens,
+    count,
+    lower => network.feeds(feeder, lower) and not is_cut_off(network, lower, opened),
+  )
+  spec kw = network.areas[..count].sum(area => {
+    is_added = network.feeds(feeder, area.feeder) and not is_cut_off(network, area.feeder, opened)
+    if is_added { area.load_kw - area.meter_kw } else { 0 }
+  })
+
+  claim mean_fits(total, kw)
+
+  if count > 0 {
+    a_mean_fits_so_far(network, burdens, feeder, opened, count - 1)
+  }
 }
 
 // Each feeder that still has power knows what its switch would add to those in `opened`.
