@@ -93,6 +93,8 @@ proof fn a_branch_has_means_that_fit(
   claim mean_fits(branch_burden(network, whole_of(burdens), feeder, opened), kw)
 
   a_mean_fits_so_far(network, recent_of(burdens), feeder, opened, network.areas.size)
+
+  // The same induction over the areas covers the whole burden.
   a_mean_fits_so_far(network, whole_of(burdens), feeder, opened, network.areas.size)
 }
 
@@ -305,8 +307,6 @@ proof fn a_switch_shrinks_the_branches_above(
       feeding_is_linear(network, upper, feeder, area.feeder)
       feeding_is_transitive(network, upper, feeder, area.feeder)
     }
-
-    cases network.feeds(upper, feeder)
   }
 }
 
