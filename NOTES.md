@@ -17,12 +17,25 @@ None.
    off and able to meet each order alone, end within one turn of each other after a run of like periods
    that are further apart than the recent days.
 9. Whole burdens change nothing in a town where nothing is ever older than the recent days.
+10. In every minute of a period, the areas that are off or limited save, at that hour's percents, at
+    least the kilowatts printed as saved.
+11. A town with no profiles, or with every percent at 100, gets just the answer that it would if each
+    area had one load at all hours.
+
+In rules 2, 3, 5 and 8, loads and savings are those that count in the period: each area's figures at its
+own lowest percent in the hours that the period touches.
 
 ## Other rules
 - A feeder's load leaves out the feeders below it. Loads are given by area, each area is on one feeder,
   and the program adds them up the tree. A town that copies a substation's reading into an area would
   overstate what's saved. A suburb on two feeders is two areas.
-- An area has one load for the whole rota, whatever the time of day.
+- Two areas' lowest percents may fall in different hours. So a period can be printed as short, or open
+  one more feeder, though the order would have been met in each of its minutes.
+- Meters that count for nothing in a period don't limit in it, even if they'd save something in some of
+  its hours and feeders are opened.
+- A minute off counts the same whatever the area was drawing. An area at 0 percent below an open switch
+  is listed as off, bears that outage and is owed its time on. Its burden has no weight in that feeder's
+  mean, so it doesn't delay the feeder's turn.
 - An outage may not run on into the next period, or an area could be kept off all day as "one outage".
   So the minimum time on can cause a shortfall. A minimum of 0 is accepted, and does allow an area to be
   off all day.
@@ -36,8 +49,10 @@ None.
   it, so it's spared unless the order is that large, and its share may stay low. So may a very small
   area's, which is let off whenever the order is met without it. But a small area below a large trunk
   goes off on the trunk's turn, however heavy its own burden.
-- Time under a limit counts as that fraction of an outage which the meters took off the area's load. As
-  meters always go first, in a long run of shedding a metered area is seldom off, but can end with a
+- A minute under a limit counts as that fraction of an outage which the meters take off the area's load
+  in that minute's own hour, rounded down to 0.01%. Where they save nothing it adds no burden, but still
+  shows in the Limited column.
+- As meters always go first, in a long run of shedding a metered area is seldom off, but can end with a
   larger share than the others. The credit is the area's and not the households', so 100 homes in a
   10,000 kW area are limited about 50 times as long as the same 100 homes in a 200 kW area.
 - Fractions of a kilowatt from different areas' meters aren't added up. Two areas that each save
@@ -55,20 +70,23 @@ None.
 - "Recent" is counted back from the start of each period, and takes in the rota's earlier periods. An
   outage that began before then counts for its later part.
 - A minute that the history gives twice counts once, and as off if either entry is an outage.
-- A limit in the history is credited at what the area's meters save today, rounded down to 0.01% of its
-  load. It's refused if the area has no meters.
+- A limit in the history is credited by the load, meters and profile that the area has today. It's
+  refused if the area has no meters.
 - History that ends after the first period starts is refused, and so are periods that overlap.
-- Also refused: an unknown field, a feeder or area that's unknown or named twice, a loop of feeders,
-  metered households that draw more than their area's load, and a limit of 0 W. Names match exactly,
-  and can't be blank or hold control characters.
-- Two feeders, or two areas, are refused if their names differ only in extra or unusual spaces,
+- Also refused: an unknown field, a feeder, area or profile that's unknown or named twice, a loop of
+  feeders, metered households that draw more than their area's load at 100 percent, and a limit of 0 W.
+  Names match exactly, and can't be blank or hold control characters.
+- A profile that no area uses is accepted, but is checked like any other.
+- Two feeders, areas or profiles are refused if their names differ only in extra or unusual spaces,
   invisible characters or how a letter is encoded. Case, accents and alphabets do tell names apart, so
   a Cyrillic letter that looks like a Latin one isn't caught.
 - In a period's lists, a name with a comma, a quote or a space at either end is printed in quotes, with
   its own quotes doubled, so that it can't be read as other names.
 - A limit at or above a household's usual draw saves nothing, and isn't applied.
-- A feeder with no load of its own to shed is never opened. The feeders below it are opened instead.
+- A feeder with no load of its own to shed in a period isn't opened in it. The feeders below it are
+  opened instead.
 - Kilowatts, watts and households go up to a billion, and the evening's weight from 100 to 10,000
   percent. The evening can't cross midnight.
+- A public holiday counts as the day of the week that it falls on.
 - Days are always 24 hours long. A time may be written with a T, and the end of a day as 24:00.
 - Shares are rounded one by one to 0.01%, so they may not add up to exactly 100.
