@@ -3,6 +3,7 @@
 import time
 
 pub const minutes_per_day = 24 * 60
+pub const hours_per_week = 7 * 24
 
 // The years 0 to 9999 have this many days, and this many of them come before 1970.
 pub const days_in_calendar = 3_652_425
@@ -12,6 +13,9 @@ pub const minutes_in_calendar = days_in_calendar * minutes_per_day
 
 // Minutes since the start of the year 0.
 pub type Minute = Int where 0 <= it < minutes_in_calendar
+
+// `day` is counted from the start of the year 0, which was a Saturday.
+pub fn is_weekend(day: Size) -> Bool { day % 7 < 2 }
 
 // From `start` up to, but not including, `end`.
 pub data Span { start: Minute, end: Minute } where start < end

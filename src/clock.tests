@@ -8,6 +8,11 @@ test "minutes count across days, leap days and years" {
   expect at("2026-12-31 24:00") == at("2027-01-01T00:00")
 }
 
+test "the weekend is Saturday and Sunday" (minute: Minute) {
+  date = time.Date.parse("{Time { minute }}".bytes[..10]) else panic("that's a date")
+  expect is_weekend(minute / minutes_per_day) == (date.weekday() >= 6)
+}
+
 test "anything but a local time to the minute is refused" {
   text = each(
     "",
