@@ -5,6 +5,7 @@ pub module
 
 import ./src/burden
 import ./src/clock
+import ./src/metering
 import ./src/network
 import ./src/report
 import ./src/request
@@ -16,7 +17,7 @@ import ./src/town
 pub type Request = request.Request
 pub type FeederRow = request.FeederRow
 pub type AreaRow = request.AreaRow
-pub type Meters = request.Meters
+pub type Meters = metering.Meters
 pub type SiteRow = request.SiteRow
 pub type HistoryRow = request.HistoryRow
 pub type PeriodRow = request.PeriodRow
@@ -27,8 +28,8 @@ pub type Time = clock.Time
 // The values that those may hold.
 pub type Name = request.Name
 pub type Kilowatts = network.Kilowatts
-pub type Watts = request.Watts
-pub type Households = request.Households
+pub type Watts = metering.Watts
+pub type Households = metering.Households
 pub type RecentDays = town.RecentDays
 pub type Hour = burden.Hour
 pub type EveningPercent = burden.EveningPercent

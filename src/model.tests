@@ -3,8 +3,9 @@
 import random
 import ./burden { Cut, Evening }
 import ./clock { Time }
+import ./metering { Meters }
 import ./report
-import ./request { AreaRow, FeederRow, HistoryRow, Meters, Name, PeriodRow, Request, SiteRow }
+import ./request { AreaRow, FeederRow, HistoryRow, Name, PeriodRow, Request, SiteRow }
 import ./rota
 
 const day = 24 * 60

@@ -4,6 +4,7 @@ import json { Json }
 import ./burden { Cut, Evening, Spell }
 import ./clock { Span, Time }
 import ./lookalikes { is_visible, spelled_out }
+import ./metering { Meters }
 import ./network { Area, Feeder, Kilowatts, Network, Site }
 import ./town { Period, RecentDays, Town }
 
@@ -11,11 +12,6 @@ import ./town { Period, RecentDays, Town }
 pub type Name = Text
   where it.chars.any(c => is_visible(c)), "can't be blank",
     not it.chars.any(c => c.is_unsafe_to_print()), "can't have control characters"
-
-// These limits keep households times watts from overflowing. A limit of 0 W would be an outage that
-// escaped the rules for outages.
-pub type Households = Int where 0 <= it <= 1_000_000_000
-pub type Watts = Int where 1 <= it <= 1_000_000_000
 
 // The protected sites and the history have no defaults, so that neither is left out by accident.
 pub data Request {
@@ -40,9 +36,6 @@ pub data AreaRow {
   meters: Meters? = none,
   min_on_minutes: Size? = none,
 }
-
-// Each of these households draws `usual_watts`, and its meter can hold it to `limit_watts`.
-pub data Meters { households: Households, usual_watts: Watts, limit_watts: Watts }
 
 pub data SiteRow { name: Name, feeder: Name }
 
@@ -86,16 +79,6 @@ Problem is Shown {
 
 fn look_alike_text(things: Str, one: Str, other: Str) -> Text {
   "the {things} \"{spelled_out(one)}\" and \"{spelled_out(other)}\" would look alike in the rota"
-}
-
-// Rounds down, so that the grid is never promised a kilowatt that isn't there.
-pub fn Meters.saved_kw(self) -> Int {
-  claim 0
-    <= result * 1000
-    <= @households * max(@usual_watts - @limit_watts, 0)
-    < result * 1000 + 1000
-
-  @households * max(@usual_watts - @limit_watts, 0) / 1000
 }
 
 // The feeders are those of the rows, each once, and each is fed from the one that its row names.

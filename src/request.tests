@@ -44,10 +44,6 @@ test "names become positions, whatever order they're listed in" {
   expect town.periods.map(period => period.reduction_kw) == [9, 5]
 }
 
-test "a limit above what a household draws saves nothing" {
-  expect Meters { households: 900, usual_watts: 500, limit_watts: 600 }.saved_kw() == 0
-}
-
 test "a network that doesn't hold together is refused" {
   expect problem_with(`"name": "East"`, `"name": "Main"`) == `two feeders are named "Main"`
   expect problem_with(`"Hill"`, `"Mill"`) == `two areas are named "Mill"`

@@ -1,8 +1,9 @@
 // Whose turn it is when recent burdens are equal, from a town's request to its printed rota.
 import random
 import ./clock { Time }
+import ./metering { Meters }
 import ./report
-import ./request { AreaRow, FeederRow, HistoryRow, Meters, Name, PeriodRow, Request }
+import ./request { AreaRow, FeederRow, HistoryRow, Name, PeriodRow, Request }
 import ./rota
 
 const june = "2026-06-01"
