@@ -7,6 +7,7 @@ import ./src/burden
 import ./src/clock
 import ./src/metering
 import ./src/network
+import ./src/profile
 import ./src/report
 import ./src/request
 import ./src/rota
@@ -18,6 +19,7 @@ pub type Request = request.Request
 pub type FeederRow = request.FeederRow
 pub type AreaRow = request.AreaRow
 pub type Meters = metering.Meters
+pub type ProfileRow = request.ProfileRow
 pub type SiteRow = request.SiteRow
 pub type HistoryRow = request.HistoryRow
 pub type PeriodRow = request.PeriodRow
@@ -30,6 +32,8 @@ pub type Name = request.Name
 pub type Kilowatts = network.Kilowatts
 pub type Watts = metering.Watts
 pub type Households = metering.Households
+pub type DayPercents = profile.DayPercents
+pub type LoadPercent = profile.LoadPercent
 pub type RecentDays = town.RecentDays
 pub type Hour = burden.Hour
 pub type EveningPercent = burden.EveningPercent
@@ -42,6 +46,8 @@ pub type Period = town.Period
 pub type Network = network.Network
 pub type Feeder = network.Feeder
 pub type Area = network.Area
+pub type Variation = network.Variation
+pub type Profile = profile.Profile
 pub type Site = network.Site
 pub type Spell = burden.Spell
 pub type Span = clock.Span

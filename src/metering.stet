@@ -1,4 +1,5 @@
 // What meters save by limiting households.
+import ./network { Kilowatts }
 
 // These limits keep households times watts from overflowing. A limit of 0 W would be an outage that
 // escaped the rules for outages.
@@ -7,6 +8,11 @@ pub type Watts = Int where 1 <= it <= 1_000_000_000
 
 // Each of these households draws `usual_watts`, and its meter can hold it to `limit_watts`.
 pub data Meters { households: Households, usual_watts: Watts, limit_watts: Watts }
+
+// Whether the households draw no more than their area's load.
+pub fn Meters.fit_in(self, load_kw: Kilowatts) -> Bool {
+  @households * @usual_watts <= load_kw * 1000
+}
 
 // Rounds down, so that the grid is never promised a kilowatt that isn't there.
 pub fn Meters.saved_kw(self) -> Int {

@@ -1,4 +1,6 @@
 // The tree of feeders, and what a switch cuts off. Feeders and areas are named by their positions.
+import ./metering { Meters }
+import ./profile { Profile }
 
 // The limit is a terawatt, far above any grid, and keeps totals from overflowing.
 pub type Kilowatts = Int where 0 <= it <= 1_000_000_000
@@ -9,14 +11,27 @@ const most_areas = 1 << 32
 // A line with a switch at its head. One with no parent is fed by the national grid.
 pub data Feeder { name: Text, parent: Size? }
 
-// The customers on one feeder, who go off and come back together.
+// The customers on one feeder, who go off and come back together. Its figures are those at 100
+// percent.
 pub data Area {
   name: Text,
   feeder: Size,
   load_kw: Kilowatts,
   meter_kw: Kilowatts,  // The part of the load that its meters can save.
   min_on_minutes: Size,
-} where meter_kw <= load_kw
+  variation: Variation? = none,  // Without one, it's always at 100 percent.
+}
+  where meter_kw <= load_kw,
+    if variation is some(varying) { varying.agrees_with(load_kw, meter_kw) }
+
+// How an area's figures change with the hour. Its meters are here because their saving isn't in
+// proportion to the percent.
+pub data Variation { profile: Profile, meters: Meters? }
+
+fn Variation.agrees_with(self, load_kw: Kilowatts, meter_kw: Kilowatts) -> Bool {
+  meters = @meters else return meter_kw == 0
+  meters.fit_in(load_kw) and meters.saved_kw() == meter_kw
+}
 
 // A place that must never lose power, such as a hospital.
 pub data Site { name: Text, feeder: Size }

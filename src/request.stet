@@ -5,7 +5,8 @@ import ./burden { Cut, Evening, Spell }
 import ./clock { Span, Time }
 import ./lookalikes { is_visible, spelled_out }
 import ./metering { Meters }
-import ./network { Area, Feeder, Kilowatts, Network, Site }
+import ./network { Area, Feeder, Kilowatts, Network, Site, Variation }
+import ./profile { DayPercents, Profile }
 import ./town { Period, RecentDays, Town }
 
 // A line break in a name could pass for a line of the rota.
@@ -23,6 +24,7 @@ pub data Request {
   protected_sites: List<SiteRow>,
   history: List<HistoryRow>,
   periods: List<PeriodRow>,
+  profiles: List<ProfileRow> = [],
 }
 
 pub Request is Json
@@ -35,7 +37,11 @@ pub data AreaRow {
   load_kw: Kilowatts,
   meters: Meters? = none,
   min_on_minutes: Size? = none,
+  profile: Name? = none,
 }
+
+// Without `weekend`, `weekday` serves every day.
+pub data ProfileRow { name: Name, weekday: DayPercents, weekend: DayPercents? = none }
 
 pub data SiteRow { name: Name, feeder: Name }
 
@@ -57,14 +63,17 @@ pub type Problem =
   | limited_without_meters(area: Text)
   | periods_overlap(Span, Span)
   | history_too_late(area: Text, Span)
+  | repeated_profile(name: Text)
+  | profiles_look_alike(Text, Text)
+  | unknown_profile(name: Text, area: Text)
 
 Problem is Shown {
   fn text(self) -> Text {
     match self {
       :repeated_feeder(name) => "two feeders are named \"{name}\""
       :repeated_area(name) => "two areas are named \"{name}\""
-      :feeders_look_alike(one, other) => look_alike_text("feeders", one, other)
-      :areas_look_alike(one, other) => look_alike_text("areas", one, other)
+      :feeders_look_alike(one, other) => look_alike_text("feeders", one, other) + " in the rota"
+      :areas_look_alike(one, other) => look_alike_text("areas", one, other) + " in the rota"
       :unknown_feeder(name, user) => "\"{user}\" is fed from \"{name}\", which isn't a feeder"
       :unknown_area(name) => "the history names \"{name}\", which isn't an area"
       :feeder_loop(name) => "feeder \"{name}\" is in a loop, or fed from one"
@@ -73,12 +82,15 @@ Problem is Shown {
       :periods_overlap(first, second) => "the periods {first} and {second} overlap"
       :history_too_late(area, span) =>
         "the history of \"{area}\" has {span}, which ends after the first period starts"
+      :repeated_profile(name) => "two profiles are named \"{name}\""
+      :profiles_look_alike(one, other) => look_alike_text("profiles", one, other)
+      :unknown_profile(name, area) => "\"{area}\" names \"{name}\", which isn't a profile"
     }
   }
 }
 
 fn look_alike_text(things: Str, one: Str, other: Str) -> Text {
-  "the {things} \"{spelled_out(one)}\" and \"{spelled_out(other)}\" would look alike in the rota"
+  "the {things} \"{spelled_out(one)}\" and \"{spelled_out(other)}\" would look alike"
 }
 
 // The feeders are those of the rows, each once, and each is fed from the one that its row names.
@@ -143,6 +155,18 @@ pub spec fn Request.describes(self, row: AreaRow, area: Area, feeders: [Feeder])
     and area.load_kw == row.load_kw
     and area.meter_kw == (row.meters?.saved_kw() else 0)
     and area.min_on_minutes == (row.min_on_minutes else @min_on_minutes)
+    and keeps_profile(@profiles, row, area.variation)
+}
+
+// An area varies just if its row names a profile, and then by that profile and its own meters.
+pub spec fn keeps_profile(rows: [ProfileRow], area: AreaRow, variation: Variation?) -> Bool {
+  varying = variation else return area.profile is none
+  varying.meters == area.meters
+    and any row in rows { area.profile == row.name and row.describes(varying.profile) }
+}
+
+pub spec fn ProfileRow.describes(self, profile: Profile) -> Bool {
+  profile.weekday == @weekday and profile.weekend == (@weekend else @weekday)
 }
 
 pub spec fn is_in_order_of_name(areas: [Area]) -> Bool {
@@ -224,6 +248,7 @@ pub fn Request.to_town(self) -> Town fails Problem {
     protected_sites.push(Site { name, feeder: position_of(positions, feeder, name) })
   }
 
+  profiles = profiles_by_name(@profiles)
   area_rows = @areas.sorted_by(row => row.name[..])
   var areas = List<Area>()
   for done, row in area_rows {
@@ -231,7 +256,7 @@ pub fn Request.to_town(self) -> Town fails Problem {
     invariant every at, area in areas { @describes(area_rows[at], area, feeders) }
 
     if areas.last()?.name == row.name { fail Problem.repeated_area(row.name) }
-    areas.push(row.to_area(position_of(positions, row.feeder, row.name), @min_on_minutes))
+    areas.push(row.to_area(position_of(positions, row.feeder, row.name), @min_on_minutes, profiles))
   }
 
   prove @keeps_areas(areas, feeders)
@@ -363,8 +388,34 @@ fn feeders_from_the_top(rows: [FeederRow]) -> List<Feeder> {
   feeders
 }
 
-fn AreaRow.to_area(self, feeder: Size, usual_min_on: Size) -> Area {
-  if @meters is some(meters) and meters.households * meters.usual_watts > @load_kw * 1000 {
+fn profiles_by_name(rows: [ProfileRow]) -> Map<Text, Profile> {
+  claim if succeeds {
+    every name, profile in result {
+      any row in rows { row.name == name and row.describes(profile) }
+    }
+  }
+
+  var profiles = Map<Text, Profile>()
+  for ProfileRow { name, weekday, weekend } in rows {
+    if profiles.has(name) { fail Problem.repeated_profile(name) }
+    profiles[name] = Profile { weekday, weekend: weekend else weekday }
+  }
+
+  if lookalikes.first_pair(profiles.keys()) is some((one, other)) {
+    fail Problem.profiles_look_alike(one, other)
+  }
+
+  profiles
+}
+
+fn AreaRow.variation(self, profiles: Map<Text, Profile>) -> Variation? {
+  name = try @profile
+  profile = profiles.get(name) else fail Problem.unknown_profile(name, @name)
+  Variation { profile, meters: @meters }
+}
+
+fn AreaRow.to_area(self, feeder: Size, usual_min_on: Size, profiles: Map<Text, Profile>) -> Area {
+  if @meters is some(meters) and not meters.fit_in(@load_kw) {
     fail Problem.meters_exceed_load(@name)
   }
 
@@ -374,6 +425,7 @@ fn AreaRow.to_area(self, feeder: Size, usual_min_on: Size) -> Area {
     load_kw: @load_kw,
     meter_kw: @meters?.saved_kw() else 0,
     min_on_minutes: @min_on_minutes else usual_min_on,
+    variation: @variation(profiles),
   }
 }
 

@@ -1,5 +1,6 @@
 import random
 import unicode
+import ./profile { LoadPercent }
 
 const sample = """
   \{
@@ -20,8 +21,8 @@ const sample = """
   """
 
 // Says what's wrong with the sample once `text` is replaced in it.
-fn problem_with(text: Str, replacement: Str) -> Text {
-  _ = json.decode_strict<Request>(sample.replace(text, replacement)).to_town() catch e {
+fn problem_with(text: Str, replacement: Str, input: Str = sample) -> Text {
+  _ = json.decode_strict<Request>(input.replace(text, replacement)).to_town() catch e {
     return "{e}"
   }
 
@@ -135,4 +136,49 @@ test "two names are accepted just if a reader can tell them apart" (seed: u32) {
 test "a name with nothing to see is refused" {
   name = each(`\u00a0`, `\u200b`, `\u00ad`, ` \ufe0f`)
   expect problem_with("Hill", name) == `"areas[1].name": can't be blank`
+}
+
+// The sample, where Hill has the profile Homes and no area has Works.
+fn with_profiles() -> Text {
+  (homes, works) = (json.encode(List.filled(24, 60)), json.encode(List.filled(24, 100)))
+  profiles = """
+    "profiles": [
+      \{"name": "Homes", "weekday": {homes}},
+      \{"name": "Works", "weekday": {works}, "weekend": {json.encode(List.filled(24, 0))}}
+    ],
+    """
+  sample
+    .replace(`"feeders":`, profiles + `"feeders":`)
+    .replace(`"name": "Hill",`, `"name": "Hill", "profile": "Homes",`)
+}
+
+test "an area gets the profile that it names, whose weekday serves if it has no weekend" {
+  (name, weekday, weekend) = each(("Homes", 60, 60), ("Works", 100, 0))
+  input = with_profiles().replace(`"profile": "Homes"`, "\"profile\": \"{name}\"")
+  [hill, mill] = json.decode_strict<Request>(input).to_town().network.areas else panic("it has two")
+  expect mill.variation is none
+  expect hill.variation == Variation {
+    profile: Profile {
+      weekday: List<LoadPercent>.filled(24, weekday),
+      weekend: List<LoadPercent>.filled(24, weekend),
+    },
+    meters: Meters { households: 11, usual_watts: 1500, limit_watts: 600 },
+  }
+}
+
+test "a profile that's unknown, badly named or malformed is refused, even if no area uses it" {
+  (text, replacement, problem) = each(
+    (`"profile": "Homes"`, `"profile": "homes"`, `"Hill" names "homes", which isn't a profile`),
+    ("Works", "Homes", `two profiles are named "Homes"`),
+    ("Works", "Homes ", `the profiles "Homes" and "Homes " would look alike`),
+    ("Works", " ", `"profiles[1].name": can't be blank`),
+    ("Works", `Wor\nks`, `"profiles[1].name": can't have control characters`),
+    ("[60,", "[", `"profiles[0].weekday": must have 24 percents`),
+    ("[100,", "[100,100,", `"profiles[1].weekday": must have 24 percents`),
+    ("60]", `60], "weekend": []`, `"profiles[0].weekend": must have 24 percents`),
+    ("60]", "101]", `"profiles[0].weekday[23]": must be 0 to 100`),
+    ("[0,", "[-1,", `"profiles[1].weekend[0]": must be 0 to 100`),
+    ("[60,", "[60.5,", `"profiles[0].weekday[0]": must be a whole number`),
+  )
+  expect problem_with(text, replacement, with_profiles()) == problem
 }
