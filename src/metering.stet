@@ -1,5 +1,6 @@
 // What meters save by limiting households.
 import ./network { Kilowatts }
+import ./profile { LoadPercent }
 
 // These limits keep households times watts from overflowing. A limit of 0 W would be an outage that
 // escaped the rules for outages.
@@ -14,12 +15,14 @@ pub fn Meters.fit_in(self, load_kw: Kilowatts) -> Bool {
   @households * @usual_watts <= load_kw * 1000
 }
 
-// Rounds down, so that the grid is never promised a kilowatt that isn't there.
-pub fn Meters.saved_kw(self) -> Int {
+// What they save while each household draws `percent` of its usual watts. It rounds down, so that
+// the grid is never promised a kilowatt that isn't there.
+pub fn Meters.saved_kw(self, percent: LoadPercent = 100) -> Int {
   claim 0
     <= result * 1000
-    <= @households * max(@usual_watts - @limit_watts, 0)
+    <= @households * max(@usual_watts * percent / 100 - @limit_watts, 0)
     < result * 1000 + 1000
 
-  @households * max(@usual_watts - @limit_watts, 0) / 1000
+  drawn_watts = @usual_watts * percent / 100
+  @households * max(drawn_watts - @limit_watts, 0) / 1000
 }

@@ -3,13 +3,20 @@ part proofs/rota
 
 import ./burden { Burden, Ledger, Spell }
 import ./clock { Minute, Span, minutes_per_day }
-import ./network { Area }
+import ./loads
+import ./network { Area, Network }
 import ./shedding { Shedding, Supply, feeds_protected_site, shed }
 import ./town { Period, Town }
 
 pub data Rota {
   sheddings: List<Shedding>,  // One for each period.
   ledgers: List<Ledger>,      // One for each area, with its history and this rota.
+}
+
+// The town's network, with the figures that count in the period at `at`.
+pub spec fn network_in(town: Town, at: Int) -> Network {
+  period = town.periods.get(at) else return town.network
+  loads.at_their_lowest(town.network, period.span)
 }
 
 // Whether an outage at `start` would come too soon after one of the area's outages, either in its
@@ -40,7 +47,7 @@ pub spec fn sheds_all_it_may(
   shedding: Shedding,
   start: Int,
 ) -> Bool {
-  network = town.network
+  network = network_in(town, earlier.size)
   shedding.uses_every_meter(network) and every at, area in network.areas {
     if shedding.supplies[at] != :off and area.meter_kw < area.load_kw {
       feeds_protected_site(network, area.feeder) or any other, below in network.areas {
@@ -82,7 +89,7 @@ pub spec fn limits_in_turn(
   period: Period,
 ) -> Bool {
   burdens = burdens_of(town, earlier, period.span.start - town.recent_days * 1440)
-  shedding.limits_lightest_first(town.network, period.reduction_kw, burdens)
+  shedding.limits_lightest_first(network_in(town, earlier.size), period.reduction_kw, burdens)
 }
 
 pub fn plan(town: Town) -> Rota {
@@ -94,23 +101,28 @@ pub fn plan(town: Town) -> Rota {
   claim every shedding in result.sheddings { shedding.spares_protected_sites(town.network) }
   claim every shedding in result.sheddings { shedding.lists_who_is_off(town.network) }
   claim every at, shedding in result.sheddings {
-    shedding.adds_up(town.network, town.periods[at].reduction_kw)
+    shedding.adds_up(network_in(town, at), town.periods[at].reduction_kw)
+  }
+
+  // No period is met only on paper.
+  claim every at, shedding in result.sheddings {
+    shedding.saves_in_every_minute(town.network, town.periods[at].span)
   }
 
   claim every at, shedding in result.sheddings {
-    shedding.uses_meters_first(town.network, town.periods[at].reduction_kw)
+    shedding.uses_meters_first(network_in(town, at), town.periods[at].reduction_kw)
   }
 
   claim every at, shedding in result.sheddings {
-    shedding.needs_each_limit(town.network, town.periods[at].reduction_kw)
+    shedding.needs_each_limit(network_in(town, at), town.periods[at].reduction_kw)
   }
 
   claim every at, shedding in result.sheddings {
-    shedding.needs_each_switch(town.network, town.periods[at].reduction_kw)
+    shedding.needs_each_switch(network_in(town, at), town.periods[at].reduction_kw)
   }
 
   claim every at, shedding in result.sheddings {
-    shedding.spares_trunks(town.network, town.periods[at].reduction_kw)
+    shedding.spares_trunks(network_in(town, at), town.periods[at].reduction_kw)
   }
 
   claim every at, shedding in result.sheddings {
@@ -161,7 +173,7 @@ pub fn plan(town: Town) -> Rota {
     proof ledgers_hold_the_burdens(town, sheddings, ledgers, recent_start)
     prove burdens == burdens_of(town, sheddings, recent_start)
     resting = resting_areas(town, back_on, span.start)
-    shedding = shed(town.network, reduction_kw, burdens, resting)
+    shedding = shed(loads.during(town.network, span), reduction_kw, burdens, resting)
 
     spec before = ledgers
     record(edit ledgers, shedding, span)

@@ -1,5 +1,7 @@
 // What's shed in one period, and the rules that it keeps.
 import ./burden { Burden }
+import ./clock { Span }
+import ./loads
 import ./network { Area, Kilowatts, Network }
 import ./turns
 
@@ -41,6 +43,22 @@ pub spec fn kw_saved_by(supplies: [Supply], network: Network) -> Int {
     :on => 0
     :limited => network.areas[at].meter_kw
     :off => network.areas[at].load_kw
+  })
+}
+
+// In each minute, the areas that are off or limited save at least what's stated, at that hour's
+// percents.
+pub spec fn Shedding.saves_in_every_minute(self, network: Network, span: Span) -> Bool {
+  @supplies.size == network.areas.size and every minute in span.start..span.end {
+    @saved_kw <= kw_saved_at(@supplies, network, minute)
+  }
+}
+
+pub spec fn kw_saved_at(supplies: [Supply], network: Network, minute: Int) -> Int {
+  range_list(0, min(supplies.size, network.areas.size)).sum(at => match supplies[at] {
+    :on => 0
+    :limited => loads.meter_kw_at(network.areas[at], minute)
+    :off => loads.load_kw_at(network.areas[at], minute)
   })
 }
 
@@ -101,7 +119,8 @@ pub spec fn Shedding.spares_trunks(self, network: Network, reduction_kw: Int) ->
   }
 }
 
-// `burdens` has one for each area, and `resting` lists the areas that are owed time on.
+// `network` has the period's own figures, from `loads.during`. `burdens` has one for each area, and
+// `resting` lists the areas that are owed time on.
 pub fn shed(
   network: Network,
   reduction_kw: Kilowatts,

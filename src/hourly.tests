@@ -1,0 +1,160 @@
+// Towns with load profiles, from the request to the printed rota.
+import ./clock { Time }
+import ./metering { Meters }
+import ./profile { LoadPercent }
+import ./report
+import ./request { AreaRow, FeederRow, Name, PeriodRow, ProfileRow, Request }
+import ./rota
+
+const friday = "2027-01-08"
+const saturday = "2027-01-09"
+
+table homes_percent(hour: Int) -> LoadPercent {
+  0..=5   => 40
+  17..=20 => 100
+  else    => 60
+}
+
+table works_percent(hour: Int) -> LoadPercent {
+  7..=16 => 100
+  else   => 20
+}
+
+fn homes(name: Name) -> AreaRow {
+  AreaRow { name, feeder: name, load_kw: 1000, profile: "Homes" }
+}
+
+fn metered_homes(name: Name) -> AreaRow {
+  AreaRow {
+    ..homes(name),
+    meters: Meters { households: 250, usual_watts: 2000, limit_watts: 1000 },
+  }
+}
+
+fn mill() -> AreaRow {
+  AreaRow { name: "Mill", feeder: "Mill", load_kw: 1000, profile: "Works" }
+}
+
+fn cedar() -> AreaRow { AreaRow { name: "Cedar", feeder: "Cedar", load_kw: 300 } }
+
+fn time(date: Str, of_day: Str) -> Time { Time.read("{date} {of_day}") else panic("it's a time") }
+
+fn order(reduction_kw: Int, date: Str, start: Str, end: Str) -> PeriodRow {
+  PeriodRow { start: time(date, start), end: time(date, end), reduction_kw }
+}
+
+// Each area has a feeder of the same name.
+fn town_of(areas: [AreaRow], periods: [PeriodRow]) -> Request {
+  Request {
+    min_on_minutes: 240,
+    feeders: areas.map(area => FeederRow { name: area.name }),
+    areas,
+    protected_sites: [],
+    history: [],
+    periods,
+    profiles: [
+      ProfileRow {
+        name: "Homes",
+        weekday: List<LoadPercent>.filled_by(24, hour => homes_percent(hour)),
+      },
+      ProfileRow {
+        name: "Works",
+        weekday: List<LoadPercent>.filled_by(24, hour => works_percent(hour)),
+        weekend: List<LoadPercent>.filled(24, 0),
+      },
+    ],
+  }
+}
+
+// The printed lines, with one space between words and no blank lines.
+fn printed(request: Request) -> List<Text> {
+  town = request.to_town()
+  text = report.text(town, rota.plan(town))
+  text.lines().filter(line => not line.is_empty()).map(line => line.words().list().join(" "))
+}
+
+fn printed_rota(request: Request) -> List<Text> {
+  lines = printed(request)
+  lines[..lines.size - request.areas.size - 2]
+}
+
+fn printed_shares(request: Request) -> List<Text> {
+  printed(request).last_items(request.areas.size)
+}
+
+test "an order at night takes more areas than in the evening" {
+  areas = [homes("Ash"), homes("Birch")]
+  expect printed_rota(town_of(areas, [order(700, friday, "02:00", "04:00")])) == [
+    "2027-01-08 02:00 to 04:00 700 kW ordered, 800 kW saved, met",
+    "Open feeders: Ash, Birch",
+    "Areas off: Ash, Birch",
+  ]
+  expect printed_rota(town_of(areas, [order(700, friday, "18:00", "20:00")])) == [
+    "2027-01-08 18:00 to 20:00 700 kW ordered, 1,000 kW saved, met",
+    "Open feeders: Ash",
+    "Areas off: Ash",
+  ]
+}
+
+test "each area counts at its own lowest percent in the hours that a period touches" {
+  areas = [homes("Ash"), mill()]
+  expect printed_rota(town_of(areas, [order(1500, friday, "15:00", "17:00")])) == [
+    "2027-01-08 15:00 to 17:00 1,500 kW ordered, 1,600 kW saved, met",
+    "Open feeders: Ash, Mill",
+    "Areas off: Ash, Mill",
+  ]
+  expect printed_rota(town_of(areas, [order(1500, friday, "15:00", "17:01")])) == [
+    "2027-01-08 15:00 to 17:01 1,500 kW ordered, 800 kW saved, SHORT by 700 kW",
+    "Open feeders: Ash, Mill",
+    "Areas off: Ash, Mill",
+  ]
+}
+
+test "meters limit only in a period in which they count for something" {
+  areas = [metered_homes("Ash")]
+  expect printed_rota(town_of(areas, [order(50, friday, "16:00", "18:00")]))
+    == ["2027-01-08 16:00 to 18:00 50 kW ordered, 50 kW saved, met", "Limit meters: Ash"]
+  expect printed_rota(town_of(areas, [order(50, friday, "02:00", "04:00")])) == [
+    "2027-01-08 02:00 to 04:00 50 kW ordered, 400 kW saved, met",
+    "Open feeders: Ash",
+    "Areas off: Ash",
+  ]
+}
+
+test "a tie goes to the smaller saving in the period" {
+  expect printed_rota(town_of([mill(), cedar()], [order(150, friday, "22:00", "24:00")])) == [
+    "2027-01-08 22:00 to 24:00 150 kW ordered, 200 kW saved, met",
+    "Open feeders: Mill",
+    "Areas off: Mill",
+  ]
+}
+
+test "a feeder isn't opened in a period that runs into a day when it draws nothing" {
+  period = PeriodRow {
+    start: time(friday, "23:00"),
+    end: time(saturday, "01:00"),
+    reduction_kw: 400,
+  }
+
+  expect printed_rota(town_of([mill(), cedar()], [period])) == [
+    "2027-01-08 23:00 to 2027-01-09 01:00 400 kW ordered, 300 kW saved, SHORT by 100 kW",
+    "Open feeders: Cedar",
+    "Areas off: Cedar",
+  ]
+}
+
+test "an area that draws nothing below an open switch bears the outage, and is owed time on" {
+  var town = town_of([mill(), cedar()], [order(300, saturday, "10:00", "12:00")])
+  town.feeders[0].fed_from = "Cedar"
+  expect printed_rota(town) == [
+    "2027-01-09 10:00 to 12:00 300 kW ordered, 300 kW saved, met",
+    "Open feeders: Cedar",
+    "Areas off: Cedar, Mill",
+  ]
+  expect printed_shares(town) == ["Cedar 02:00 00:00 02:00 50.00%", "Mill 02:00 00:00 02:00 50.00%"]
+
+  town.areas[1].min_on_minutes = 0
+  town.periods.push(order(300, saturday, "12:00", "14:00"))
+  expect printed_rota(town)[3..]
+    == ["2027-01-09 12:00 to 14:00 300 kW ordered, 0 kW saved, SHORT by 300 kW"]
+}
