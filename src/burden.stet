@@ -2,8 +2,10 @@
 // matters, times how much of the area's load was taken.
 part proofs/burden
 
-import ./clock { Minute, Span, minutes_in_calendar, minutes_per_day }
-import ./network { Area }
+import ./clock { Minute, Span, hours_per_week, minutes_in_calendar, minutes_per_day }
+import ./loads
+import ./network { Area, Kilowatts }
+import ./weekly { Rate, Weekly }
 
 // An outage takes all of an area's load, and a limit takes some number of these parts.
 const whole_load = 10_000
@@ -63,6 +65,55 @@ pub spec fn Burden.is_lighter_than(self, other: Burden) -> Bool {
   if @recent == other.recent { @whole < other.whole } else { @recent < other.recent }
 }
 
+// What an area's time under a limit counts for. With a profile, `hourly` has a minute's burden in
+// each hour of the week. Other areas don't need such a table.
+type Credit = steady(Parts) | hourly(Weekly)
+
+spec fn Credit.at(self, evening: Evening, minute: Int) -> Int {
+  match self {
+    :steady(parts) => percent_at(evening, minute) * parts
+    :hourly(week) => week.at(minute)
+  }
+}
+
+spec fn Credit.is_of(self, area: Area, evening: Evening) -> Bool {
+  every minute: Minute {
+    @at(evening, minute) == minute_burden(area, evening, :limited, minute)
+  }
+}
+
+fn credit_of(area: Area, evening: Evening) -> Credit {
+  claim result.is_of(area, evening)
+
+  if area.variation is none or area.meter_kw == 0 {
+    return :steady(parts_of(area.meter_kw, area.load_kw))
+  }
+
+  rates = List<Rate>.filled_by(hours_per_week, hour => {
+    first_minute = Span { start: hour * 60, end: hour * 60 + 1 }
+    load = loads.lowest_in(area, first_minute)
+    evening.weigh(first_minute) * parts_of(load.meter_kw, load.load_kw)
+  })
+
+  :hourly(Weekly(rates))
+}
+
+fn parts_of(meter_kw: Kilowatts, load_kw: Kilowatts) -> Parts {
+  require meter_kw <= load_kw
+
+  if meter_kw == 0 { 0 } else { meter_kw * whole_load / load_kw }
+}
+
+fn Credit.burden_in(self, evening: Evening, span: Span) -> Int {
+  claim result == range_list(span.start, span.end).sum(minute => @at(evening, minute))
+  claim 0 <= result <= heaviest_minute * span.minutes()
+
+  match self {
+    :steady(parts) => evening.weigh(span) * parts
+    :hourly(week) => week.sum_in(span)
+  }
+}
+
 // How an area's supply was cut.
 pub type Cut = limited | off
 
@@ -73,7 +124,7 @@ type Entry { spell: Spell, burden_before: Int }
 // One area's spells, in order of time and with no overlaps.
 pub type Ledger {
   evening: Evening,
-  parts_limited: Parts,
+  credit: Credit,
   entries: List<Entry> = [],
   pub readonly total: Int = 0,
 }
@@ -83,20 +134,24 @@ pub type Ledger {
   // The running totals are never out of date, and can't overflow.
   claim every at, entry in @entries {
     entry.burden_before
-      == @entries[..at].sum(earlier => spell_burden(@evening, @parts_limited, earlier.spell, 0))
+      == @entries[..at].sum(earlier => spell_burden(@evening, @credit, earlier.spell, 0))
   }
-  claim @total == @entries.sum(entry => spell_burden(@evening, @parts_limited, entry.spell, 0))
+  claim @total == @entries.sum(entry => spell_burden(@evening, @credit, entry.spell, 0))
   claim 0
     <= @total
     <= heaviest_minute * if @entries.last() is some(last) { last.spell.span.end } else { 0 }
 
 // The burden of the part of a spell that comes after `start`.
-spec fn spell_burden(evening: Evening, parts_limited: Parts, spell: Spell, start: Int) -> Int {
+spec fn spell_burden(evening: Evening, credit: Credit, spell: Spell, start: Int) -> Int {
   claim result >= 0
 
   if spell.span.end <= start { return 0 }
   later_part = Span { start: max(start, spell.span.start), end: spell.span.end }
-  evening.weigh(later_part) * if spell.cut == :off { whole_load } else { parts_limited }
+  if spell.cut == :off {
+    evening.weigh(later_part) * whole_load
+  } else {
+    credit.burden_in(evening, later_part)
+  }
 }
 
 // When the ledger's last spell ends.
@@ -129,34 +184,35 @@ pub spec fn minute_burden(area: Area, evening: Evening, cut: Cut?, minute: Int) 
   claim 0 <= result <= heaviest_minute
 
   if cut is none { return 0 }
-  percent_at(evening, minute) * if cut == :off { whole_load } else { parts_saved(area) }
+  percent_at(evening, minute) * if cut == :off { whole_load } else { parts_saved(area, minute) }
 }
 
 pub spec fn percent_at(evening: Evening, minute: Int) -> Int {
   if evening.start_hour <= minute % 1440 / 60 < evening.end_hour { evening.percent } else { 100 }
 }
 
-pub spec fn parts_saved(area: Area) -> Int {
-  if area.load_kw == 0 { 0 } else { area.meter_kw * whole_load / area.load_kw }
+pub spec fn parts_saved(area: Area, minute: Int) -> Int {
+  load_kw = loads.load_kw_at(area, minute)
+  if load_kw == 0 { 0 } else { loads.meter_kw_at(area, minute) * whole_load / load_kw }
 }
 
 // Whether this is the area's ledger, with the same minutes as `spells`.
 pub spec fn Ledger.is_of(self, area: Area, evening: Evening, spells: [Spell]) -> Bool {
   @evening == evening
-    and @parts_limited == parts_saved(area)
+    and @credit.is_of(area, evening)
     and every minute: Minute { cut_at(@spells(), minute) == cut_at(spells, minute) }
 }
 
 // Whether this is the `earlier` ledger with one more spell.
 pub spec fn Ledger.follows(self, earlier: Ledger, spell: Spell) -> Bool {
   @evening == earlier.evening
-    and @parts_limited == earlier.parts_limited
+    and @credit == earlier.credit
     and @spells() == earlier.spells() + [spell]
 }
 
 // What `since` returns. The lemma counts_each_minute shows that it equals `burden_since`.
 pub spec fn Ledger.sum_since(self, start: Int) -> Int {
-  @entries.sum(entry => spell_burden(@evening, @parts_limited, entry.spell, start))
+  @entries.sum(entry => spell_burden(@evening, @credit, entry.spell, start))
 }
 
 // A spell's start, where `change` is 1, or its end, where it's -1.
@@ -170,8 +226,7 @@ pub fn Ledger.new(area: Area, evening: Evening, history: [Spell]) -> Ledger {
     if history.all(spell => spell.span.end <= end) { result.end() <= end }
   }
 
-  parts_limited = if area.meter_kw == 0 { 0 } else { area.meter_kw * whole_load / area.load_kw }
-  var ledger = Ledger { evening, parts_limited }
+  var ledger = Ledger { evening, credit: credit_of(area, evening) }
 
   var edges = List<Edge>()
   for done, spell in history {
@@ -252,12 +307,12 @@ pub fn Ledger.new(area: Area, evening: Evening, history: [Spell]) -> Ledger {
 }
 
 fn Ledger.burden_of(self, spell: Spell) -> Int {
-  claim result == spell_burden(@evening, @parts_limited, spell, 0)
+  claim result == spell_burden(@evening, @credit, spell, 0)
   claim 0 <= result <= heaviest_minute * spell.span.minutes()
 
-  @evening.weigh(spell.span) * match spell.cut {
-    :off => whole_load
-    :limited => @parts_limited
+  match spell.cut {
+    :off => @evening.weigh(spell.span) * whole_load
+    :limited => @credit.burden_in(@evening, spell.span)
   }
 }
 
@@ -279,16 +334,14 @@ pub fn Ledger.since(self, start: Int) -> Int {
   first = @entries.partition_point(entry => entry.spell.span.end <= start)
 
   // The spells before `first` count for nothing, and those after it count in full.
-  prove @entries[..first].sum(entry => spell_burden(@evening, @parts_limited, entry.spell, start))
-    == 0
+  prove @entries[..first].sum(entry => spell_burden(@evening, @credit, entry.spell, start)) == 0
   Entry { spell, burden_before } = @entries.get(first) else return 0
-  prove @entries[first + 1..].sum(
-    entry => spell_burden(@evening, @parts_limited, entry.spell, start)
-  ) == @entries[first + 1..].sum(entry => spell_burden(@evening, @parts_limited, entry.spell, 0))
+  prove @entries[first + 1..].sum(entry => spell_burden(@evening, @credit, entry.spell, start))
+    == @entries[first + 1..].sum(entry => spell_burden(@evening, @credit, entry.spell, 0))
   prove @total
     == burden_before
-      + spell_burden(@evening, @parts_limited, spell, 0)
-      + @entries[first + 1..].sum(entry => spell_burden(@evening, @parts_limited, entry.spell, 0))
+      + spell_burden(@evening, @credit, spell, 0)
+      + @entries[first + 1..].sum(entry => spell_burden(@evening, @credit, entry.spell, 0))
   from_first = @total - burden_before
   if start <= spell.span.start { return from_first }
   from_first - @burden_of(Spell { ..spell, span: Span { ..spell.span, end: start } })

@@ -3,9 +3,10 @@ import ./clock { Time }
 import ./metering { Meters }
 import ./profile { LoadPercent }
 import ./report
-import ./request { AreaRow, FeederRow, Name, PeriodRow, ProfileRow, Request }
+import ./request { AreaRow, FeederRow, HistoryRow, Name, PeriodRow, ProfileRow, Request }
 import ./rota
 
+const thursday = "2027-01-07"
 const friday = "2027-01-08"
 const saturday = "2027-01-09"
 
@@ -157,4 +158,59 @@ test "an area that draws nothing below an open switch bears the outage, and is o
   town.periods.push(order(300, saturday, "12:00", "14:00"))
   expect printed_rota(town)[3..]
     == ["2027-01-09 12:00 to 14:00 300 kW ordered, 0 kW saved, SHORT by 300 kW"]
+}
+
+test "a limit weighs as each of its hours does, and not as the period's lowest" {
+  expect printed_shares(town_of([metered_homes("Ash")], [order(50, friday, "16:00", "18:00")]))
+    == ["Ash 00:00 02:00 00:35 100.00%"]
+}
+
+fn limit(area: Name, start: Time, end: Time) -> HistoryRow {
+  HistoryRow { area, start, end, supply: :limited }
+}
+
+test "a limit in the history adds no burden where it saves nothing, but is still shown" {
+  var town = town_of([metered_homes("Ash")], [])
+  town.history = [limit("Ash", time(thursday, "04:00"), time(thursday, "19:00"))]
+  expect printed_shares(town) == ["Ash 00:00 15:00 01:55 100.00%"]
+}
+
+// Ash's recent burden is 8.33% of half an hour and 25% of an evening hour, or 32.499 minutes.
+test "the recent part of a limit counts by its own hours too" {
+  (back_on, next) = each(("10:32", "Cedar"), ("10:33", "Ash"))
+  var town = town_of([metered_homes("Ash"), cedar()], [order(300, friday, "16:30", "17:00")])
+  town.recent_days = 1
+  town.history = [
+    limit("Ash", time(thursday, "04:00"), time(thursday, "18:00")),
+    HistoryRow { area: "Cedar", start: time(friday, "10:00"), end: time(friday, back_on) },
+  ]
+  expect printed_rota(town).last() == "Areas off: {next}"
+}
+
+test "loads, draws and a limit's fraction are each rounded down" {
+  meters = Meters { households: 3000, usual_watts: 1999, limit_watts: 500 }
+  var town = town_of(
+    [AreaRow { name: "Ash", feeder: "Ash", load_kw: 9999, meters, profile: "Third" }],
+    [order(477, friday, "10:00", "12:00"), order(478, friday, "12:00", "14:00")],
+  )
+  town.profiles.push(ProfileRow { name: "Third", weekday: List<LoadPercent>.filled(24, 33) })
+  expect printed_rota(town) == [
+    "2027-01-08 10:00 to 12:00 477 kW ordered, 477 kW saved, met",
+    "Limit meters: Ash",
+    "2027-01-08 12:00 to 14:00 478 kW ordered, 3,299 kW saved, met",
+    "Open feeders: Ash",
+    "Areas off: Ash",
+  ]
+  expect printed_shares(town) == ["Ash 02:00 02:00 02:17 100.00%"]
+}
+
+// 4,000 years have 1,460,970 days. Each has 14 hours at 8.33% and 4 evening hours at 25%.
+test "a limit and a period may last for thousands of years" {
+  start = time("4000-01-01", "00:00")
+  period = PeriodRow { start, end: time("8000-01-01", "00:00"), reduction_kw: 300 }
+  var town = town_of([metered_homes("Ash"), cedar(), mill()], [period])
+  town.history = [limit("Ash", time("0000-01-01", "00:00"), start)]
+  expect printed_rota(town)[1..] == ["Open feeders: Cedar", "Areas off: Cedar"]
+  expect rota.plan(town.to_town()).ledgers[0].total
+    == 1_460_970 * 60 * (14 * 100 * 833 + 4 * 200 * 2500)
 }

@@ -55,64 +55,74 @@ proof fn weights_add_up(evening: Evening, start: Minute, end: Minute) {
   }
 }
 
-proof fn only_the_span_counts(evening: Evening, taken: Int, from: Int, to: Int, end: Int) {
+proof fn only_the_span_counts(
+  area: Area,
+  evening: Evening,
+  cut: Cut,
+  from: Int,
+  to: Int,
+  end: Int,
+) {
   require 0 <= from <= to and 0 <= end
   decreases end
 
-  claim range_list(0, end)
-      .sum(minute => if from <= minute < to { percent_at(evening, minute) * taken } else { 0 })
-    == range_list(from, end.clamp(from, to)).sum(minute => percent_at(evening, minute)) * taken
+  claim range_list(0, end).sum(minute => if from <= minute < to {
+    minute_burden(area, evening, cut, minute)
+  } else {
+    0
+  })
+    == range_list(from, end.clamp(from, to))
+      .sum(minute => minute_burden(area, evening, cut, minute))
 
-  if end > 0 { only_the_span_counts(evening, taken, from, to, end - 1) }
+  if end > 0 { only_the_span_counts(area, evening, cut, from, to, end - 1) }
 }
 
 proof fn a_spell_adds_up_by_minute(
   area: Area,
   evening: Evening,
-  parts: Parts,
+  credit: Credit,
   spell: Spell,
   start: Int,
 ) {
-  require parts == parts_saved(area)
+  require credit.is_of(area, evening)
 
-  claim spell_burden(evening, parts, spell, start) == burden_since(area, evening, [spell], start)
+  claim spell_burden(evening, credit, spell, start) == burden_since(area, evening, [spell], start)
 
   if start < spell.span.end {
     spec from = max(start, spell.span.start)
-    spec taken = if spell.cut == :off { whole_load } else { parts }
     weights_add_up(evening, from, spell.span.end)
     prove burden_since(area, evening, [spell], start)
       == range_list(0, minutes_in_calendar).sum(minute => if from <= minute < spell.span.end {
-        percent_at(evening, minute) * taken
+        minute_burden(area, evening, spell.cut, minute)
       } else {
         0
       })
 
-    only_the_span_counts(evening, taken, from, spell.span.end, minutes_in_calendar)
+    only_the_span_counts(area, evening, spell.cut, from, spell.span.end, minutes_in_calendar)
   }
 }
 
 proof fn spells_add_up_by_minute(
   area: Area,
   evening: Evening,
-  parts: Parts,
+  credit: Credit,
   spells: [Spell],
   start: Int,
 ) {
-  require parts == parts_saved(area)
+  require credit.is_of(area, evening)
   require every at, spell in spells {
     every earlier in 0..at { spells[earlier].span.end <= spell.span.start }
   }
 
   decreases spells.size
 
-  claim spells.sum(spell => spell_burden(evening, parts, spell, start))
+  claim spells.sum(spell => spell_burden(evening, credit, spell, start))
     == burden_since(area, evening, spells, start)
 
   if spells.last() is some(last) {
     spec earlier = spells[..spells.size - 1]
-    spells_add_up_by_minute(area, evening, parts, earlier, start)
-    a_spell_adds_up_by_minute(area, evening, parts, last, start)
+    spells_add_up_by_minute(area, evening, credit, earlier, start)
+    a_spell_adds_up_by_minute(area, evening, credit, last, start)
     prove every minute in 0..minutes_in_calendar {
       if minute < last.span.start {
         cut_at(spells, minute) == cut_at(earlier, minute) and cut_at([last], minute) is none
@@ -151,5 +161,5 @@ pub proof fn counts_each_minute(
   claim ledger.sum_since(start) == burden_since(area, evening, spells, start)
   claim ledger.total == ledger.sum_since(0)
 
-  spells_add_up_by_minute(area, evening, ledger.parts_limited, ledger.spells(), start)
+  spells_add_up_by_minute(area, evening, ledger.credit, ledger.spells(), start)
 }
