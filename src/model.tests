@@ -1,11 +1,13 @@
 // Compares whole rotas with a slow, plain model. The model works on the town's own names, counts
 // burdens a minute at a time, and calls none of the library's code.
 import random
+import time
 import ./burden { Cut, Evening }
 import ./clock { Time }
 import ./metering { Meters }
+import ./profile { DayPercents, LoadPercent }
 import ./report
-import ./request { AreaRow, FeederRow, HistoryRow, Name, PeriodRow, Request, SiteRow }
+import ./request { AreaRow, FeederRow, HistoryRow, Name, PeriodRow, ProfileRow, Request, SiteRow }
 import ./rota
 
 const day = 24 * 60
@@ -128,12 +130,64 @@ fn drawn_uneven_request(edit rng: random.Rng) -> Request {
   town
 }
 
+// Some days have few different percents, for ties and for hours with no load. In others, meters
+// always save something.
+fn drawn_day(edit rng: random.Rng) -> DayPercents {
+  kind = rng.below(3)
+  List<LoadPercent>.filled_by(24, _ => match kind {
+    0 => [0, 50, 50, 100, 100, 100][rng.below(6)]
+    1 => 60 + rng.below(41)
+    else => rng.below(101)
+  })
+}
+
+// A town where most areas have profiles. It starts on any day, and its last period may be long.
+fn drawn_hourly_request(edit rng: random.Rng) -> Request {
+  var town = if rng.below(2) == 0 {
+    drawn_uneven_request(edit rng)
+  } else {
+    drawn_request(edit rng)
+  }
+
+  for name in drawn_names(edit rng)[..1 + rng.below(3)] {
+    weekend: DayPercents? = if rng.below(3) == 0 { none } else { drawn_day(edit rng) }
+    town.profiles.push(ProfileRow { name, weekday: drawn_day(edit rng), weekend })
+  }
+
+  for edit area in town.areas {
+    if rng.below(5) > 0 {
+      area.profile = town.profiles[rng.below(town.profiles.size)].name
+    }
+  }
+
+  town.periods.sort_by(period => period.start.minute)
+  if rng.below(8) == 0 and not town.periods.is_empty() {
+    town.periods[town.periods.size - 1].end.minute += rng.below(9 * day)
+  }
+
+  later = rng.below(1_000_000) * day
+  for edit row in town.history {
+    row.end.minute += later
+    row.start.minute += later
+  }
+
+  for edit period in town.periods {
+    period.end.minute += later
+    period.start.minute += later
+    period.reduction_kw /= 1 + rng.below(3)
+  }
+
+  shuffle_lists(edit rng, edit town)
+  town
+}
+
 fn shuffle_lists(edit rng: random.Rng, edit town: Request) {
   rng.shuffle(edit town.feeders)
   rng.shuffle(edit town.areas)
   rng.shuffle(edit town.protected_sites)
   rng.shuffle(edit town.history)
   rng.shuffle(edit town.periods)
+  rng.shuffle(edit town.profiles)
 }
 
 // The names of the feeders from the national grid down to this one.
@@ -150,6 +204,46 @@ fn meter_kw(area: AreaRow) -> Int {
   meters = area.meters else return 0
   held_to = min(meters.usual_watts, meters.limit_watts)
   meters.households * (meters.usual_watts - held_to) / 1000
+}
+
+fn percent_at(town: Request, area: AreaRow, minute: Int) -> Int {
+  row = town.profiles.first_where(row => area.profile == row.name) else return 100
+  date = time.Date.from_day_number(minute / day - 719_528)
+  hour = minute % day / 60
+  if date.weekday() >= 6 and row.weekend is some(weekend) {
+    weekend[hour]
+  } else {
+    row.weekday[hour]
+  }
+}
+
+// The area as a town would give it, if it always drew this percent.
+fn at_percent(area: AreaRow, percent: Int) -> AreaRow {
+  var scaled = AreaRow {
+    ..area,
+    load_kw: area.load_kw * percent / 100,
+    meters: none,
+    profile: none,
+  }
+
+  if area.meters is some(meters) and meters.usual_watts * percent >= 100 {
+    scaled.meters = Meters { ..meters, usual_watts: meters.usual_watts * percent / 100 }
+  }
+
+  scaled
+}
+
+fn as_counted_in(town: Request, period: PeriodRow) -> Request {
+  areas = town.areas.map(area => {
+    var lowest = 100
+    for minute in period.start.minute..period.end.minute {
+      lowest = min(lowest, percent_at(town, area, minute))
+    }
+
+    at_percent(area, lowest)
+  })
+
+  Request { ..town, areas }
 }
 
 // What the town saves with every meter limiting and these switches open.
@@ -176,10 +270,11 @@ fn burden_of(town: Request, area: AreaRow, since: Int) -> Int {
     if minute < since { continue }
     is_evening = town.evening.start_hour <= minute / 60 % 24 < town.evening.end_hour
     percent = if is_evening { town.evening.percent } else { 100 }
+    just_then = at_percent(area, percent_at(town, area, minute))
     if cut == :off {
       total += percent * 10_000
-    } else if meter_kw(area) > 0 {
-      total += percent * (meter_kw(area) * 10_000 / area.load_kw)
+    } else if meter_kw(just_then) > 0 {
+      total += percent * (meter_kw(just_then) * 10_000 / just_then.load_kw)
     }
   }
 
@@ -302,13 +397,14 @@ fn compare_with_model(take request: Request, uses_whole_burden: Bool) {
       (area.name, (burden_of(model, area, since), whole))
     })
 
-    limited = meters_to_limit(model, burdens, period.reduction_kw)
-    opened = switches_to_open(model, burdens, period)
+    counted = as_counted_in(Request { ..model, areas }, period)
+    limited = meters_to_limit(counted, burdens, period.reduction_kw)
+    opened = switches_to_open(counted, burdens, period)
     shedding = planned.sheddings[at]
     expect shedding.opened.map(feeder => town.network.feeders[feeder].name).sorted() == opened
 
     var saved = 0
-    for position, area in areas {
+    for position, area in counted.areas {
       row = HistoryRow { area: area.name, start: period.start, end: period.end }
       if is_off(model, area, opened) {
         expect shedding.supplies[position] == :off
@@ -328,7 +424,7 @@ fn compare_with_model(take request: Request, uses_whole_burden: Bool) {
 
     // Whatever the order of choosing, closing any one switch again would miss the order.
     for feeder in opened {
-      expect saved_kw(model, opened.filter(other => other != feeder)) < period.reduction_kw
+      expect saved_kw(counted, opened.filter(other => other != feeder)) < period.reduction_kw
     }
   }
 
@@ -345,6 +441,52 @@ test "a rota matches the model" (seed: u32) {
   is_uneven = each(false, true)
   request = if is_uneven { drawn_uneven_request(edit rng) } else { drawn_request(edit rng) }
   compare_with_model(request, uses_whole_burden: true)
+}
+
+test "a rota with profiles matches the model" (seed: u32) {
+  var rng = random.new(seed)
+  compare_with_model(drawn_hourly_request(edit rng), uses_whole_burden: true)
+}
+
+// This knows nothing of lowest percents.
+test "every minute of a period saves at least what's stated" (seed: u32) {
+  var rng = random.new(seed)
+  request = drawn_hourly_request(edit rng)
+  town = request.to_town()
+  areas = request.areas.sorted_by(area => area.name[..])
+  for at, shedding in rota.plan(town).sheddings {
+    span = town.periods[at].span
+    for minute in span.start..span.end {
+      var saved = 0
+      for position, area in areas {
+        just_then = at_percent(area, percent_at(request, area, minute))
+        saved += match shedding.supplies[position] {
+          :on => 0
+          :limited => meter_kw(just_then)
+          :off => just_then.load_kw
+        }
+      }
+
+      expect saved >= shedding.saved_kw
+    }
+  }
+}
+
+fn printed(request: Request) -> Text {
+  town = request.to_town()
+  report.text(town, rota.plan(town))
+}
+
+test "a profile that's always at 100 percent changes nothing" (seed: u32) {
+  var rng = random.new(seed)
+  var request = drawn_request(edit rng)
+  without_profiles = printed(request)
+  request.profiles = [ProfileRow { name: "Full", weekday: List<LoadPercent>.filled(24, 100) }]
+  for edit area in request.areas {
+    if rng.below(4) > 0 { area.profile = "Full" }
+  }
+
+  expect printed(request) == without_profiles
 }
 
 // Every period here begins with a tie, so whole burdens decide it all the way down the tree.
@@ -390,7 +532,8 @@ test "no other switches would meet the order with just some of the same areas of
 
 test "the order of the town's lists doesn't change the rota" (seed: u32) {
   var rng = random.new(seed)
-  var request = drawn_request(edit rng)
+  has_profiles = each(false, true)
+  var request = if has_profiles { drawn_hourly_request(edit rng) } else { drawn_request(edit rng) }
   town = request.to_town()
   shuffle_lists(edit rng, edit request)
   shuffled = request.to_town()
