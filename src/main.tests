@@ -4,6 +4,7 @@ import server/scenarios { CommandResult, run_command, start_command }
 
 const example: [u8] = embed "../examples/town.json"
 const example_output: [u8] = embed "../examples/town.txt"
+const profiles_example: [u8] = embed "../examples/profiles.json"
 
 const empty_town = """
   \{"min_on_minutes": 0, "feeders": [], "areas": [], "protected_sites": [], "history": [],
@@ -47,9 +48,23 @@ test "input that can't be used prints no rota, and exits with 2" with scenarios 
   })
 }
 
-// Changes one byte of the example, or cuts it short there.
+test "a bad profile prints no rota, and exits with 2" with scenarios {
+  (text, replacement, problem) = each(
+    (`"profile": "Homes",`, `"profile": "homes",`, `"Ash" names "homes", which isn't a profile`),
+    (`"name": "Works"`, `"name": "Homes"`, `two profiles are named "Homes"`),
+    ("[40, ", "[", `"profiles[0].weekday": must have 24 percents`),
+    ("60]", `60], "weekend": []`, `"profiles[0].weekend": must have 24 percents`),
+    ("60, 100", "60, 101", `"profiles[0].weekday[17]": must be 0 to 100`),
+  )
+  with_tool(() => {
+    expect run_command("", input: profiles_example.utf8_lossy().replace(text, replacement))
+      == CommandResult { exit_code: 2, stderr: "fair-turns: {problem}\n" }
+  })
+}
+
+// Changes one byte of an example, or cuts it short there.
 test "damaged input is refused or planned, with no panic or hang" (position: u16, new_byte: u8?) {
-  var input = copy example
+  var input = copy each(example, profiles_example)
   index = Int(position) % input.size
   if new_byte is some(byte) { input[index] = byte } else { input.truncate(index) }
   _ = tasks.isolated(limits: tasks.Limits { cpu: :total(1s), memory: 1 << 28 }, () => {

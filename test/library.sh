@@ -13,7 +13,7 @@ stet add "$library" town/fair_turns
 sed -n '/^```stet$/,/^```$/p' "$library/README.md" | grep -v '^```' > src/readme.stet
 cp "$library/examples/town.json" src/
 cat > src/readme.tests <<'END'
-import town/fair_turns { AreaRow, FeederRow, PeriodRow, Request, Time }
+import town/fair_turns { AreaRow, FeederRow, LoadPercent, PeriodRow, ProfileRow, Request, Time }
 
 const example: [u8] = embed "town.json"
 
@@ -39,6 +39,12 @@ test "a caller can build a request, read its rota and shares, and see why one is
   expect fair_turns.shares(rota).map(share => share.text()) == ["100.00"]
   expect fair_turns.text(town, rota).contains("Open feeders: Main")
   expect Request { ..request, feeders: [] }.to_town() fails :unknown_feeder("Main", "Mill")
+
+  var at_half = copy request
+  at_half.areas[0].profile = "Half"
+  expect at_half.to_town() fails :unknown_profile("Half", "Mill")
+  at_half.profiles = [ProfileRow { name: "Half", weekday: List<LoadPercent>.filled(24, 50) }]
+  expect fair_turns.plan(at_half.to_town()).sheddings[0].shortfall_kw == 15
 }
 END
 

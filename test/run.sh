@@ -1,5 +1,5 @@
 #!/bin/sh
-# Runs the built program, $PROGRAM, on the example, and checks its output and exit codes.
+# Runs the built program, $PROGRAM, on the examples, and checks its output and exit codes.
 set -eu
 examples=$(dirname "$0")/../examples
 
@@ -20,6 +20,9 @@ diff "$examples/town.txt" out
 
 expect_exit 1 "$PROGRAM" < "$examples/town.json"
 diff "$examples/town.txt" out
+
+expect_exit 0 "$PROGRAM" "$examples/profiles.json"
+diff "$examples/profiles.txt" out
 
 expect_exit 2 "$PROGRAM" missing
 grep -q 'no such file or folder' err
