@@ -1,20 +1,24 @@
 #!/usr/bin/env python3
 # Plans a month for a city of 5,000 areas with a year of history, and checks the printed rota and
 # shares against the input. This covers reading and printing too, which the proofs leave out.
+# With --profiles, most areas have a load profile, and some were under a limit for years.
 import json
 import os
 import random
 import re
 import subprocess
+import sys
 from collections import defaultdict
 from datetime import datetime, timedelta
 
 MIN_ON_HOURS = 4
+FIRST_DAY = datetime(2027, 1, 7)
+WEEK_HOURS = 7 * 24
 rng = random.Random(1)
 
 
 def time_at(hour):
-    return (datetime(2027, 1, 7) + timedelta(hours=hour)).strftime("%Y-%m-%d %H:%M")
+    return (FIRST_DAY + timedelta(hours=hour)).strftime("%Y-%m-%d %H:%M")
 
 
 def duration(minutes):
@@ -25,8 +29,20 @@ def nearest(amount, divisor):
     return (2 * amount + divisor) // (2 * divisor)
 
 
-def meter_kw(area):
-    return area["meters"]["households"] * 850 // 1000 if "meters" in area else 0
+def percent_at(area, hour):
+    if "profile" not in area:
+        return 100
+    is_weekend = (FIRST_DAY.weekday() + hour // 24) % 7 >= 5
+    return profiles[area["profile"]]["weekend" if is_weekend else "weekday"][hour % 24]
+
+
+def load_kw(area, percent):
+    return area["load_kw"] * percent // 100
+
+
+def meter_kw(area, percent):
+    saved_watts = max(1500 * percent // 100 - 650, 0)
+    return area["meters"]["households"] * saved_watts // 1000 if "meters" in area else 0
 
 
 parents = {"Intake": None}
@@ -47,6 +63,21 @@ for area in areas:
         back_on[area["name"]] = end
         hours_off[area["name"]] += [end - 2, end - 1]
 
+profiles, weeks_limited = {}, defaultdict(int)
+if "--profiles" in sys.argv:
+    for n in range(500):
+        profiles[f"P{n}"] = {
+            "weekday": [rng.randrange(30, 101) for _ in range(24)],
+            "weekend": [rng.randrange(101) for _ in range(24)],
+        }
+    for area in rng.sample(areas, 4500):
+        area["profile"] = f"P{rng.randrange(500)}"
+        if "meters" in area:
+            weeks = weeks_limited[area["name"]] = rng.randrange(100, 50_000)
+            end = -rng.randrange(366 * 24, 400 * 24)
+            span = {"start": time_at(end - weeks * WEEK_HOURS), "end": time_at(end)}
+            history.append({"area": area["name"], "supply": "limited", **span})
+
 protected = rng.sample(sorted(parents), 100)
 total_kw = sum(area["load_kw"] for area in areas)
 orders = [rng.randrange(total_kw // 2) for _ in range(31 * 12)]
@@ -61,6 +92,8 @@ city = {
         for n, order in enumerate(orders)
     ],
 }
+if profiles:
+    city["profiles"] = [{"name": name, **days} for name, days in profiles.items()]
 
 run = subprocess.run([os.environ["PROGRAM"]], input=json.dumps(city), capture_output=True, text=True)
 assert run.returncode == 1, run.stderr  # Some of the orders are too large to meet.
@@ -82,14 +115,15 @@ for n, block in enumerate(blocks):
 
     saved_kw = 0
     for area in areas:
+        percent = min(percent_at(area, 2 * n), percent_at(area, 2 * n + 1))
         if area["name"] in off:
-            saved_kw += area["load_kw"]
+            saved_kw += load_kw(area, percent)
             assert 2 * n - back_on[area["name"]] >= MIN_ON_HOURS, heading
             back_on[area["name"]] = 2 * n + 2
             hours_off[area["name"]] += [2 * n, 2 * n + 1]
         elif area["name"] in limited:
-            assert meter_kw(area) > 0, heading
-            saved_kw += meter_kw(area)
+            assert meter_kw(area, percent) > 0, heading
+            saved_kw += meter_kw(area, percent)
             hours_limited[area["name"]] += [2 * n, 2 * n + 1]
 
     outcome = "met" if saved_kw >= orders[n] else f"SHORT by {orders[n] - saved_kw:,} kW"
@@ -102,9 +136,19 @@ def weighted_minutes(hours):
 
 
 # In ten-thousandths of a minute, since a limit is credited to 0.01% of the area's load.
+def limit_burden(area, hours):
+    total = 0
+    for hour in hours:
+        percent = percent_at(area, hour)
+        if saved_kw := meter_kw(area, percent):
+            total += weighted_minutes([hour]) * (saved_kw * 10_000 // load_kw(area, percent))
+    return total
+
+
 burdens = {
     area["name"]: weighted_minutes(hours_off[area["name"]]) * 10_000
-    + weighted_minutes(hours_limited[area["name"]]) * (meter_kw(area) * 10_000 // area["load_kw"])
+    + limit_burden(area, hours_limited[area["name"]])
+    + limit_burden(area, range(WEEK_HOURS)) * weeks_limited[area["name"]]
     for area in areas
 }
 whole_burden = sum(burdens.values())
@@ -116,7 +160,7 @@ for row, name in zip(rows, sorted(burdens)):
     assert row.split() == [
         name,
         duration(len(hours_off[name]) * 60),
-        duration(len(hours_limited[name]) * 60),
+        duration((len(hours_limited[name]) + weeks_limited[name] * WEEK_HOURS) * 60),
         duration(nearest(burdens[name], 10_000)),
         f"{share // 100}.{share % 100:02}%",
     ], row
