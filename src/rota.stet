@@ -149,8 +149,10 @@ pub fn plan(town: Town) -> Rota {
   areas = town.network.areas
   var ledgers = List.filled_by(areas.size, at => Ledger(areas[at], town.evening, town.history[at]))
   var back_on = town.history.map(spells => end_of_last_outage(spells))
-  var sheddings = List<Shedding>()
+  var sheddings = List<Shedding>(), network = town.network
+  has_profiles = areas.any(area => area.variation is not none)
   for done, Period { span, reduction_kw } in town.periods {
+    invariant has_profiles or network == town.network
     invariant sheddings.size == done and back_on.size == areas.size
     invariant every area, since in back_on { is_last_outage(town, sheddings, area, since) }
     invariant every ledger in ledgers {
@@ -173,7 +175,10 @@ pub fn plan(town: Town) -> Rota {
     proof ledgers_hold_the_burdens(town, sheddings, ledgers, recent_start)
     prove burdens == burdens_of(town, sheddings, recent_start)
     resting = resting_areas(town, back_on, span.start)
-    shedding = shed(loads.during(town.network, span), reduction_kw, burdens, resting)
+
+    // Without profiles, this would only copy the network.
+    if has_profiles { network = loads.during(town.network, span) }
+    shedding = shed(network, reduction_kw, burdens, resting)
 
     spec before = ledgers
     record(edit ledgers, shedding, span)
