@@ -108,6 +108,7 @@ fn Credit.burden_in(self, evening: Evening, span: Span) -> Int {
   claim result == range_list(span.start, span.end).sum(minute => @at(evening, minute))
   claim 0 <= result <= heaviest_minute * span.minutes()
 
+  proof if self is :steady(parts) { a_steady_cut_adds_up(evening, parts, span.start, span.end) }
   match self {
     :steady(parts) => evening.weigh(span) * parts
     :hourly(week) => week.sum_in(span)

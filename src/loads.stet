@@ -1,4 +1,6 @@
 // What each area draws, and what its meters save, at a given time.
+part proofs/loads
+
 import ./clock { Span }
 import ./network { Area, Kilowatts, Network }
 

@@ -23,7 +23,10 @@ pub fn Profile.percent_in(self, hour: Size) -> LoadPercent {
 
 // The lowest percent in the hours that the span touches.
 pub fn Profile.lowest_in(self, span: Span) -> LoadPercent {
-  claim every minute in span.start..span.end { result <= @percent_at(minute) }
+  claim every minute in span.start..span.end { result <= @percent_at(minute) } by {
+    each_week_is_alike(self, span.start, minute)
+  }
+
   claim any minute in span.start..span.end { result == @percent_at(minute) }
 
   first = span.start / 60
@@ -31,6 +34,19 @@ pub fn Profile.lowest_in(self, span: Span) -> LoadPercent {
   // After a week, the percents only repeat.
   end = min(span.end.ceil_div(60), first + hours_per_week)
   var lowest = @percent_in(first)
-  for hour in first + 1..end { lowest = min(lowest, @percent_in(hour)) }
+  for hour in first + 1..end {
+    invariant every minute in span.start..hour * 60 { lowest <= @percent_at(minute) }
+    invariant any minute in span.start..span.end { lowest == @percent_at(minute) }
+
+    prove @percent_in(hour) == @percent_at(hour * 60)
+    lowest = min(lowest, @percent_in(hour))
+  }
+
   lowest
+}
+
+proof fn each_week_is_alike(profile: Profile, start: Int, minute: Int) {
+  require 0 <= start <= minute
+
+  claim profile.percent_at(minute) == profile.percent_at(start + (minute - start) % (7 * 1440))
 }

@@ -5,7 +5,7 @@ import ./burden { Burden, Ledger, Spell }
 import ./clock { Minute, Span, minutes_per_day }
 import ./loads
 import ./network { Area, Network }
-import ./shedding { Shedding, Supply, feeds_protected_site, shed }
+import ./shedding { Shedding, Supply, feeds_protected_site, kw_saved_at, kw_saved_by, shed }
 import ./town { Period, Town }
 
 pub data Rota {
@@ -169,6 +169,36 @@ pub fn plan(town: Town) -> Rota {
       gives_time_on(town, sheddings[..at], past, town.periods[at].span.start)
     }
 
+    invariant every at, past in sheddings {
+      past.adds_up(network_in(town, at), town.periods[at].reduction_kw)
+    }
+
+    invariant every at, past in sheddings {
+      past.uses_meters_first(network_in(town, at), town.periods[at].reduction_kw)
+    }
+
+    invariant every at, past in sheddings {
+      past.needs_each_limit(network_in(town, at), town.periods[at].reduction_kw)
+    }
+
+    invariant every at, past in sheddings {
+      past.needs_each_switch(network_in(town, at), town.periods[at].reduction_kw)
+    }
+
+    invariant every at, past in sheddings {
+      past.spares_trunks(network_in(town, at), town.periods[at].reduction_kw)
+    }
+
+    invariant every at, past in sheddings {
+      past.saves_in_every_minute(town.network, town.periods[at].span)
+    }
+
+    invariant every at, past in sheddings {
+      if past.shortfall_kw > 0 {
+        sheds_all_it_may(town, sheddings[..at], past, town.periods[at].span.start)
+      }
+    }
+
     recent_start = span.start - town.recent_days * minutes_per_day
     burdens =
       ledgers.map(ledger => Burden { recent: ledger.since(recent_start), whole: ledger.total })
@@ -178,7 +208,11 @@ pub fn plan(town: Town) -> Rota {
 
     // Without profiles, this would only copy the network.
     if has_profiles { network = loads.during(town.network, span) }
+    proof loads.nothing_varies_without_profiles(town.network, span)
+    prove network == network_in(town, done)
+    proof loads.the_tree_is_the_same(town.network, span)
     shedding = shed(network, reduction_kw, burdens, resting)
+    proof the_lowest_figures_are_safe(town.network, span, shedding)
 
     spec before = ledgers
     record(edit ledgers, shedding, span)

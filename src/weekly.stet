@@ -47,5 +47,23 @@ pub fn Weekly.sum_in(self, span: Span) -> Int {
   claim result == range_list(span.start, span.end).sum(minute => @at(minute))
   claim 0 <= result <= highest_rate * span.minutes()
 
+  proof minutes_add_up(self, span.start, span.end)
   @sum_until(span.end) - @sum_until(span.start)
+}
+
+proof fn minutes_add_up(week: Weekly, start: Minute, end: Minute) {
+  require start <= end
+  decreases end
+
+  spec between = week.sum_until(end) - week.sum_until(start)
+  claim between == range_list(start, end).sum(minute => week.at(minute))
+  claim 0 <= between <= highest_rate * (end - start)
+
+  if start < end {
+    minutes_add_up(week, start, end - 1)
+    prove week.sum_until(end) - week.sum_until(end - 1) == week.at(end - 1) by {
+      cases end % 60 == 0
+      cases end / 60 % hours_per_week == 0
+    }
+  }
 }

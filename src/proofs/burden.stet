@@ -55,6 +55,15 @@ proof fn weights_add_up(evening: Evening, start: Minute, end: Minute) {
   }
 }
 
+proof fn a_steady_cut_adds_up(evening: Evening, parts: Parts, start: Minute, end: Minute) {
+  require start <= end
+
+  claim (evening.weight_until(end) - evening.weight_until(start)) * parts
+    == range_list(start, end).sum(minute => percent_at(evening, minute) * parts)
+
+  weights_add_up(evening, start, end)
+}
+
 proof fn only_the_span_counts(
   area: Area,
   evening: Evening,
@@ -90,7 +99,24 @@ proof fn a_spell_adds_up_by_minute(
 
   if start < spell.span.end {
     spec from = max(start, spell.span.start)
-    weights_add_up(evening, from, spell.span.end)
+    spec minutes = range_list(from, spell.span.end)
+    if spell.cut == :off {
+      a_steady_cut_adds_up(evening, whole_load, from, spell.span.end)
+      sum_same(
+        minutes,
+        minute => percent_at(evening, minute) * whole_load,
+        minute => minute_burden(area, evening, spell.cut, minute),
+      )
+    } else {
+      sum_same(
+        minutes,
+        minute => credit.at(evening, minute),
+        minute => minute_burden(area, evening, spell.cut, minute),
+      )
+    }
+
+    prove spell_burden(evening, credit, spell, start)
+      == minutes.sum(minute => minute_burden(area, evening, spell.cut, minute))
     prove burden_since(area, evening, [spell], start)
       == range_list(0, minutes_in_calendar).sum(minute => if from <= minute < spell.span.end {
         minute_burden(area, evening, spell.cut, minute)

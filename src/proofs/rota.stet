@@ -58,3 +58,22 @@ proof fn recording_keeps_up_to_date(
     )
   }
 }
+
+proof fn the_lowest_figures_are_safe(network: Network, span: Span, shedding: Shedding) {
+  require shedding.supplies.size == network.areas.size
+  require shedding.saved_kw == kw_saved_by(shedding.supplies, loads.at_their_lowest(network, span))
+
+  claim shedding.saves_in_every_minute(network, span)
+
+  spec lowest = loads.at_their_lowest(network, span)
+  prove every minute in span.start..span.end {
+    shedding.saved_kw <= kw_saved_at(shedding.supplies, network, minute)
+  } by {
+    prove every at, area in network.areas {
+      lowest.areas[at].load_kw <= loads.load_kw_at(area, minute)
+        and lowest.areas[at].meter_kw <= loads.meter_kw_at(area, minute)
+    } by {
+      loads.no_minute_saves_less(area, span, minute)
+    }
+  }
+}
