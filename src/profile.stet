@@ -36,7 +36,6 @@ pub fn Profile.lowest_in(self, span: Span) -> LoadPercent {
   var lowest = @percent_in(first)
   for hour in first + 1..end {
     invariant every minute in span.start..hour * 60 { lowest <= @percent_at(minute) }
-    invariant any minute in span.start..span.end { lowest == @percent_at(minute) }
 
     prove @percent_in(hour) == @percent_at(hour * 60)
     lowest = min(lowest, @percent_in(hour))

@@ -242,9 +242,7 @@ pub fn Request.to_town(self) -> Town fails Problem {
   }
 
   var protected_sites = List<Site>()
-  for done, SiteRow { name, feeder } in @protected_sites {
-    invariant keeps_sites(@protected_sites[..done], protected_sites, feeders)
-
+  for SiteRow { name, feeder } in @protected_sites {
     protected_sites.push(Site { name, feeder: position_of(positions, feeder, name) })
   }
 

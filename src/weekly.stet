@@ -27,7 +27,6 @@ pub fn Weekly.new(rates: [Rate]) -> Weekly {
 
   var totals = List.filled(hours_per_week + 1, 0)
   for hour, rate in rates {
-    invariant every earlier in 0..=hour { 0 <= totals[earlier] <= earlier * highest_rate }
     invariant every earlier in 0..hour { totals[earlier + 1] - totals[earlier] == rates[earlier] }
 
     totals[hour + 1] = totals[hour] + rate
@@ -63,7 +62,6 @@ proof fn minutes_add_up(week: Weekly, start: Minute, end: Minute) {
     minutes_add_up(week, start, end - 1)
     prove week.sum_until(end) - week.sum_until(end - 1) == week.at(end - 1) by {
       cases end % 60 == 0
-      cases end / 60 % hours_per_week == 0
     }
   }
 }

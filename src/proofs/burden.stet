@@ -115,8 +115,6 @@ proof fn a_spell_adds_up_by_minute(
       )
     }
 
-    prove spell_burden(evening, credit, spell, start)
-      == minutes.sum(minute => minute_burden(area, evening, spell.cut, minute))
     prove burden_since(area, evening, [spell], start)
       == range_list(0, minutes_in_calendar).sum(minute => if from <= minute < spell.span.end {
         minute_burden(area, evening, spell.cut, minute)
@@ -156,9 +154,6 @@ proof fn spells_add_up_by_minute(
         cut_at(spells, minute) == cut_at([last], minute) and cut_at(earlier, minute) is none
       }
     }
-
-    prove burden_since(area, evening, spells, start)
-      == burden_since(area, evening, earlier, start) + burden_since(area, evening, [last], start)
   }
 }
 

@@ -6,15 +6,7 @@ pub proof fn the_tree_is_the_same(network: Network, span: Span) {
     every lower in 0..network.feeders.size {
       at_their_lowest(network, span).feeds(upper, lower) == network.feeds(upper, lower)
     }
-  } by {
-    only_feeders_feed(network, at_their_lowest(network, span), upper, lower)
   }
-}
-
-proof fn only_feeders_feed(one: Network, other: Network, upper: Int, lower: Int) {
-  require one.feeders == other.feeders
-
-  claim one.feeds(upper, lower) == other.feeds(upper, lower)
 }
 
 pub proof fn nothing_varies_without_profiles(network: Network, span: Span) {

@@ -73,6 +73,7 @@ proof fn the_lowest_figures_are_safe(network: Network, span: Span, shedding: She
       lowest.areas[at].load_kw <= loads.load_kw_at(area, minute)
         and lowest.areas[at].meter_kw <= loads.meter_kw_at(area, minute)
     } by {
+      // Neither figure falls as the percent rises, despite the rounding.
       loads.no_minute_saves_less(area, span, minute)
     }
   }
