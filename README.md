@@ -23,8 +23,8 @@ Part of what that prints (all of it is in [examples/town.txt](examples/town.txt)
 
 With no file it reads standard input. It exits with 0 if every reduction is met, 1 if the rota has a
 shortfall, 2 if the input is refused, and 3 if the output was lost. A month for 5,000 areas with a
-year of history takes about a second. Memory grows with the square of the tree's depth, which shows
-only with thousands of feeders in one chain.
+year of history takes about a second, with or without profiles. Memory grows with the square of the
+tree's depth, which shows only with thousands of feeders in one chain.
 
 ## What the town supplies
 One JSON object, like [examples/town.json](examples/town.json). Times are local, as in
@@ -33,8 +33,9 @@ One JSON object, like [examples/town.json](examples/town.json). Times are local,
 | Field | Holds |
 |-|-|
 | `feeders` | `name`, [`fed_from`]. Each feeder has a switch at its head. Without `fed_from`, it's fed by the national grid. |
-| `areas` | `name`, `feeder`, `load_kw`, [`meters`], [`min_on_minutes`]. The load is the area's own, **without** the feeders below it. |
+| `areas` | `name`, `feeder`, `load_kw`, [`meters`], [`min_on_minutes`], [`profile`]. The load is the area's own, **without** the feeders below it. |
 | an area's `meters` | `households`, `usual_watts`, `limit_watts`: how many can be limited, what each draws, and what it's held to. |
+| [`profiles`] | `name`, `weekday`, [`weekend`]. Each list has 24 percents from 0 to 100, for the hours that start at 00:00 to 23:00. `weekend` is for Saturdays and Sundays, and without it `weekday` serves every day. |
 | `protected_sites` | `name`, `feeder` |
 | `history` | `area`, `start`, `end`, [`supply`: `off`, the default, or `limited`] |
 | `periods` | `start`, `end`, `reduction_kw` |
@@ -42,11 +43,25 @@ One JSON object, like [examples/town.json](examples/town.json). Times are local,
 | [`recent_days`] | How far back a burden counts when turns are chosen. It's 30 by default. |
 | [`evening`] | [`start_hour`], [`end_hour`], [`percent`]. By default, 17 to 21 counts 200 percent. |
 
+## Loads by the hour
+If an area names a profile, as in [examples/profiles.json](examples/profiles.json) (which prints
+[examples/profiles.txt](examples/profiles.txt)), its `load_kw` and `usual_watts` are its figures at 100
+percent. An area with no profile is always at 100. At a lower percent, the load is rounded down to a
+kilowatt and a household's draw to a watt. The limit doesn't change, so at night meters may save nothing.
+
+In a period, each area counts at its own lowest percent in the hours that the period touches, and every
+rule for that period uses those figures. Each hour goes by its own date, and a period that ends at 17:00
+doesn't touch the hour that starts then.
+
+**This errs on the safe side, and more so in long periods.** More may really be saved than is printed, so
+more people may go off than had to, and a period may be called short when it isn't. An area that's at 0
+for one minute of a period counts for nothing in all of it.
+
 ## How turns are chosen
 An area's **burden** is its time off, with evenings weighted. Time under a limit counts in part: if
-meters take a quarter off the load, it counts as a quarter of an outage. Its **recent** burden covers
-the recent days, and its **whole** burden all its history and the rota so far. The recent burden decides
-which of two is lighter, and only if those are equal does the whole burden. In each period:
+meters take a quarter off the load in that hour, it counts as a quarter of an outage. Its **recent**
+burden covers the recent days, and its **whole** burden all its history and the rota so far. The recent
+burden decides which of two is lighter, and only if those are equal does the whole burden. In each period:
 
 1. If meters can meet the order, the areas with the lightest burden are limited until they do.
 2. Otherwise every meter limits, and feeders are picked, lightest burden first. A feeder's recent and
@@ -79,19 +94,22 @@ outside them. They take Stet's standard library on trust, and suppose that memor
 
 **Proved** of every request that `to_town` accepts:
 - The town has just the feeders, protected sites, areas, history and periods that were given. Each
-  feeder keeps its parent, each site and area its feeder, each area its load and minimum time on, and
-  each entry of the history its area and times.
+  feeder keeps its parent, each site and area its feeder, each area its load, profile and minimum time
+  on, and each entry of the history its area and times.
 - Each area's saving from meters is rounded down to whole kilowatts. The rules below count only that
   much, so a period can open a switch or be short where the fractions would have met the order.
 - Following the town's own names, no switch is opened between a protected site and the grid, or between
   an area and the grid before it has had its minimum time on (src/proved.stet).
 
-**Proved** of `rota.plan`, for every town:
+**Proved** of `rota.plan`, for every town. Loads and savings are those at each area's lowest percent in
+the period, unless a line says otherwise.
 - It returns a rota. It never panics or runs forever.
 - No switch is opened above a protected site.
 - An area is listed as off exactly when a switch above it is open.
 - The kilowatts saved count each area once: its load if it's off, or what its meters save if it's
   limited. The shortfall is exactly what that leaves of the order.
+- In every minute of a period, the areas that are off or limited save at least those kilowatts, at that
+  hour's own percents.
 - A period is short only if every meter is limiting, and any area with more to give is on a feeder that
   also feeds a protected site or an area that's owed time on.
 - No area goes off before it has had its minimum time on, after any outage in the history or the rota.
@@ -103,13 +121,13 @@ outside them. They take Stet's standard library on trust, and suppose that memor
 - No area is limited if the meters of those ahead of it could meet the order. They're the areas with a
   lighter recent burden, or with the same and a lighter whole burden.
 - An area's burden counts each minute of its history and the rota once, with evenings weighted and
-  limits credited in part.
+  limits credited by what the meters save in that minute's own hour.
 
 It's also proved that `burden.shares` gives each area's part of the whole burden to the nearest 0.01%.
 
 **Checked at run time:** whenever a `Town` is built, that its positions exist, and that its periods are
-in order and come after its history. `to_town` refuses a request that would fail this, which is only
-tested.
+in order and come after its history. For an area with a profile, also that its meters fit its load and
+give its `meter_kw`. `to_town` refuses a request that would fail this, which is only tested.
 
 **Only tested:**
 - Which feeders' turn it is, by recent or whole burden, how a tie in both is broken, and which meters
@@ -118,8 +136,10 @@ tested.
   their printed shares with a slow model, on generated towns.
 - That equal areas take equal turns when orders are far apart (src/ties.tests), and that whole burdens
   change nothing if nothing is older than the recent days.
+- That the days which the proofs take as the weekend are the calendar's Saturdays and Sundays.
+- That a profile which is always at 100 percent changes nothing that's printed.
 - That a sound request is accepted, that names which look alike are refused, and that each refusal gives
   the right reason.
 - Reading the JSON and its times, and printing, including the Off and Limited columns. test/city.py
-  checks a large printed rota and its shares against the input.
+  checks a large printed rota and its shares against the input, with and without profiles.
 - Calling the library from another project, which test/library.sh does with the example above.
