@@ -19,13 +19,14 @@ pub data Area {
   load_kw: Kilowatts,
   meter_kw: Kilowatts,  // The part of the load that its meters can save.
   min_on_minutes: Size,
-  variation: Variation? = none,  // Without one, it's always at 100 percent.
+  variation: Frozen<Variation>? = none,  // Without one, it's always at 100 percent.
 }
   where meter_kw <= load_kw,
     if variation is some(varying) { varying.agrees_with(load_kw, meter_kw) }
 
 // How an area's figures change with the hour. Its meters are here because their saving isn't in
-// proportion to the percent.
+// proportion to the percent. An area holds it as a Frozen to stay small, since each period makes
+// many passes over the areas.
 pub data Variation { profile: Profile, meters: Meters? }
 
 fn Variation.agrees_with(self, load_kw: Kilowatts, meter_kw: Kilowatts) -> Bool {

@@ -159,7 +159,11 @@ pub spec fn Request.describes(self, row: AreaRow, area: Area, feeders: [Feeder])
 }
 
 // An area varies just if its row names a profile, and then by that profile and its own meters.
-pub spec fn keeps_profile(rows: [ProfileRow], area: AreaRow, variation: Variation?) -> Bool {
+pub spec fn keeps_profile(
+  rows: [ProfileRow],
+  area: AreaRow,
+  variation: Frozen<Variation>?,
+) -> Bool {
   varying = variation else return area.profile is none
   varying.meters == area.meters
     and any row in rows { area.profile == row.name and row.describes(varying.profile) }
@@ -406,10 +410,10 @@ fn profiles_by_name(rows: [ProfileRow]) -> Map<Text, Profile> {
   profiles
 }
 
-fn AreaRow.variation(self, profiles: Map<Text, Profile>) -> Variation? {
+fn AreaRow.variation(self, profiles: Map<Text, Profile>) -> Frozen<Variation>? {
   name = try @profile
   profile = profiles.get(name) else fail Problem.unknown_profile(name, @name)
-  Variation { profile, meters: @meters }
+  Frozen.of(Variation { profile, meters: @meters })
 }
 
 fn AreaRow.to_area(self, feeder: Size, usual_min_on: Size, profiles: Map<Text, Profile>) -> Area {

@@ -157,7 +157,7 @@ test "an area gets the profile that it names, whose weekday serves if it has no 
   input = with_profiles().replace(`"profile": "Homes"`, "\"profile\": \"{name}\"")
   [hill, mill] = json.decode_strict<Request>(input).to_town().network.areas else panic("it has two")
   expect mill.variation is none
-  expect hill.variation == Variation {
+  expect hill.variation?.value == Variation {
     profile: Profile {
       weekday: List<LoadPercent>.filled(24, weekday),
       weekend: List<LoadPercent>.filled(24, weekend),
