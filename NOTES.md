@@ -1,14 +1,17 @@
 # Notes
 
 ## Open questions about the spec
-None.
+- May an area whose minimum time on is 0 go off again while it's still waiting for its switch? It may,
+  since it's owed no time on and the period could otherwise be short. It then saves its load in that
+  period, as any area that's switched off does. A minimum of 1 would keep it from going off.
 
 ## Rules that must always hold
 1. A protected site never loses power: no switch above it is opened.
 2. No kilowatt is counted twice, whether switches are nested or a limited area is then switched off.
 3. Each period meets its reduction in whole kilowatts, or says exactly how far short it is, and it's
    short only if nothing more may be shed in that period.
-4. Every area gets its minimum time on between outages, including after those in its history.
+4. Every area gets its minimum time on between outages, including after those in its history. Time on
+   starts when power is really back, so the wait for the switches (`restore_minutes`) is no part of it.
 5. Nobody is switched off while meters could still save more, or by a switch that isn't needed. One
    isn't needed if the feeders below it would do in its place.
 6. Turns go to those who have had the least lately, and an evening outage counts for more.
@@ -21,6 +24,10 @@ None.
     least the kilowatts printed as saved.
 11. A town with no profiles, or with every percent at 100, gets just the answer that it would if each
     area had one load at all hours.
+12. Each minute that the rota leaves an area without power, the wait included, counts exactly once in
+    its time off and its burden.
+13. A town with no `restore_minutes`, or with 0, gets just the answer that it would if power came back
+    the minute that a period ends.
 
 In rules 2, 3, 5 and 8, loads and savings are those that count in the period: each area's figures at its
 own lowest percent in the hours that the period touches.
@@ -36,9 +43,13 @@ own lowest percent in the hours that the period touches.
 - A minute off counts the same whatever the area was drawing. An area at 0 percent below an open switch
   is listed as off, bears that outage and is owed its time on. Its burden has no weight in that feeder's
   mean, so it doesn't delay the feeder's turn.
-- An outage may not run on into the next period, or an area could be kept off all day as "one outage".
-  So the minimum time on can cause a shortfall. A minimum of 0 is accepted, and does allow an area to be
-  off all day.
+- Only its wait may carry an outage into the next period, or an area could be kept off all day as "one
+  outage". So the minimum time on can cause a shortfall, and a wait can cause one in a period that would
+  be met without it. A minimum of 0 is accepted, and does allow an area to be off all day.
+- An area that's only waiting isn't listed as off in a later period, and earns it no `Back on:` line. If
+  it's limited there, its meters' saving counts for the whole period, even one that ends before the wait.
+- A wait that ends at midnight is printed as 00:00 on the next day.
+- A period too near the end of 9999 for its wait is refused even if nobody would go off in it.
 - Fairness doesn't give way to avoid a later shortfall. Periods are planned in order, with no looking
   ahead, so one can be short because of who went off before it. The example's last period could have
   been met by taking Bergsig out of turn that morning.
@@ -59,7 +70,7 @@ own lowest percent in the hours that the period touches.
   250.5 kW count as 500, so an order of 501 kW opens a feeder.
 - The meters on a protected site's feeder may limit, since they're households'. A town has to leave a
   protected home, such as one with a ventilator, out of its metered households.
-- Time under a limit counts as time on.
+- Time under a limit counts as time on, once any wait is over.
 - The town may set "recent" and "evening". The defaults are 30 days, and 17:00 to 21:00 counted twice.
 - A tie in both recent and whole burden goes to the smaller saving. Then feeders go by their level in
   the tree and the names on the way down to them, and meters by their area's name. Letting off breaks
@@ -72,7 +83,8 @@ own lowest percent in the hours that the period touches.
 - A minute that the history gives twice counts once, and as off if either entry is an outage.
 - A limit in the history is credited by the load, meters and profile that the area has today. It's
   refused if the area has no meters.
-- History that ends after the first period starts is refused, and so are periods that overlap.
+- History that ends after the first period starts is refused, and so are periods that overlap. So a new
+  rota can't start during a wait that's in its history.
 - Also refused: an unknown field, a feeder, area or profile that's unknown or named twice, a loop of
   feeders, metered households that draw more than their area's load at 100 percent, and a limit of 0 W.
   Names match exactly, and can't be blank or hold control characters.
