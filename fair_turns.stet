@@ -35,6 +35,7 @@ pub type Households = metering.Households
 pub type DayPercents = profile.DayPercents
 pub type LoadPercent = profile.LoadPercent
 pub type RecentDays = town.RecentDays
+pub type RestoreMinutes = town.RestoreMinutes
 pub type Hour = burden.Hour
 pub type EveningPercent = burden.EveningPercent
 pub type Minute = clock.Minute

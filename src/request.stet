@@ -7,7 +7,7 @@ import ./lookalikes { is_visible, spelled_out }
 import ./metering { Meters }
 import ./network { Area, Feeder, Kilowatts, Network, Site, Variation }
 import ./profile { DayPercents, Profile }
-import ./town { Period, RecentDays, Town }
+import ./town { Period, RecentDays, RestoreMinutes, Town }
 
 // A line break in a name could pass for a line of the rota.
 pub type Name = Text
@@ -25,6 +25,7 @@ pub data Request {
   history: List<HistoryRow>,
   periods: List<PeriodRow>,
   profiles: List<ProfileRow> = [],
+  restore_minutes: RestoreMinutes = 0,
 }
 
 pub Request is Json
@@ -66,6 +67,7 @@ pub type Problem =
   | repeated_profile(name: Text)
   | profiles_look_alike(Text, Text)
   | unknown_profile(name: Text, area: Text)
+  | wait_too_late(Span)
 
 Problem is Shown {
   fn text(self) -> Text {
@@ -85,6 +87,8 @@ Problem is Shown {
       :repeated_profile(name) => "two profiles are named \"{name}\""
       :profiles_look_alike(one, other) => look_alike_text("profiles", one, other)
       :unknown_profile(name, area) => "\"{area}\" names \"{name}\", which isn't a profile"
+      :wait_too_late(span) =>
+        "with restore_minutes, the period {span} would end later than 9999-12-31 23:59"
     }
   }
 }
@@ -237,6 +241,8 @@ pub fn Request.to_town(self) -> Town fails Problem {
     result.evening == @evening and result.recent_days == @recent_days
   }
 
+  claim if succeeds { result.restore_minutes == @restore_minutes }
+
   feeders = feeders_from_the_top(@feeders)
   var positions = Map<Text, Size>()
   for at, feeder in feeders {
@@ -264,12 +270,14 @@ pub fn Request.to_town(self) -> Town fails Problem {
   prove @keeps_areas(areas, feeders)
   refuse_lookalikes(feeders, areas)
   periods = periods_in_order(@periods)
+  refuse_late_waits(periods, @restore_minutes)
   Town {
     network: Network { feeders, areas, protected_sites },
     evening: @evening,
     recent_days: @recent_days,
     history: history_by_area(@history, area_rows, periods),
     periods,
+    restore_minutes: @restore_minutes,
   }
 }
 
@@ -448,6 +456,12 @@ fn periods_in_order(rows: [PeriodRow]) -> List<Period> {
   }
 
   periods
+}
+
+fn refuse_late_waits(periods: [Period], restore_minutes: RestoreMinutes) {
+  for Period { span, .. } in periods {
+    if span.end + restore_minutes >= clock.minutes_in_calendar { fail Problem.wait_too_late(span) }
+  }
 }
 
 fn history_by_area(rows: [HistoryRow], areas: [AreaRow], periods: [Period]) -> List<List<Spell>> {

@@ -182,3 +182,34 @@ test "a profile that's unknown, badly named or malformed is refused, even if no 
   )
   expect problem_with(text, replacement, with_profiles()) == problem
 }
+
+// The sample, with `wait` as its restore_minutes.
+fn with_wait(wait: Str) -> Text {
+  sample.replace(`"feeders":`, "\"restore_minutes\": {wait}, \"feeders\":")
+}
+
+test "the wait is the one that's given, or else 0" {
+  wait = each(0, 30, 240)
+  expect json.decode_strict<Request>(with_wait("{wait}")).to_town().restore_minutes == wait
+  expect json.decode_strict<Request>(sample).to_town().restore_minutes == 0
+}
+
+test "a wait that isn't a whole number from 0 to 240 is refused" {
+  (wait, problem) = each(
+    ("-1", "must be 0 to 240"),
+    ("241", "must be 0 to 240"),
+    ("1.5", "must be a whole number"),
+    (`"30"`, "must be a whole number"),
+    ("true", "must be a whole number"),
+    ("null", "is null"),
+  )
+  expect problem_with("WAIT", wait, with_wait("WAIT")) == "\"restore_minutes\": {problem}"
+}
+
+test "a wait has to end within the calendar, in whichever period" {
+  expect problem_with("2027-01-07 12:00", "9999-12-31 23:59", with_wait("0")) == "nothing"
+  expect problem_with("2027-01-07 12:00", "9999-12-31 23:29", with_wait("30")) == "nothing"
+  expect problem_with("2027-01-07 12:00", "9999-12-31 23:30", with_wait("30"))
+    == "with restore_minutes, the period 2027-01-07 10:00 to 9999-12-31 23:30 "
+      + "would end later than 9999-12-31 23:59"
+}

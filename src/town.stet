@@ -6,17 +6,25 @@ import ./network { Kilowatts, Network }
 // No window needs to be longer than the calendar.
 pub type RecentDays = Int where 1 <= it <= clock.days_in_calendar
 
+// How long it takes to close the switches after a period ends.
+pub type RestoreMinutes = Int where 0 <= it <= 240
+
 pub data Period { span: Span, reduction_kw: Kilowatts }
 
-// The periods are in order of time, and come after all the history.
+// The periods are in order of time, and come after all the history. Each one's wait ends within the
+// calendar.
 pub data Town {
   network: Network,
   evening: Evening,
   recent_days: RecentDays,
   history: List<List<Spell>>,  // One list for each area.
   periods: List<Period>,
+  restore_minutes: RestoreMinutes = 0,
 }
   where history.size == network.areas.size,
     every at in 1..periods.size { periods[at - 1].span.end <= periods[at].span.start },
+    every period in periods {
+      period.span.end + restore_minutes < clock.minutes_in_calendar
+    },
     periods.is_empty()
       or history.all(spells => spells.all(spell => spell.span.end <= periods[0].span.start))
