@@ -327,6 +327,13 @@ pub fn Ledger.add(edit self, spell: Spell) {
   @total += burden
 }
 
+// Adds a spell that may begin during the ledger's last outage. The minutes that they share count
+// once, as off, so just the rest of the spell is added.
+internal fn Ledger.add_rest(edit self, spell: Spell) {
+  start = max(spell.span.start, @entries.last()?.spell.span.end else 0)
+  if start < spell.span.end { @add(Spell { ..spell, span: Span { ..spell.span, start } }) }
+}
+
 // The burden from `start` on. A spell that began earlier counts for its later part.
 pub fn Ledger.since(self, start: Int) -> Int {
   claim result == @sum_since(start)

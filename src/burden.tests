@@ -28,6 +28,21 @@ test "only the recent part of an outage is recent" {
   expect plain_minutes([spell(:off, 10, 12)], since_hour: 12) == 0
 }
 
+test "a spell that begins during an outage adds only what comes after it" {
+  (later, hours_off, hours_limited) = each(
+    (spell(:off, 11, 13), 3, 0),
+    (spell(:limited, 11, 13), 2, 1),
+    (spell(:limited, 11, 12), 2, 0),
+    (spell(:limited, 10, 11), 2, 0),
+    (spell(:limited, 13, 15), 2, 2),
+  )
+  var ledger = Ledger(area(), Evening {}, [])
+  ledger.add_rest(spell(:off, 10, 12))
+  ledger.add_rest(later)
+  expect (ledger.minutes(:off), ledger.minutes(:limited)) == (hours_off * 60, hours_limited * 60)
+  expect ledger.total == (hours_off * 60 + hours_limited * 15) * plain_minute
+}
+
 test "the longest and heaviest outage doesn't overflow" {
   evening = Evening { start_hour: 0, end_hour: 24, percent: 10_000 }
   ledger = Ledger(area(), evening, [spell(:off, 0, 87_658_199)])
