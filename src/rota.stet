@@ -57,7 +57,8 @@ pub spec fn sheds_all_it_may(
   }
 }
 
-// An area's spells, in its history and in the `earlier` periods.
+// An area's spells, in its history and in the `earlier` periods. The rota's outages include their
+// waits, so they may overlap the spells after them.
 pub spec fn spells_of(town: Town, earlier: [Shedding], area: Int) -> [Spell] {
   last = earlier.last() else return town.history.get(area) else []
   before = spells_of(town, earlier[..earlier.size - 1], area)
@@ -65,7 +66,10 @@ pub spec fn spells_of(town: Town, earlier: [Shedding], area: Int) -> [Spell] {
   match last.supplies.get(area) else :on {
     :on => before
     :limited => before + [Spell { span: period.span, cut: :limited }]
-    :off => before + [Spell { span: period.span, cut: :off }]
+    :off => {
+      span = Span { start: period.span.start, end: period.span.end + town.restore_minutes }
+      before + [Spell { span, cut: :off }]
+    }
   }
 }
 
@@ -214,8 +218,9 @@ pub fn plan(town: Town) -> Rota {
     shedding = shed(network, reduction_kw, burdens, resting)
     proof the_lowest_figures_are_safe(town.network, span, shedding)
 
+    outage = town.outage_in(span)
     spec before = ledgers
-    record(edit ledgers, shedding, span)
+    record(edit ledgers, shedding, span, outage)
     proof recording_keeps_up_to_date(town, sheddings, shedding, before, ledgers)
     for area, supply in shedding.supplies {
       if supply == :off { back_on[area] = span.end }
@@ -255,7 +260,7 @@ fn is_too_soon(area: Area, back_on: Minute?, start: Minute) -> Bool {
   back_on is some(since) and start - since < area.min_on_minutes
 }
 
-fn record(edit ledgers: [Ledger], shedding: Shedding, span: Span) {
+fn record(edit ledgers: [Ledger], shedding: Shedding, span: Span, outage: Span) {
   require ledgers.size == shedding.supplies.size
   claim every area, supply in shedding.supplies {
     is_recorded((old ledgers)[area], ledgers[area], supply, span)
@@ -266,8 +271,8 @@ fn record(edit ledgers: [Ledger], shedding: Shedding, span: Span) {
 
     match supply {
       :on => {}
-      :limited => ledgers[area].add(Spell { span, cut: :limited })
-      :off => ledgers[area].add(Spell { span, cut: :off })
+      :limited => ledgers[area].add_rest(Spell { span, cut: :limited })
+      :off => ledgers[area].add_rest(Spell { span: outage, cut: :off })
     }
   }
 }

@@ -28,3 +28,8 @@ pub data Town {
     },
     periods.is_empty()
       or history.all(spells => spells.all(spell => spell.span.end <= periods[0].span.start))
+
+// How long the areas that are off in one of the town's periods go without power, with the wait.
+internal fn Town.outage_in(self, period: Span) -> Span {
+  Span { ..period, end: period.end + @restore_minutes }
+}

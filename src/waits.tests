@@ -1,0 +1,145 @@
+// Towns that wait for their switches to be closed, from the request to the printed rota.
+import ./clock { Time }
+import ./metering { Meters }
+import ./report
+import ./request { AreaRow, FeederRow, HistoryRow, PeriodRow, Request }
+import ./rota
+
+const wednesday = "2027-01-06"
+const friday = "2027-01-08"
+const saturday = "2027-01-09"
+
+fn time(date: Str, of_day: Str) -> Time { Time.read("{date} {of_day}") else panic("it's a time") }
+
+fn order(reduction_kw: Int, date: Str, start: Str, end: Str) -> PeriodRow {
+  PeriodRow { start: time(date, start), end: time(date, end), reduction_kw }
+}
+
+fn ash_and_birch(periods: [PeriodRow]) -> Request {
+  Request {
+    min_on_minutes: 240,
+    restore_minutes: 30,
+    feeders: [FeederRow { name: "Ash" }, FeederRow { name: "Birch" }],
+    areas: [
+      AreaRow { name: "Ash", feeder: "Ash", load_kw: 1000 },
+      AreaRow { name: "Birch", feeder: "Birch", load_kw: 1000 },
+    ],
+    protected_sites: [],
+    history: [],
+    periods,
+  }
+}
+
+// Its meters save 250 kW.
+fn metered_ash(periods: [PeriodRow]) -> Request {
+  meters = Meters { households: 250, usual_watts: 2000, limit_watts: 1000 }
+  Request {
+    ..ash_and_birch(periods),
+    feeders: [FeederRow { name: "Ash" }],
+    areas: [AreaRow { name: "Ash", feeder: "Ash", load_kw: 1000, meters }],
+  }
+}
+
+// The printed lines, with one space between words and no blank lines.
+fn printed(request: Request) -> List<Text> {
+  town = request.to_town()
+  text = report.text(town, rota.plan(town))
+  text.lines().filter(line => not line.is_empty()).map(line => line.words().list().join(" "))
+}
+
+fn printed_rota(request: Request) -> List<Text> {
+  lines = printed(request)
+  lines[..lines.size - request.areas.size - 2]
+}
+
+fn printed_shares(request: Request) -> List<Text> {
+  printed(request).last_items(request.areas.size)
+}
+
+fn areas_off(request: Request) -> List<Text> {
+  printed(request).filter_map(line => line.strip_prefix("Areas off: ")).map(names => "{names}")
+}
+
+test "the wait is time off" {
+  town = ash_and_birch([order(700, friday, "10:00", "12:00")])
+  expect printed_shares(town) == ["Ash 02:30 00:00 02:30 100.00%", "Birch 00:00 00:00 00:00 0.00%"]
+  expect printed_shares(Request { ..town, restore_minutes: 0 })[0]
+    == "Ash 02:00 00:00 02:00 100.00%"
+}
+
+test "each minute of the wait has its own weight" {
+  (start, end, burden) = each(
+    ("15:00", "17:00", "03:00"),
+    ("14:45", "16:45", "02:45"),
+    ("19:00", "21:00", "04:30"),
+    ("22:00", "24:00", "02:30"),
+  )
+  expect printed_shares(ash_and_birch([order(700, friday, start, end)]))[0]
+    == "Ash 02:30 00:00 {burden} 100.00%"
+}
+
+test "a wait saves nothing, and counts in full though the next period starts during it" {
+  town = ash_and_birch([order(700, friday, "10:00", "12:00"), order(700, friday, "12:00", "12:20")])
+  expect printed_rota(town) == [
+    "2027-01-08 10:00 to 12:00 700 kW ordered, 1,000 kW saved, met",
+    "Open feeders: Ash",
+    "Areas off: Ash",
+    "2027-01-08 12:00 to 12:20 700 kW ordered, 1,000 kW saved, met",
+    "Open feeders: Birch",
+    "Areas off: Birch",
+  ]
+  expect printed_shares(town) == ["Ash 02:30 00:00 02:30 75.00%", "Birch 00:50 00:00 00:50 25.00%"]
+}
+
+test "waits decide turns, and none is added to the history" {
+  var town =
+    ash_and_birch([order(700, friday, "10:00", "12:00"), order(700, saturday, "10:00", "12:00")])
+  town.history = [
+    HistoryRow { area: "Birch", start: time(wednesday, "10:00"), end: time(wednesday, "12:15") },
+  ]
+  expect areas_off(town) == ["Ash", "Birch"]
+  expect printed_shares(town) == ["Ash 02:30 00:00 02:30 34.48%", "Birch 04:45 00:00 04:45 65.52%"]
+
+  town.restore_minutes = 0
+  expect areas_off(town) == ["Ash", "Ash"]
+  expect printed_shares(town) == ["Ash 04:00 00:00 04:00 64.00%", "Birch 02:15 00:00 02:15 36.00%"]
+}
+
+test "a wait that's still to come already counts in choosing a turn" {
+  var town =
+    ash_and_birch([order(700, friday, "10:00", "12:00"), order(700, friday, "12:00", "14:00")])
+  town.min_on_minutes = 0
+  town.history = [
+    HistoryRow { area: "Birch", start: time(wednesday, "10:00"), end: time(wednesday, "12:15") },
+  ]
+  expect areas_off(town) == ["Ash", "Birch"]
+}
+
+test "an area may be limited while it waits, and those minutes count as off" {
+  town = metered_ash([order(700, friday, "10:00", "12:00"), order(200, friday, "12:00", "14:30")])
+  expect printed_rota(town).last_items(2)
+    == ["2027-01-08 12:00 to 14:30 200 kW ordered, 250 kW saved, met", "Limit meters: Ash"]
+  expect areas_off(town) == ["Ash"]
+  expect printed_shares(town) == ["Ash 02:30 02:00 03:00 100.00%"]
+}
+
+test "a wait may outlast several limits" {
+  town = metered_ash([
+    order(700, friday, "10:00", "12:00"),
+    order(200, friday, "12:00", "12:10"),
+    order(200, friday, "12:15", "12:30"),
+    order(200, friday, "12:30", "12:50"),
+  ])
+  expect printed_shares(town) == ["Ash 02:30 00:20 02:35 100.00%"]
+}
+
+test "every area below an open switch waits" {
+  var town = ash_and_birch([order(1500, friday, "10:00", "12:00")])
+  town.feeders[1].fed_from = "Ash"
+  expect printed_rota(town) == [
+    "2027-01-08 10:00 to 12:00 1,500 kW ordered, 2,000 kW saved, met",
+    "Open feeders: Ash",
+    "Areas off: Ash, Birch",
+  ]
+  expect printed_shares(town) == ["Ash 02:30 00:00 02:30 50.00%", "Birch 02:30 00:00 02:30 50.00%"]
+}
