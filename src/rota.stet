@@ -20,7 +20,7 @@ pub spec fn network_in(town: Town, at: Int) -> Network {
 }
 
 // Whether an outage at `start` would come too soon after one of the area's outages, either in its
-// history or in the `earlier` periods.
+// history or in the `earlier` periods. An area has no time on until its wait is over.
 pub spec fn is_owed_time_on(town: Town, earlier: [Shedding], area: Int, start: Int) -> Bool {
   if not 0 <= area < town.network.areas.size { return false }
   min_on = town.network.areas[area].min_on_minutes
@@ -29,7 +29,8 @@ pub spec fn is_owed_time_on(town: Town, earlier: [Shedding], area: Int, start: I
   }
 
   in_history or any at in 0..min(earlier.size, town.periods.size) {
-    earlier[at].supplies.get(area) == :off and start - town.periods[at].span.end < min_on
+    back_on = town.periods[at].span.end + town.restore_minutes
+    earlier[at].supplies.get(area) == :off and min_on > 0 and start - back_on < min_on
   }
 }
 
@@ -223,7 +224,7 @@ pub fn plan(town: Town) -> Rota {
     record(edit ledgers, shedding, span, outage)
     proof recording_keeps_up_to_date(town, sheddings, shedding, before, ledgers)
     for area, supply in shedding.supplies {
-      if supply == :off { back_on[area] = span.end }
+      if supply == :off { back_on[area] = outage.end }
     }
 
     sheddings.push(shedding)
@@ -256,8 +257,9 @@ fn resting_areas(town: Town, back_on: [Minute?], start: Minute) -> List<Size> {
     .filter(at => is_too_soon(town.network.areas[at], back_on[at], start))
 }
 
+// An area that's still waiting has had no time on, which is enough only if its minimum is 0.
 fn is_too_soon(area: Area, back_on: Minute?, start: Minute) -> Bool {
-  back_on is some(since) and start - since < area.min_on_minutes
+  back_on is some(since) and max(start - since, 0) < area.min_on_minutes
 }
 
 fn record(edit ledgers: [Ledger], shedding: Shedding, span: Span, outage: Span) {

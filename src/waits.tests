@@ -143,3 +143,33 @@ test "every area below an open switch waits" {
   ]
   expect printed_shares(town) == ["Ash 02:30 00:00 02:30 50.00%", "Birch 02:30 00:00 02:30 50.00%"]
 }
+
+test "time on starts when the wait ends, even if that leaves a shortfall" {
+  (start, outcome) = each(
+    ("12:00", "250 kW saved, SHORT by 450 kW"),
+    ("16:00", "250 kW saved, SHORT by 450 kW"),
+    ("16:29", "250 kW saved, SHORT by 450 kW"),
+    ("16:30", "1,000 kW saved, met"),
+  )
+  town = metered_ash([order(700, friday, "10:00", "12:00"), order(700, friday, start, "17:00")])
+  expect printed(town).has("2027-01-08 {start} to 17:00 700 kW ordered, {outcome}")
+}
+
+test "time on after the history starts when the history says" {
+  var town = metered_ash([order(700, friday, "16:00", "17:00")])
+  town.history = [
+    HistoryRow { area: "Ash", start: time(friday, "10:00"), end: time(friday, "12:00") },
+  ]
+  expect areas_off(town) == ["Ash"]
+}
+
+test "only with a minimum of 0 may a waiting area go off again, and no minute counts twice" {
+  var town =
+    metered_ash([order(700, friday, "10:00", "12:00"), order(700, friday, "12:10", "14:00")])
+  town.min_on_minutes = 0
+  expect areas_off(town) == ["Ash", "Ash"]
+  expect printed_shares(town) == ["Ash 04:30 00:00 04:30 100.00%"]
+
+  town.min_on_minutes = 1
+  expect areas_off(town) == ["Ash"]
+}
