@@ -80,3 +80,52 @@ test "a reader that goes away ends the tool with 141" with scenarios {
     expect process.wait_for_exit(1m) == 141
   })
 }
+
+const town_with_wait = """
+  \{"restore_minutes": 30, "min_on_minutes": 240, "protected_sites": [], "history": [],
+  "feeders": [\{"name": "Ash"}, \{"name": "Birch"}],
+  "areas": [\{"name": "Ash", "feeder": "Ash", "load_kw": 1000},
+    \{"name": "Birch", "feeder": "Birch", "load_kw": 1000}],
+  "periods": [\{"start": "2027-01-08 10:00", "end": "2027-01-08 12:00", "reduction_kw": 700}]}
+  """
+
+const rota_with_wait = """
+  2027-01-08 10:00 to 12:00  700 kW ordered, 1,000 kW saved, met
+    Open feeders: Ash
+    Areas off:    Ash
+    Back on:      2027-01-08 12:30
+
+  Accumulated shares, from the history and this rota (hours:minutes)
+  Area     Off  Limited  Burden    Share
+  Ash    02:30    00:00   02:30  100.00%
+  Birch  00:00    00:00   00:00    0.00%
+
+  """
+
+test "the end of a wait is printed, unless the wait is 0 or left out" with scenarios {
+  no_wait = town_with_wait.replace(`"restore_minutes": 30,`, each(`"restore_minutes": 0,`, ""))
+  expected =
+    rota_with_wait.replace("  Back on:      2027-01-08 12:30\n", "").replace("02:30", "02:00")
+  with_tool(() => {
+    expect run_command("", input: town_with_wait) == CommandResult { stdout: rota_with_wait }
+    expect run_command("", input: no_wait) == CommandResult { stdout: expected }
+  })
+}
+
+test "a bad wait prints no rota, and exits with 2" with scenarios {
+  (text, replacement, problem) = each(
+    (": 30", ": -1", `"restore_minutes": must be 0 to 240`),
+    (": 30", ": 241", `"restore_minutes": must be 0 to 240`),
+    (": 30", ": 1.5", `"restore_minutes": must be a whole number`),
+    (
+      `"2027-01-08 10:00", "end": "2027-01-08 12:00"`,
+      `"9999-12-31 22:00", "end": "9999-12-31 23:30"`,
+      "with restore_minutes, the period 9999-12-31 22:00 to 23:30 "
+        + "would end later than 9999-12-31 23:59",
+    ),
+  )
+  with_tool(() => {
+    expect run_command("", input: town_with_wait.replace(text, replacement))
+      == CommandResult { exit_code: 2, stderr: "fair-turns: {problem}\n" }
+  })
+}

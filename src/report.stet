@@ -1,7 +1,7 @@
 // The rota and the shares, as people read them.
 import unicode
 import ./burden { Ledger, plain_minute }
-import ./clock { hours_and_minutes }
+import ./clock { Time, hours_and_minutes }
 import ./network { Network }
 import ./rota { Rota }
 import ./shedding { Shedding, Supply }
@@ -10,18 +10,25 @@ import ./town { Period, Town }
 pub fn text(town: Town, rota: Rota) -> Text {
   var report = ""
   for at, period in town.periods {
-    report.add(period_text(town.network, period, rota.sheddings[at]) + "\n")
+    report.add(period_text(town, period, rota.sheddings[at]) + "\n")
   }
 
   report + shares_text(town.network, rota.ledgers)
 }
 
-fn period_text(network: Network, period: Period, shedding: Shedding) -> Text {
+fn period_text(town: Town, period: Period, shedding: Shedding) -> Text {
+  network = town.network
   outcome = if shedding.shortfall_kw > 0 { "SHORT by {kw(shedding.shortfall_kw)}" } else { "met" }
   "{period.span}  {kw(period.reduction_kw)} ordered, {kw(shedding.saved_kw)} saved, {outcome}\n"
     + names_line("Limit meters:", areas_with(:limited, network, shedding))
     + names_line("Open feeders:", shedding.opened.map(at => network.feeders[at].name).sorted())
     + names_line("Areas off:   ", areas_with(:off, network, shedding))
+    + back_on_line(town, period, shedding)
+}
+
+fn back_on_line(town: Town, period: Period, shedding: Shedding) -> Text {
+  if town.restore_minutes == 0 or not shedding.supplies.has(:off) { return "" }
+  "  Back on:      {Time { minute: town.outage_in(period.span).end }}\n"
 }
 
 fn kw(amount: Int) -> Text { "{amount.with_commas()} kW" }

@@ -84,9 +84,11 @@ test "a wait saves nothing, and counts in full though the next period starts dur
     "2027-01-08 10:00 to 12:00 700 kW ordered, 1,000 kW saved, met",
     "Open feeders: Ash",
     "Areas off: Ash",
+    "Back on: 2027-01-08 12:30",
     "2027-01-08 12:00 to 12:20 700 kW ordered, 1,000 kW saved, met",
     "Open feeders: Birch",
     "Areas off: Birch",
+    "Back on: 2027-01-08 12:50",
   ]
   expect printed_shares(town) == ["Ash 02:30 00:00 02:30 75.00%", "Birch 00:50 00:00 00:50 25.00%"]
 }
@@ -140,6 +142,7 @@ test "every area below an open switch waits" {
     "2027-01-08 10:00 to 12:00 1,500 kW ordered, 2,000 kW saved, met",
     "Open feeders: Ash",
     "Areas off: Ash, Birch",
+    "Back on: 2027-01-08 12:30",
   ]
   expect printed_shares(town) == ["Ash 02:30 00:00 02:30 50.00%", "Birch 02:30 00:00 02:30 50.00%"]
 }
@@ -172,4 +175,13 @@ test "only with a minimum of 0 may a waiting area go off again, and no minute co
 
   town.min_on_minutes = 1
   expect areas_off(town) == ["Ash"]
+}
+
+test "the end of the wait always has its date" {
+  (date, start, end, back_on) = each(
+    ("2027-01-08", "22:00", "24:00", "2027-01-09 00:30"),
+    ("2027-01-08", "22:00", "23:30", "2027-01-09 00:00"),
+    ("9999-12-31", "22:00", "23:29", "9999-12-31 23:59"),
+  )
+  expect printed_rota(ash_and_birch([order(700, date, start, end)])).last() == "Back on: {back_on}"
 }
