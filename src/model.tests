@@ -181,6 +181,23 @@ fn drawn_hourly_request(edit rng: random.Rng) -> Request {
   town
 }
 
+// Any of those towns, with a wait that often reaches into the next period. Some areas need no time
+// on, and so can go off again during it.
+fn drawn_waiting_request(edit rng: random.Rng) -> Request {
+  var town = match rng.below(3) {
+    0 => drawn_request(edit rng)
+    1 => drawn_uneven_request(edit rng)
+    else => drawn_hourly_request(edit rng)
+  }
+
+  town.restore_minutes = [1, 15, 60, 120, 240, 1 + rng.below(240)][rng.below(6)]
+  for edit area in town.areas {
+    if rng.below(4) == 0 { area.min_on_minutes = rng.below(2) }
+  }
+
+  town
+}
+
 fn shuffle_lists(edit rng: random.Rng, edit town: Request) {
   rng.shuffle(edit town.feeders)
   rng.shuffle(edit town.areas)
@@ -285,7 +302,8 @@ fn may_open(town: Request, feeder: Text, start: Time) -> Bool {
   if town.protected_sites.any(site => path_to(town, site.feeder).has(feeder)) { return false }
   town.areas.filter(area => is_off(town, area, [feeder])).all(area => {
     town.history.filter(row => row.area == area.name and row.supply == :off).all(row => {
-      start.minute - row.end.minute >= (area.min_on_minutes else town.min_on_minutes)
+      minutes_on = if row.end.minute < start.minute { start.minute - row.end.minute } else { 0 }
+      minutes_on >= (area.min_on_minutes else town.min_on_minutes)
     })
   })
 }
@@ -390,6 +408,7 @@ fn compare_with_model(take request: Request, uses_whole_burden: Bool) {
   areas = model.areas.sorted_by(area => area.name[..])
   expect town.network.areas.map(area => area.name) == areas.map(area => area.name)
 
+  var back_on_lines = List<Text>()
   for at, period in model.periods.sorted_by(period => period.start.minute) {
     since = period.start.minute - model.recent_days * day
     burdens = Map.of(areas, area => {
@@ -403,13 +422,18 @@ fn compare_with_model(take request: Request, uses_whole_burden: Bool) {
     shedding = planned.sheddings[at]
     expect shedding.opened.map(feeder => town.network.feeders[feeder].name).sorted() == opened
 
+    back_on = Time { minute: period.end.minute + model.restore_minutes }
+    if model.restore_minutes > 0 and areas.any(area => is_off(model, area, opened)) {
+      back_on_lines.push("  Back on:      {back_on}")
+    }
+
     var saved = 0
     for position, area in counted.areas {
       row = HistoryRow { area: area.name, start: period.start, end: period.end }
       if is_off(model, area, opened) {
         expect shedding.supplies[position] == :off
         saved += area.load_kw
-        model.history.push(row)
+        model.history.push(HistoryRow { ..row, end: back_on })
       } else if limited.has(area.name) {
         expect shedding.supplies[position] == :limited
         saved += meter_kw(area)
@@ -432,6 +456,8 @@ fn compare_with_model(take request: Request, uses_whole_burden: Bool) {
   expect planned.ledgers.map(ledger => ledger.total) == burdens
 
   printed = report.text(town, planned)
+  expect printed.lines().filter(line => line.contains("Back on:")).map(line => copy line)
+    == back_on_lines
   expect printed.lines().last_items(areas.size).map(line => line.words().list().join(" "))
     == areas.map(area => share_line(model, area, burdens.sum()))
 }
@@ -446,6 +472,15 @@ test "a rota matches the model" (seed: u32) {
 test "a rota with profiles matches the model" (seed: u32) {
   var rng = random.new(seed)
   compare_with_model(drawn_hourly_request(edit rng), uses_whole_burden: true)
+}
+
+test "a rota with a wait matches the model" (seed: u32) {
+  var rng = random.new(seed)
+  request = drawn_waiting_request(edit rng)
+  compare_with_model(request, uses_whole_burden: true)
+
+  // Nothing in it is a year old, so then whole burdens change nothing.
+  compare_with_model(Request { ..request, recent_days: 365 }, uses_whole_burden: false)
 }
 
 // This knows nothing of lowest percents.

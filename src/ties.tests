@@ -160,6 +160,7 @@ test "equal areas stay within one turn of each other, however far apart the orde
     start += (town.recent_days + 1 + rng.below(400)) * 1440
   }
 
+  town.restore_minutes = each(0, 240)
   var turns = List.filled(town.areas.size, 0)
   for taken in turns_taken(town) {
     expect taken.size == 1
