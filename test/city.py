@@ -2,6 +2,7 @@
 # Plans a month for a city of 5,000 areas with a year of history, and checks the printed rota and
 # shares against the input. This covers reading and printing too, which the proofs leave out.
 # With --profiles, most areas have a load profile, and some were under a limit for years.
+# With --wait, the switches take so long to close that each outage outlasts the next period.
 import json
 import os
 import random
@@ -12,6 +13,7 @@ from collections import defaultdict
 from datetime import datetime, timedelta
 
 MIN_ON_HOURS = 4
+WAIT_HOURS = 3 if "--wait" in sys.argv else 0
 FIRST_DAY = datetime(2027, 1, 7)
 WEEK_HOURS = 7 * 24
 rng = random.Random(1)
@@ -94,6 +96,8 @@ city = {
 }
 if profiles:
     city["profiles"] = [{"name": name, **days} for name, days in profiles.items()]
+if WAIT_HOURS:
+    city["restore_minutes"] = WAIT_HOURS * 60
 
 run = subprocess.run([os.environ["PROGRAM"]], input=json.dumps(city), capture_output=True, text=True)
 assert run.returncode == 1, run.stderr  # Some of the orders are too large to meet.
@@ -113,18 +117,21 @@ for n, block in enumerate(blocks):
     assert all(paths[feeder].isdisjoint(opened) for feeder in protected), heading
     assert off == {a["name"] for a in areas if not paths[a["feeder"]].isdisjoint(opened)}, heading
 
+    outage_end = 2 * n + 2 + WAIT_HOURS
+    assert lists.get("Back on:") == ({time_at(outage_end)} if off and WAIT_HOURS else None), heading
+
     saved_kw = 0
     for area in areas:
         percent = min(percent_at(area, 2 * n), percent_at(area, 2 * n + 1))
         if area["name"] in off:
             saved_kw += load_kw(area, percent)
             assert 2 * n - back_on[area["name"]] >= MIN_ON_HOURS, heading
-            back_on[area["name"]] = 2 * n + 2
-            hours_off[area["name"]] += [2 * n, 2 * n + 1]
+            back_on[area["name"]] = outage_end
+            hours_off[area["name"]] += range(2 * n, outage_end)
         elif area["name"] in limited:
             assert meter_kw(area, percent) > 0, heading
             saved_kw += meter_kw(area, percent)
-            hours_limited[area["name"]] += [2 * n, 2 * n + 1]
+            hours_limited[area["name"]] += range(max(2 * n, back_on[area["name"]]), 2 * n + 2)
 
     outcome = "met" if saved_kw >= orders[n] else f"SHORT by {orders[n] - saved_kw:,} kW"
     figures = re.escape(f"{orders[n]:,} kW ordered, {saved_kw:,} kW saved, {outcome}")

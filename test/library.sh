@@ -45,6 +45,12 @@ test "a caller can build a request, read its rota and shares, and see why one is
   expect at_half.to_town() fails :unknown_profile("Half", "Mill")
   at_half.profiles = [ProfileRow { name: "Half", weekday: List<LoadPercent>.filled(24, 50) }]
   expect fair_turns.plan(at_half.to_town()).sheddings[0].shortfall_kw == 15
+
+  wait: fair_turns.RestoreMinutes = 30
+  waiting = Request { ..request, restore_minutes: wait }.to_town()
+  waited = fair_turns.plan(waiting)
+  expect waited.ledgers[0].minutes(:off) == 150
+  expect fair_turns.text(waiting, waited).contains("Back on:      2027-01-07 10:30")
 }
 END
 
