@@ -172,6 +172,12 @@ pub spec fn cut_at(spells: [Spell], minute: Int) -> Cut? {
   if spells.any(spell => spell.covers(:limited, minute)) { :limited } else { none }
 }
 
+// How many minutes these spells cut the supply in that way, however many of them cover each.
+pub spec fn minutes_cut(spells: [Spell], cut: Cut) -> Int {
+  range_list(0, minutes_in_calendar)
+    .sum(minute => if cut_at(spells, minute) == cut { 1 } else { 0 })
+}
+
 // An area's burden from `start` on, counted a minute at a time.
 pub spec fn burden_since(area: Area, evening: Evening, spells: [Spell], start: Int) -> Int {
   claim 0 <= result <= heaviest_minute * minutes_in_calendar
@@ -209,6 +215,20 @@ pub spec fn Ledger.follows(self, earlier: Ledger, spell: Spell) -> Bool {
   @evening == earlier.evening
     and @credit == earlier.credit
     and @spells() == earlier.spells() + [spell]
+}
+
+// The same, but only minute by minute, since the spell may overlap the earlier ones.
+pub spec fn Ledger.takes_in(self, earlier: Ledger, spell: Spell) -> Bool {
+  @evening == earlier.evening and @credit == earlier.credit and every minute: Minute {
+    cut_at(@spells(), minute) == cut_at(earlier.spells() + [spell], minute)
+  }
+}
+
+// Whether all that the ledger has from `start` on is one stretch without power.
+pub spec fn Ledger.is_off_from(self, start: Int) -> Bool {
+  every minute: Minute {
+    if start <= minute < @end() { cut_at(@spells(), minute) == :off }
+  }
 }
 
 // What `since` returns. The lemma counts_each_minute shows that it equals `burden_since`.
@@ -330,6 +350,11 @@ pub fn Ledger.add(edit self, spell: Spell) {
 // Adds a spell that may begin during the ledger's last outage. The minutes that they share count
 // once, as off, so just the rest of the spell is added.
 internal fn Ledger.add_rest(edit self, spell: Spell) {
+  claim if (old self).is_off_from(spell.span.start) {
+    @takes_in(old self, spell)
+      and @is_off_from(if spell.cut == :off { spell.span.start } else { spell.span.end })
+  }
+
   start = max(spell.span.start, @entries.last()?.spell.span.end else 0)
   if start < spell.span.end { @add(Spell { ..spell, span: Span { ..spell.span, start } }) }
 }
@@ -356,6 +381,9 @@ pub fn Ledger.since(self, start: Int) -> Int {
 }
 
 pub fn Ledger.minutes(self, cut: Cut) -> Int {
+  claim result == minutes_cut(@spells(), cut)
+
+  proof lengths_add_up_by_minute(@spells(), cut)
   @entries.sum(entry => if entry.spell.cut == cut { entry.spell.span.minutes() } else { 0 })
 }
 

@@ -58,22 +58,37 @@ pub proof fn an_outage_in_the_history_earns_time_on(
       outage.area == names[at] and any spell in spells { outage.describes(spell) }
     }
 
+    // A minimum of 0 is met because the history comes before all the periods.
+    prove every period in town.periods { outage.end.minute <= period.span.start }
+
     prove every at, kept in areas {
       if kept.name == area.name { request.describes(area, kept, town.network.feeders) }
+    }
+
+    prove every at, period in town.periods {
+      if period.span.start - outage.end.minute < min_on {
+        any position, kept in areas {
+          kept.name == area.name and every earlier: List<Shedding> {
+            rota.is_owed_time_on(town, earlier, position, period.span.start)
+          }
+        }
+      }
     }
   }
 }
 
-// The same goes for two outages in the rota, even if they come from different switches.
+// The same goes for two outages in the rota, even if they come from different switches. Unless
+// the area needs no time on, its wait has to be over too.
 pub proof fn an_outage_in_the_rota_earns_time_on(request: Request, area: AreaRow, route: [Text]) {
   require request.areas.has(area) and is_route_from(request, area.feeder, route)
 
   spec min_on = area.min_on_minutes else request.min_on_minutes
+  spec least_gap = if min_on == 0 { 0 } else { request.restore_minutes + min_on }
   claim if request.to_town() returns town and rota.plan(town) returns planned {
     every later, second in planned.sheddings {
       every earlier, first in planned.sheddings[..later] {
         if opens_any(first, town.network, route) and opens_any(second, town.network, route) {
-          town.periods[later].span.start - town.periods[earlier].span.end >= min_on
+          town.periods[later].span.start - town.periods[earlier].span.end >= least_gap
         }
       }
     }

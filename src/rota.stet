@@ -1,7 +1,7 @@
 // Plans a town's periods one after another, so that each is judged by the outages before it.
 part proofs/rota
 
-import ./burden { Burden, Ledger, Spell }
+import ./burden { Burden, Cut, Ledger, Spell }
 import ./clock { Minute, Span, minutes_per_day }
 import ./loads
 import ./network { Area, Network }
@@ -24,13 +24,14 @@ pub spec fn network_in(town: Town, at: Int) -> Network {
 pub spec fn is_owed_time_on(town: Town, earlier: [Shedding], area: Int, start: Int) -> Bool {
   if not 0 <= area < town.network.areas.size { return false }
   min_on = town.network.areas[area].min_on_minutes
+  if min_on == 0 { return false }
   in_history = any spell in town.history[area] {
     spell.cut == :off and start - spell.span.end < min_on
   }
 
   in_history or any at in 0..min(earlier.size, town.periods.size) {
     back_on = town.periods[at].span.end + town.restore_minutes
-    earlier[at].supplies.get(area) == :off and min_on > 0 and start - back_on < min_on
+    earlier[at].supplies.get(area) == :off and start - back_on < min_on
   }
 }
 
@@ -148,8 +149,14 @@ pub fn plan(town: Town) -> Rota {
     limits_in_turn(town, result.sheddings[..at], shedding, town.periods[at])
   }
 
+  // Each minute without power counts once, the waits included, in the burden and in the time off.
   claim result.ledgers.map(ledger => ledger.total)
     == burdens_of(town, result.sheddings, 0).map(each => each.whole)
+  claim every at, ledger in result.ledgers {
+    every cut: Cut {
+      ledger.minutes(cut) == burden.minutes_cut(spells_of(town, result.sheddings, at), cut)
+    }
+  }
 
   areas = town.network.areas
   var ledgers = List.filled_by(areas.size, at => Ledger(areas[at], town.evening, town.history[at]))
@@ -160,8 +167,10 @@ pub fn plan(town: Town) -> Rota {
     invariant has_profiles or network == town.network
     invariant sheddings.size == done and back_on.size == areas.size
     invariant every area, since in back_on { is_last_outage(town, sheddings, area, since) }
+
+    // Only a wait reaches into the next period.
     invariant every ledger in ledgers {
-      done == town.periods.size or ledger.end() <= town.periods[done].span.start
+      done == town.periods.size or ledger.is_off_from(town.periods[done].span.start)
     }
 
     // Each ledger holds its area's history and the rota so far.
@@ -222,7 +231,7 @@ pub fn plan(town: Town) -> Rota {
     outage = town.outage_in(span)
     spec before = ledgers
     record(edit ledgers, shedding, span, outage)
-    proof recording_keeps_up_to_date(town, sheddings, shedding, before, ledgers)
+    proof recording_keeps_up_to_date(town, sheddings, shedding, outage, before, ledgers)
     for area, supply in shedding.supplies {
       if supply == :off { back_on[area] = outage.end }
     }
@@ -264,9 +273,13 @@ fn is_too_soon(area: Area, back_on: Minute?, start: Minute) -> Bool {
 
 fn record(edit ledgers: [Ledger], shedding: Shedding, span: Span, outage: Span) {
   require ledgers.size == shedding.supplies.size
+  proved require outage.start == span.start
+  proved require every ledger in ledgers { ledger.is_off_from(span.start) }
   claim every area, supply in shedding.supplies {
-    is_recorded((old ledgers)[area], ledgers[area], supply, span)
+    is_recorded((old ledgers)[area], ledgers[area], supply, span, outage)
   }
+
+  claim every ledger in ledgers { ledger.is_off_from(span.end) }
 
   for area, supply in shedding.supplies {
     invariant every later in area..ledgers.size { ledgers[later] == (old ledgers)[later] }

@@ -157,6 +157,41 @@ proof fn spells_add_up_by_minute(
   }
 }
 
+proof fn a_span_has_its_minutes(span: Span, end: Int) {
+  require 0 <= end
+  decreases end
+
+  claim range_list(0, end).sum(minute => if span.start <= minute < span.end { 1 } else { 0 })
+    == end.clamp(span.start, span.end) - span.start
+
+  if end > 0 { a_span_has_its_minutes(span, end - 1) }
+}
+
+proof fn lengths_add_up_by_minute(spells: [Spell], cut: Cut) {
+  require every at, spell in spells {
+    every earlier in 0..at { spells[earlier].span.end <= spell.span.start }
+  }
+
+  decreases spells.size
+
+  claim spells.sum(spell => if spell.cut == cut { spell.span.minutes() } else { 0 })
+    == minutes_cut(spells, cut)
+
+  if spells.last() is some(last) {
+    spec earlier = spells[..spells.size - 1]
+    lengths_add_up_by_minute(earlier, cut)
+    a_span_has_its_minutes(last.span, minutes_in_calendar)
+    prove minutes_cut([last], cut) == if last.cut == cut { last.span.minutes() } else { 0 }
+    prove every minute in 0..minutes_in_calendar {
+      if minute < last.span.start {
+        cut_at(spells, minute) == cut_at(earlier, minute) and cut_at([last], minute) is none
+      } else {
+        cut_at(spells, minute) == cut_at([last], minute) and cut_at(earlier, minute) is none
+      }
+    }
+  }
+}
+
 pub proof fn keeps_one_more(
   earlier: Ledger,
   later: Ledger,
@@ -165,7 +200,7 @@ pub proof fn keeps_one_more(
   spells: [Spell],
   spell: Spell,
 ) {
-  claim if earlier.is_of(area, evening, spells) and later.follows(earlier, spell) {
+  claim if earlier.is_of(area, evening, spells) and later.takes_in(earlier, spell) {
     later.is_of(area, evening, spells + [spell])
   }
 }

@@ -7,11 +7,17 @@ spec fn are_up_to_date(town: Town, earlier: [Shedding], ledgers: [Ledger]) -> Bo
   }
 }
 
-spec fn is_recorded(before: Ledger, after: Ledger, supply: Supply, span: Span) -> Bool {
+spec fn is_recorded(
+  before: Ledger,
+  after: Ledger,
+  supply: Supply,
+  span: Span,
+  outage: Span,
+) -> Bool {
   match supply {
     :on => after == before
-    :limited => after.follows(before, Spell { span, cut: :limited })
-    :off => after.follows(before, Spell { span, cut: :off })
+    :limited => after.takes_in(before, Spell { span, cut: :limited })
+    :off => after.takes_in(before, Spell { span: outage, cut: :off })
   }
 }
 
@@ -32,18 +38,22 @@ proof fn recording_keeps_up_to_date(
   town: Town,
   earlier: [Shedding],
   shedding: Shedding,
+  outage: Span,
   before: [Ledger],
   after: [Ledger],
 ) {
   require are_up_to_date(town, earlier, before) and earlier.size < town.periods.size
+
+  spec span = town.periods[earlier.size].span
+
+  require outage.start == span.start and outage.end == span.end + town.restore_minutes
   require after.size == before.size == shedding.supplies.size
   require every at, supply in shedding.supplies {
-    is_recorded(before[at], after[at], supply, town.periods[earlier.size].span)
+    is_recorded(before[at], after[at], supply, span, outage)
   }
 
   claim are_up_to_date(town, earlier + [shedding], after)
 
-  spec span = town.periods[earlier.size].span
   prove every at, ledger in after {
     ledger.is_of(town.network.areas[at], town.evening, spells_of(town, earlier + [shedding], at))
   } by {
@@ -54,7 +64,7 @@ proof fn recording_keeps_up_to_date(
       town.network.areas[at],
       town.evening,
       spells_of(town, earlier, at),
-      Spell { span, cut },
+      Spell { span: if cut == :off { outage } else { span }, cut },
     )
   }
 }
