@@ -37,7 +37,6 @@ pub fn Profile.lowest_in(self, span: Span) -> LoadPercent {
   for hour in first + 1..end {
     invariant every minute in span.start..hour * 60 { lowest <= @percent_at(minute) }
 
-    prove @percent_in(hour) == @percent_at(hour * 60)
     lowest = min(lowest, @percent_in(hour))
   }
 

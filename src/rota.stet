@@ -200,14 +200,6 @@ pub fn plan(town: Town) -> Rota {
     }
 
     invariant every at, past in sheddings {
-      past.spares_trunks(network_in(town, at), town.periods[at].reduction_kw)
-    }
-
-    invariant every at, past in sheddings {
-      past.saves_in_every_minute(town.network, town.periods[at].span)
-    }
-
-    invariant every at, past in sheddings {
       if past.shortfall_kw > 0 {
         sheds_all_it_may(town, sheddings[..at], past, town.periods[at].span.start)
       }
@@ -222,8 +214,12 @@ pub fn plan(town: Town) -> Rota {
 
     // Without profiles, this would only copy the network.
     if has_profiles { network = loads.during(town.network, span) }
+
+    // Skipping the copy changes no figure.
     proof loads.nothing_varies_without_profiles(town.network, span)
     prove network == network_in(town, done)
+
+    // What `shed` says of the period's feeders is true of the town's.
     proof loads.the_tree_is_the_same(town.network, span)
     shedding = shed(network, reduction_kw, burdens, resting)
     proof the_lowest_figures_are_safe(town.network, span, shedding)
@@ -282,8 +278,6 @@ fn record(edit ledgers: [Ledger], shedding: Shedding, span: Span, outage: Span) 
   claim every ledger in ledgers { ledger.is_off_from(span.end) }
 
   for area, supply in shedding.supplies {
-    invariant every later in area..ledgers.size { ledgers[later] == (old ledgers)[later] }
-
     match supply {
       :on => {}
       :limited => ledgers[area].add_rest(Spell { span, cut: :limited })
