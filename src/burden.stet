@@ -382,6 +382,7 @@ pub fn Ledger.since(self, start: Int) -> Int {
 
 pub fn Ledger.minutes(self, cut: Cut) -> Int {
   claim result == minutes_cut(@spells(), cut)
+  claim never panics
 
   proof lengths_add_up_by_minute(@spells(), cut)
   @entries.sum(entry => if entry.spell.cut == cut { entry.spell.span.minutes() } else { 0 })
