@@ -40,6 +40,7 @@ One JSON object, like [examples/town.json](examples/town.json). Times are local,
 | `history` | `area`, `start`, `end`, [`supply`: `off`, the default, or `limited`] |
 | `periods` | `start`, `end`, `reduction_kw` |
 | `min_on_minutes` | The time on between outages, for areas that don't give their own. |
+| [`restore_minutes`] | How long it takes to close the switches after a period, from 0 to 240. It's 0 by default. |
 | [`recent_days`] | How far back a burden counts when turns are chosen. It's 30 by default. |
 | [`evening`] | [`start_hour`], [`end_hour`], [`percent`]. By default, 17 to 21 counts 200 percent. |
 
@@ -56,6 +57,24 @@ doesn't touch the hour that starts then.
 **This errs on the safe side, and more so in long periods.** More may really be saved than is printed, so
 more people may go off than had to, and a period may be called short when it isn't. An area that's at 0
 for one minute of a period counts for nothing in all of it.
+
+## The wait for the switches
+Crews have to drive round and close the switches. If a town gives `restore_minutes`, every area that's off
+in a period stays off for that long after it ends, and the period says until when:
+
+    2027-01-08 10:00 to 12:00  700 kW ordered, 1,000 kW saved, met
+      Open feeders: Ash
+      Areas off:    Ash
+      Back on:      2027-01-08 12:30
+
+- The wait is time off, with the evening's weight if it falls in the evening. It counts in full in
+  choosing the next turn, even if that period starts during it. It saves nothing towards any order.
+- **An area's minimum time on starts when its wait ends.** So periods that are spaced by just that minimum
+  may now be short. Only an area whose minimum is 0 can go off again while it waits.
+- Meters are released at once, so a limit has no wait. An area that's waiting may be limited, and the
+  minutes that overlap count as off.
+- Nothing is added to the history, so give it the times at which power really came back.
+- A town is refused if a period's end plus the wait is later than 9999-12-31 23:59.
 
 ## How turns are chosen
 An area's **burden** is its time off, with evenings weighted. Time under a limit counts in part: if
@@ -93,7 +112,7 @@ The proofs begin at a `Request` and end at a `Rota` and its shares. Reading the 
 outside them. They take Stet's standard library on trust, and suppose that memory doesn't run out.
 
 **Proved** of every request that `to_town` accepts:
-- The town has just the feeders, protected sites, areas, history and periods that were given. Each
+- The town has just the feeders, protected sites, areas, history, periods and wait that were given. Each
   feeder keeps its parent, each site and area its feeder, each area its load, profile and minimum time
   on, and each entry of the history its area and times.
 - Each area's saving from meters is rounded down to whole kilowatts. The rules below count only that
@@ -113,6 +132,7 @@ the period, unless a line says otherwise.
 - A period is short only if every meter is limiting, and any area with more to give is on a feeder that
   also feeds a protected site or an area that's owed time on.
 - No area goes off before it has had its minimum time on, after any outage in the history or the rota.
+  In the rota, that time starts when the wait ends.
 - No switch is opened if meters alone would do, or while an area that's on has meters left to use.
 - No open switch is above another, and each is needed: closing it would miss the order or add to the
   shortfall, even if every feeder below it were opened instead.
@@ -120,14 +140,16 @@ the period, unless a line says otherwise.
   missed without it. An order of 0 kW leaves everyone on.
 - No area is limited if the meters of those ahead of it could meet the order. They're the areas with a
   lighter recent burden, or with the same and a lighter whole burden.
-- An area's burden counts each minute of its history and the rota once, with evenings weighted and
-  limits credited by what the meters save in that minute's own hour.
+- An area's burden counts each minute of its history and the rota once, waits included, with evenings
+  weighted and limits credited by what the meters save in that minute's own hour.
+- So do its minutes off and limited. A minute that's both counts as off.
 
 It's also proved that `burden.shares` gives each area's part of the whole burden to the nearest 0.01%.
 
 **Checked at run time:** whenever a `Town` is built, that its positions exist, and that its periods are
-in order and come after its history. For an area with a profile, also that its meters fit its load and
-give its `meter_kw`. `to_town` refuses a request that would fail this, which is only tested.
+in order, come after its history and leave room for the wait before the calendar ends. For an area with a
+profile, also that its meters fit its load and give its `meter_kw`. `to_town` refuses a request that would
+fail this, which is only tested.
 
 **Only tested:**
 - Which feeders' turn it is, by recent or whole burden, how a tie in both is broken, and which meters
@@ -137,9 +159,10 @@ give its `meter_kw`. `to_town` refuses a request that would fail this, which is 
 - That equal areas take equal turns when orders are far apart (src/ties.tests), and that whole burdens
   change nothing if nothing is older than the recent days.
 - That the days which the proofs take as the weekend are the calendar's Saturdays and Sundays.
-- That a profile which is always at 100 percent changes nothing that's printed.
+- That a profile which is always at 100 percent changes nothing that's printed, and nor does a wait of 0.
 - That a sound request is accepted, that names which look alike are refused, and that each refusal gives
   the right reason.
-- Reading the JSON and its times, and printing, including the Off and Limited columns. test/city.py
-  checks a large printed rota and its shares against the input, with and without profiles.
+- Reading the JSON and its times, and printing, including the columns and the `Back on:` line.
+  test/city.py checks a large printed rota and its shares against the input, with and without profiles,
+  and with a wait.
 - Calling the library from another project, which test/library.sh does with the example above.
