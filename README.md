@@ -115,53 +115,57 @@ outside them. They take Stet's standard library on trust, and suppose that memor
 - The town has just the feeders, protected sites, areas, history, periods and wait that were given. Each
   feeder keeps its parent, each site and area its feeder, each area its load, profile and minimum time
   on, and each entry of the history its area and times.
-- Each area's saving from meters is rounded down to whole kilowatts. The rules below count only that
-  much, so a period can open a switch or be short where the fractions would have met the order.
-- Following the town's own names, no switch is opened between a protected site and the grid, or between
-  an area and the grid before it has had its minimum time on (src/proved.stet).
+- Each area's saving from meters is rounded down to whole kilowatts.
+- The rules below on protected sites and time on hold for the tree just as the request names it
+  (src/proved.stet).
 
-**Proved** of `rota.plan`, for every town. Loads and savings are those at each area's lowest percent in
-the period, unless a line says otherwise.
+**Proved** of `plan`, for every town:
 - It returns a rota. It never panics or runs forever.
 - No switch is opened above a protected site.
-- An area is listed as off exactly when a switch above it is open.
+- An area is listed as off in a period exactly when that period opens a switch above it. One that's only
+  waiting from an earlier period isn't listed as off, though it has no power.
 - The kilowatts saved count each area once: its load if it's off, or what its meters save if it's
   limited. The shortfall is exactly what that leaves of the order.
 - In every minute of a period, the areas that are off or limited save at least those kilowatts, at that
   hour's own percents.
-- A period is short only if every meter is limiting, and any area with more to give is on a feeder that
-  also feeds a protected site or an area that's owed time on.
+- A period is short only if every meter is in use, and any area with more to give is on a feeder that
+  also feeds a protected site or an area that's owed time on. Other turns in earlier periods might still
+  have avoided the shortfall.
 - No area goes off before it has had its minimum time on, after any outage in the history or the rota.
-  In the rota, that time starts when the wait ends.
+  In the rota, that time starts when the wait ends. An area whose minimum is 0 may go off again before
+  its power is back.
 - No switch is opened if meters alone would do, or while an area that's on has meters left to use.
 - No open switch is above another, and each is needed: closing it would miss the order or add to the
   shortfall, even if every feeder below it were opened instead.
 - An area is limited only if its meters save something. If no switch is opened, the order would be
-  missed without it. An order of 0 kW leaves everyone on.
-- No area is limited if the meters of those ahead of it could meet the order. They're the areas with a
-  lighter recent burden, or with the same and a lighter whole burden.
-- An area's burden counts each minute of its history and the rota once, waits included, with evenings
-  weighted and limits credited by what the meters save in that minute's own hour.
-- So do its minutes off and limited. A minute that's both counts as off.
+  missed without it. An order of 0 kW switches off and limits nobody.
+- No area is limited if the meters of areas with lighter burdens could meet the order.
+- An area's burden counts each minute of its history and the rota once, waits included. Evenings are
+  weighted, and a limit counts for the part of the load that it saves in that hour, rounded down to 0.01%.
+- An area's time off and time limited also count each minute once. A minute that's both counts as off.
+- `shares` gives each area's part of the whole burden, to the nearest 0.01%.
 
-It's also proved that `burden.shares` gives each area's part of the whole burden to the nearest 0.01%.
+The rules on shortfalls, meters and what's needed go by cautious figures: each area at its lowest percent
+in the period, rounded down to whole kilowatts. Meters that save nothing by those figures aren't used. So
+a period can open a switch, or be called short, where the real savings would have met the order.
 
-**Checked at run time:** whenever a `Town` is built, that its positions exist, and that its periods are
-in order, come after its history and leave room for the wait before the calendar ends. For an area with a
-profile, also that its meters fit its load and give its `meter_kw`. `to_town` refuses a request that would
-fail this, which is only tested.
+**Checked at run time,** whenever a `Town` is built: every feeder that it refers to exists, and its periods
+are in order, come after its history and leave room for the wait before the calendar ends. If an area has
+a profile, its meters agree with its load and its stated saving. That `to_town` refuses a request which
+would fail these checks is only tested.
 
 **Only tested:**
-- Which feeders' turn it is, by recent or whole burden, how a tie in both is broken, and which meters
-  are let off. The proofs would allow any set of switches that keeps the rules above, however unfair,
-  and however far it overshoots compared with other feeders. src/model.tests compares whole rotas and
-  their printed shares with a slow model, on generated towns.
-- That equal areas take equal turns when orders are far apart (src/ties.tests), and that whole burdens
-  change nothing if nothing is older than the recent days.
+- Which feeders' turn it is, how ties are broken, and which meters are let off. **It isn't proved that
+  outages are shared fairly.** The proofs allow any switches that keep the rules above, however unfair
+  and however far they overshoot. On generated towns, src/model.tests compares rotas and shares with a
+  slow model of the four steps in "How turns are chosen". Those steps can themselves be unfair to an area
+  below a trunk, as [REVIEWS.md](REVIEWS.md) shows.
+- That equal areas, each fed straight from the grid, take equal turns when orders are far apart
+  (src/ties.tests), and that whole burdens change nothing if nothing is older than the recent days.
 - That the days which the proofs take as the weekend are the calendar's Saturdays and Sundays.
 - That a profile which is always at 100 percent changes nothing that's printed, and nor does a wait of 0.
-- That a sound request is accepted, that names which look alike are refused, and that each refusal gives
-  the right reason.
+- That a sound request is accepted, that names which differ only in spaces or invisible characters are
+  refused, and that each refusal gives the right reason.
 - Reading the JSON and its times, and printing, including the columns and the `Back on:` line.
   test/city.py checks a large printed rota and its shares against the input, with and without profiles,
   and with a wait.
