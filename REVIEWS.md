@@ -85,3 +85,99 @@ Each of these was run. README.md or NOTES.md allows them, but they could hurt a 
 - JSON that's cut short, doubled, nested, in UTF-16 or with a repeated field; the program's own output as
   input; a link, a folder and a full disk.
 - The library from another project, with every wait from 0 to 240, and a request written out and read back.
+
+## 2027-01-08, a second review, of commit 8c04dfc
+One more bug was found, again in whose turn it is. The first review's bug is still there, as no code has
+changed.
+
+### Bug: of two like substations, the one whose name sorts first loses the same area every time
+```json
+{
+  "min_on_minutes": 240,
+  "feeders": [
+    {"name": "North"}, {"name": "Ash", "fed_from": "North"}, {"name": "Dairy", "fed_from": "North"},
+    {"name": "South"}, {"name": "Birch", "fed_from": "South"}, {"name": "Quarry", "fed_from": "South"},
+    {"name": "Mill"}
+  ],
+  "areas": [
+    {"name": "North", "feeder": "North", "load_kw": 100},
+    {"name": "Ash", "feeder": "Ash", "load_kw": 200},
+    {"name": "Dairy", "feeder": "Dairy", "load_kw": 1000},
+    {"name": "South", "feeder": "South", "load_kw": 100},
+    {"name": "Birch", "feeder": "Birch", "load_kw": 200},
+    {"name": "Quarry", "feeder": "Quarry", "load_kw": 1000},
+    {"name": "Mill", "feeder": "Mill", "load_kw": 1000}
+  ],
+  "protected_sites": [],
+  "history": [
+    {"area": "Ash", "start": "2027-01-06 00:00", "end": "2027-01-06 10:00"},
+    {"area": "Dairy", "start": "2027-01-06 00:00", "end": "2027-01-06 10:00"},
+    {"area": "Quarry", "start": "2027-01-06 00:00", "end": "2027-01-06 10:00"},
+    {"area": "Mill", "start": "2027-01-06 00:00", "end": "2027-01-06 10:00"}
+  ],
+  "periods": [{"start": "2027-01-08 10:00", "end": "2027-01-08 12:00", "reduction_kw": 3100}]
+}
+```
+**The right answer:** if just one of the 200 kW areas goes off with Dairy, Quarry and Mill, that's Birch. It
+has had no time off to Ash's 10 hours, and either can go off by its own switch and save the same. SPEC.md
+picks "feeders with the lightest recent burden", as does rule 6 in NOTES.md, which lets names settle only a
+tie.
+
+**What it did:** it printed `Open feeders: Ash, Dairy, Mill, Quarry` and exited with 0. Ash ends with 12:00
+off and Birch with none. **Rename `North` to `West`, and Birch goes off instead.**
+
+It never evens out. With no history, and the same order on 24 days in a row, **Ash is off for 48 hours and
+Birch for none**, and in a year it's 730 hours to none. Orders of 3,050, 3,150 and 3,200 kW do the same over
+24 days. Add a protected site on each of North and South, whose switches weren't opened anyway, and they get
+24 hours each.
+
+It looks like the first review's bug, but a fix has to be tried on both. There, README.md's step 3 lets the
+lighter area off. Here, going through the steps by hand, step 3 lets nobody off, and step 4 alone gives this
+answer.
+
+Of 3,000 random towns with two identical substations and one order repeated for 60 days, 103 left an area
+more than 20 hours from its twin. I didn't sort those between the two bugs. With a new random order each day,
+none did, and the widest gap was 16 hours.
+
+### For the owner to decide
+Each of these was run. The project's documents allow them, but they could hurt a user. The numbers go on from
+the first review's.
+
+14. **The same people can take every evening.** Two 1,000 kW areas with a minimum time on of 240 are ordered
+    700 kW daily from 14:00 to 16:00 and from 18:00 to 20:00. The lighter burden takes the afternoon and is then
+    owed time on, so the heavier takes the evening and gets heavier still. Birch takes 365 evenings of 365, and
+    two thirds of the burden. With 12 areas and 4,000 kW ordered at 14:00, 16:00 and 18:00, the same four take
+    all 90 of the 18:00 turns. Each choice is the one that SPEC.md asks for, but swapping daily would be even.
+    This takes only an ordinary timetable, so it may matter more than either bug.
+15. **A couple of meters can excuse an area from outages.** Six 1,000 kW areas are ordered 700 kW once a week
+    for a year. One has two metered homes, which save 1 kW. They're limited every time, so its recent burden is
+    never quite 0, and some other area's always is. It's off for 2 hours, and the others for 20 to 22. Without
+    the meters, all six get 16 to 18.
+16. **An outage has no longest length.** One order from Friday 05:00 to Sunday 16:00 keeps one of two equal
+    areas off for all 59 hours. With 2028 typed for 2027 in a period's end, it's off for a year, and the exit
+    code is 0. Nothing tells a town to cut a long order into turns.
+17. **A trunk's outage in the history doesn't reach the areas below it.** If the history has only the trunk's
+    own area off from 08:00 to 10:00, the area below it has no burden, and goes off at 10:00 despite a minimum
+    of 240. A town that copies its switching log has to list every area that lost power, and isn't told so.
+18. **The library's positions aren't the request's.** `opened`, `supplies` and `shares` go by the lists in
+    `town.network`, which `to_town` has sorted, and README.md doesn't say so. With feeders given as Z and then
+    A, and a hospital on A, `opened` is `[1]`. That means Z, but in the request's list it's the hospital's.
+19. **`text` trusts that the rota is the town's.** Given a rota planned before a wait was added to the town,
+    it prints `Back on:` 12:30 beside 02:00 off, where 02:30 is right. Given a smaller town's rota, it panics.
+20. **An area with no load can cause a whole shortfall.** A 0 kW pump with a minimum of 1,440 is below a
+    5,000 kW trunk, and goes off with it at 10:00. An order of 700 kW at 18:00 then saves nothing.
+
+### What was tried
+- Fairness over 60 periods in 11,000 random towns with twin substations, which found the bug. In 5,000 of
+  them, two equal areas with the same parent were compared too, and never ended more than one turn apart.
+- 12,000 small towns, adding three hours to one area's history at a time. Just once did that put the area
+  off when it had been on, and a heavier area below a trunk was involved there too.
+- Replanning: 2,000 random rotas with meters, profiles and waits were cut in two, with the first part given
+  back as history. The second part and the shares always came out the same.
+- Size: a month for 5,000 areas took under a second, with loads on the substations, empty feeders, lines up to
+  200 deep, and orders up to 60% of the load. So did a million entries of history, 175,200 periods for a
+  small town, and 36 periods for 100,000 areas. A year for 5,000 areas took 6.5 s and 400 MB.
+- `null` in each of the town's fields, odd evenings and supplies, a byte-order mark, CRLF, odd arguments, a
+  repeated site, names that read like the program's own labels, and click, accented and Chinese letters in
+  the table.
+- The library from another project, with an edited `Town`, and a ledger asked about extreme times.
