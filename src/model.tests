@@ -198,6 +198,67 @@ fn drawn_waiting_request(edit rng: random.Rng) -> Request {
   town
 }
 
+// A town whose trunks have had no outages, so that they're picked early. Then a large mill is
+// picked, which often lets them off again.
+fn drawn_mill_request(edit rng: random.Rng) -> Request {
+  var town = Request {
+    ..drawn_request(edit rng),
+    feeders: [],
+    areas: [],
+    protected_sites: [],
+    history: [],
+  }
+
+  trunks = 1 + rng.below(3)
+  feeder_names = drawn_names(edit rng)
+  for at, name in feeder_names[..6 + rng.below(9)] {
+    parent = rng.below(if rng.below(4) == 0 { at + 1 } else { trunks + 1 })
+    fed_from: Name? = if at < trunks or parent == trunks or parent == at {
+      none
+    } else {
+      feeder_names[parent]
+    }
+
+    town.feeders.push(FeederRow { name, fed_from })
+    if rng.below(30) == 0 {
+      town.protected_sites.push(SiteRow { name: "Clinic", feeder: name })
+    }
+
+    for _ in 0..[0, 1, 1, 1, 1, 2][rng.below(6)] {
+      area: Name = "Area {town.areas.size}"
+      load_kw = rng.below(if at < trunks { 15 } else { 6 }) * 10
+      meters = Meters { households: rng.below(load_kw + 1), usual_watts: 1000, limit_watts: 400 }
+      town.areas.push(AreaRow {
+        name: area,
+        feeder: name,
+        load_kw,
+        meters: if rng.below(6) == 0 { meters } else { none },
+      })
+
+      if at >= trunks {
+        start = Time { minute: rng.below(4) * day }
+        town.history.push(HistoryRow {
+          area,
+          start,
+          end: Time { minute: start.minute + 30 + rng.below(4) * 30 },
+        })
+      }
+    }
+  }
+
+  load_kw = town.areas.sum(area => area.load_kw)
+  for edit period in town.periods { period.reduction_kw = 1000 + rng.below(1 + load_kw) }
+  town.feeders.push(FeederRow { name: "Mill" })
+  town.areas.push(AreaRow { name: "Mill", feeder: "Mill", load_kw: 1000, min_on_minutes: 0 })
+  town.history.push(HistoryRow {
+    area: "Mill",
+    start: Time { minute: 4 * day - 120 },
+    end: Time { minute: 4 * day },
+  })
+
+  town
+}
+
 fn shuffle_lists(edit rng: random.Rng, edit town: Request) {
   rng.shuffle(edit town.feeders)
   rng.shuffle(edit town.areas)
@@ -573,4 +634,79 @@ test "the order of the town's lists doesn't change the rota" (seed: u32) {
   shuffle_lists(edit rng, edit request)
   shuffled = request.to_town()
   expect report.text(shuffled, rota.plan(shuffled)) == report.text(town, rota.plan(town))
+}
+
+// The town with just its periods from `cut` on, and what was planned for the rest as its history.
+fn cut_at(request: Request, planned: rota.Rota, cut: Int) -> Request {
+  periods = request.periods.sorted_by(period => period.start.minute)
+  var rest = Request { ..request, periods: periods[cut..] }
+  for at, period in periods[..cut] {
+    back_on = Time { minute: period.end.minute + request.restore_minutes }
+    for position, area in request.areas.sorted_by(area => area.name[..]) {
+      row = HistoryRow { area: area.name, start: period.start, end: period.end }
+      match planned.sheddings[at].supplies[position] {
+        :on => {}
+        :limited => rest.history.push(HistoryRow { ..row, supply: :limited })
+        :off => rest.history.push(HistoryRow { ..row, end: back_on })
+      }
+    }
+  }
+
+  rest
+}
+
+fn end_feeders(town: Request) -> List<Text> {
+  town.feeders
+    .filter(
+      row => town.areas.all(area => area.feeder == row.name or not is_off(town, area, [row.name]))
+    )
+    .map(row => row.name)
+}
+
+fn own_rank(town: Request, burdens: Burdens, feeder: Str) -> Rank {
+  rank(town, burdens, feeder, town.areas.filter(area => area.feeder == feeder))
+}
+
+// The end feeders that are on, free and lighter than `feeder`, and meet the order in its place.
+fn stand_ins(
+  town: Request,
+  burdens: Burdens,
+  period: PeriodRow,
+  opened: [Text],
+  feeder: Str,
+) -> List<Text> {
+  (recent, whole, _, _, _) = own_rank(town, burdens, feeder)
+  end_feeders(town).filter(other => {
+    (other_recent, other_whole, _, _, path) = own_rank(town, burdens, other)
+    (other_recent, other_whole) < (recent, whole)
+      and not path.any(upper => opened.has(upper))
+      and may_open(town, other, period.start)
+      and saved_kw(town, opened.filter(name => name != feeder) + [other]) >= period.reduction_kw
+  })
+}
+
+// This knows nothing of the steps by which turns are chosen.
+fn expect_no_stand_ins(request: Request) {
+  town = request.to_town()
+  planned = rota.plan(town)
+  for at, shedding in planned.sheddings {
+    rest = cut_at(request, planned, at)
+    period = rest.periods[0]
+    since = period.start.minute - rest.recent_days * day
+    burdens = Map.of(
+      rest.areas,
+      area => (area.name, (burden_of(rest, area, since), burden_of(rest, area, 0))),
+    )
+    counted = as_counted_in(rest, period)
+    opened = shedding.opened.map(feeder => town.network.feeders[feeder].name)
+    for feeder in end_feeders(rest).filter(name => opened.has(name)) {
+      expect stand_ins(counted, burdens, period, opened, feeder) == []
+    }
+  }
+}
+
+test "no end feeder is opened while a lighter one could meet the order in its place" (seed: u32) {
+  var rng = random.new(seed)
+  expect_no_stand_ins(drawn_waiting_request(edit rng))
+  for _ in 0..10 { expect_no_stand_ins(drawn_mill_request(edit rng)) }
 }

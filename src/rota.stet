@@ -98,6 +98,25 @@ pub spec fn limits_in_turn(
   shedding.limits_lightest_first(network_in(town, earlier.size), period.reduction_kw, burdens)
 }
 
+// No end feeder is opened while a lighter one that's on, and free to go off, could meet the order
+// in its place.
+pub spec fn opens_in_turn(
+  town: Town,
+  earlier: [Shedding],
+  shedding: Shedding,
+  period: Period,
+) -> Bool {
+  network = network_in(town, earlier.size)
+  burdens = burdens_of(town, earlier, period.span.start - town.recent_days * 1440)
+  every feeder in 0..network.feeders.size {
+    if shedding.passes_over(network, period.reduction_kw, burdens, feeder) {
+      feeds_protected_site(network, feeder) or any at, area in network.areas {
+        network.feeds(feeder, area.feeder) and is_owed_time_on(town, earlier, at, period.span.start)
+      }
+    }
+  }
+}
+
 pub fn plan(town: Town) -> Rota {
   // Every town gets a rota.
   claim never panics
@@ -149,6 +168,10 @@ pub fn plan(town: Town) -> Rota {
     limits_in_turn(town, result.sheddings[..at], shedding, town.periods[at])
   }
 
+  claim every at, shedding in result.sheddings {
+    opens_in_turn(town, result.sheddings[..at], shedding, town.periods[at])
+  }
+
   // Each minute without power counts once, the waits included, in the burden and in the time off.
   claim result.ledgers.map(ledger => ledger.total)
     == burdens_of(town, result.sheddings, 0).map(each => each.whole)
@@ -177,6 +200,10 @@ pub fn plan(town: Town) -> Rota {
     invariant are_up_to_date(town, sheddings, ledgers)
     invariant every at, past in sheddings {
       limits_in_turn(town, sheddings[..at], past, town.periods[at])
+    }
+
+    invariant every at, past in sheddings {
+      opens_in_turn(town, sheddings[..at], past, town.periods[at])
     }
 
     invariant every at, past in sheddings {

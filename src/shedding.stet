@@ -119,6 +119,18 @@ pub spec fn Shedding.spares_trunks(self, network: Network, reduction_kw: Int) ->
   }
 }
 
+// Whether `feeder` is an end feeder that's left on, though it would meet the order in the place of
+// a heavier one that's opened.
+pub spec fn Shedding.passes_over(
+  self,
+  network: Network,
+  reduction_kw: Int,
+  burdens: [Burden],
+  feeder: Int,
+) -> Bool {
+  turns.could_stand_in(network, burdens, feeder, @opened, @saved_kw - reduction_kw)
+}
+
 // `network` has the period's own figures, from `loads.during`. `burdens` has one for each area, and
 // `resting` lists the areas that are owed time on.
 pub fn shed(
@@ -153,6 +165,14 @@ pub fn shed(
     if result.shortfall_kw > 0 and result.supplies[at] != :off and area.meter_kw < area.load_kw {
       feeds_protected_site(network, area.feeder)
         or any other in resting { network.feeds(area.feeder, network.areas[other].feeder) }
+    }
+  }
+
+  // A lighter end feeder is passed over only if it has to stay on.
+  claim every feeder in 0..network.feeders.size {
+    if result.passes_over(network, reduction_kw, burdens, feeder) {
+      feeds_protected_site(network, feeder)
+        or any area in resting { network.feeds(feeder, network.areas[area].feeder) }
     }
   }
 

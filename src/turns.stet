@@ -131,6 +131,51 @@ pub spec fn none_is_above_another(network: Network, opened: [Size]) -> Bool {
   }
 }
 
+// Whether the feeders below this one, if any, have no areas.
+pub spec fn is_end_feeder(network: Network, feeder: Int) -> Bool {
+  every area in network.areas {
+    if network.feeds(feeder, area.feeder) { area.feeder == feeder }
+  }
+}
+
+// Whether the areas on `feeder` itself have a lighter mean burden than those on `other`.
+pub spec fn is_lighter(network: Network, burdens: [Burden], feeder: Int, other: Int) -> Bool {
+  (recent, whole) = (recent_of(burdens), whole_of(burdens))
+  if own_mean(network, recent, feeder) == own_mean(network, recent, other) {
+    own_mean(network, whole, feeder) < own_mean(network, whole, other)
+  } else {
+    own_mean(network, recent, feeder) < own_mean(network, recent, other)
+  }
+}
+
+// The mean for the areas on the feeder itself, weighted by the kilowatts that each would add.
+spec fn own_mean(network: Network, burdens: [Int], feeder: Int) -> Int {
+  kw = own_kw(network.areas, feeder)
+  if kw == 0 {
+    0
+  } else {
+    own_burden(network, burdens, feeder, network.areas.size) / kw
+  }
+}
+
+// Whether `other` is an end feeder that's on, and that could be opened in place of a heavier end
+// feeder in `opened`, at a loss of no more than `spare_kw`.
+pub spec fn could_stand_in(
+  network: Network,
+  burdens: [Burden],
+  other: Int,
+  opened: [Size],
+  spare_kw: Int,
+) -> Bool {
+  is_end_feeder(network, other)
+    and not is_cut_off(network, other, opened)
+    and any feeder in opened {
+      is_end_feeder(network, feeder)
+        and is_lighter(network, burdens, other, feeder)
+        and own_kw(network.areas, feeder) - own_kw(network.areas, other) <= spare_kw
+    }
+}
+
 // What opening a feeder's switch would add to the savings so far, given that every meter is
 // limiting already.
 data Branch {
@@ -237,6 +282,13 @@ pub fn choose_switches(
   // A trunk isn't opened if the feeders below it would do.
   claim every feeder in result { below_kw(network, feeder) < wanted_kw } by {
     prove below_kw(network, feeder) + own_kw(network.areas, feeder) <= switched_kw(network, result)
+  }
+
+  // No end feeder takes the turn of a lighter one that's free to go off.
+  claim every other, barred in is_barred {
+    if could_stand_in(network, burdens, other, result, switched_kw(network, result) - wanted_kw) {
+      barred
+    }
   }
 
   picks = pick_lightest(network, burdens, is_barred, wanted_kw)
