@@ -28,9 +28,12 @@
     its time off and its burden.
 13. A town with no `restore_minutes`, or with 0, gets just the answer that it would if power came back
     the minute that a period ends.
+14. No end feeder is opened while a lighter one that's on, and free to go off, could meet the order in
+    its place with the other switches unchanged. An end feeder has no areas on any feeders below it. It's
+    free if it feeds no protected site and no area that's owed time on.
 
-In rules 2, 3, 5 and 8, loads and savings are those that count in the period: each area's figures at its
-own lowest percent in the hours that the period touches.
+In rules 2, 3, 5, 8 and 14, loads and savings are those that count in the period: each area's figures
+at its own lowest percent in the hours that the period touches.
 
 ## Other rules
 - A feeder's load leaves out the feeders below it. Loads are given by area, each area is on one feeder,
@@ -59,7 +62,9 @@ own lowest percent in the hours that the period touches.
 - An area on a trunk needn't take as many turns as the rest. It can only go off with everything below
   it, so it's spared unless the order is that large, and its share may stay low. So may a very small
   area's, which is let off whenever the order is met without it. But a small area below a large trunk
-  goes off on the trunk's turn, however heavy its own burden.
+  goes off whenever the trunk's switch is opened, however heavy its own burden.
+- A feeder with an area below it isn't an end feeder, even if that area has no load. So it neither hands
+  its turn to a lighter feeder nor takes a heavier one's.
 - A minute under a limit counts as that fraction of an outage which the meters take off the area's load
   in that minute's own hour, rounded down to 0.01%. Where they save nothing it adds no burden, but still
   shows in the Limited column.

@@ -90,6 +90,10 @@ burden decides which of two is lighter, and only if those are equal does the who
 3. If the last pick saves more than was needed, earlier picks are let off, latest first.
 4. If there's still enough to spare, a trunk's own areas are let off and its branches are opened
    instead, heaviest burden first.
+5. An **end feeder** is one with no areas on any feeders below it. Each that's open, heaviest burden
+   first, is let off if it's no longer needed. Otherwise it hands its turn to a lighter end feeder that's
+   on, is free to go off and would meet the order in its place, if there is one. The lightest such feeder
+   takes it, whatever its load. Steps 4 and 5 are repeated until nothing changes.
 
 An area's **share** is its part of the town's whole burden, over all the history and this rota.
 
@@ -158,8 +162,7 @@ would fail these checks is only tested.
 - Which feeders' turn it is, how ties are broken, and which meters are let off. **It isn't proved that
   outages are shared fairly.** The proofs allow any switches that keep the rules above, however unfair
   and however far they overshoot. On generated towns, src/model.tests compares rotas and shares with a
-  slow model of the four steps in "How turns are chosen". Those steps can themselves be unfair to an area
-  below a trunk, as [REVIEWS.md](REVIEWS.md) shows.
+  slow model of the five steps in "How turns are chosen".
 - That equal areas, each fed straight from the grid, take equal turns when orders are far apart
   (src/ties.tests), and that whole burdens change nothing if nothing is older than the recent days.
 - That the days which the proofs take as the weekend are the calendar's Saturdays and Sundays.

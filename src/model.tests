@@ -402,6 +402,36 @@ fn rank(town: Request, burdens: Burdens, feeder: Str, areas: [AreaRow]) -> Rank 
   (recent / kw, whole / kw, kw, path.size, path)
 }
 
+fn end_feeders(town: Request) -> List<Text> {
+  town.feeders
+    .filter(
+      row => town.areas.all(area => area.feeder == row.name or not is_off(town, area, [row.name]))
+    )
+    .map(row => row.name)
+}
+
+fn own_rank(town: Request, burdens: Burdens, feeder: Str) -> Rank {
+  rank(town, burdens, feeder, town.areas.filter(area => area.feeder == feeder))
+}
+
+// The end feeders that are on, free and lighter than `feeder`, and meet the order in its place.
+fn stand_ins(
+  town: Request,
+  burdens: Burdens,
+  period: PeriodRow,
+  opened: [Text],
+  feeder: Str,
+) -> List<Text> {
+  (recent, whole, _, _, _) = own_rank(town, burdens, feeder)
+  end_feeders(town).filter(other => {
+    (other_recent, other_whole, _, _, path) = own_rank(town, burdens, other)
+    (other_recent, other_whole) < (recent, whole)
+      and not path.any(upper => opened.has(upper))
+      and may_open(town, other, period.start)
+      and saved_kw(town, opened.filter(name => name != feeder) + [other]) >= period.reduction_kw
+  })
+}
+
 fn with_branches_instead(town: Request, opened: [Text], trunk: Str) -> List<Text> {
   opened.filter(other => other != trunk) + children_of(town, trunk)
 }
@@ -431,11 +461,44 @@ fn switches_to_open(town: Request, burdens: Burdens, period: PeriodRow) -> List<
 
   needed_kw = min(period.reduction_kw, saved_kw(town, picks))
   loop {
+    needed = with_trunks_let_off(town, burdens, picks, needed_kw)
+    picks = with_turns_handed_over(town, burdens, period, needed)
+    if picks == needed { return picks }
+  }
+}
+
+fn with_turns_handed_over(
+  town: Request,
+  burdens: Burdens,
+  period: PeriodRow,
+  opened: [Text],
+) -> List<Text> {
+  var picks = copy opened
+  for feeder in reverse end_feeders(town).sorted_by(name => own_rank(town, burdens, name)) {
+    if not picks.has(feeder) { continue }
+    others = picks.filter(name => name != feeder)
+    choices = stand_ins(town, burdens, period, picks, feeder)
+    if saved_kw(town, others) >= period.reduction_kw {
+      picks = others
+    } else if choices.min_by(name => own_rank(town, burdens, name)) is some(lightest) {
+      picks = others + [lightest]
+    }
+  }
+
+  picks
+}
+
+fn with_trunks_let_off(
+  town: Request,
+  burdens: Burdens,
+  opened: [Text],
+  needed_kw: Int,
+) -> List<Text> {
+  var picks = copy opened
+  loop {
     trunks =
       picks.filter(name => saved_kw(town, with_branches_instead(town, picks, name)) >= needed_kw)
-    trunk = trunks.max_by(
-      name => rank(town, burdens, name, town.areas.filter(area => area.feeder == name))
-    ) else return picks.sorted()
+    trunk = trunks.max_by(name => own_rank(town, burdens, name)) else return picks.sorted()
     picks = with_branches_instead(town, picks, trunk)
   }
 }
@@ -528,6 +591,13 @@ test "a rota matches the model" (seed: u32) {
   is_uneven = each(false, true)
   request = if is_uneven { drawn_uneven_request(edit rng) } else { drawn_request(edit rng) }
   compare_with_model(request, uses_whole_burden: true)
+}
+
+test "a rota whose trunks are let off matches the model" (seed: u32) {
+  var rng = random.new(seed)
+  for _ in 0..10 {
+    compare_with_model(drawn_mill_request(edit rng), uses_whole_burden: true)
+  }
 }
 
 test "a rota with profiles matches the model" (seed: u32) {
@@ -653,36 +723,6 @@ fn cut_at(request: Request, planned: rota.Rota, cut: Int) -> Request {
   }
 
   rest
-}
-
-fn end_feeders(town: Request) -> List<Text> {
-  town.feeders
-    .filter(
-      row => town.areas.all(area => area.feeder == row.name or not is_off(town, area, [row.name]))
-    )
-    .map(row => row.name)
-}
-
-fn own_rank(town: Request, burdens: Burdens, feeder: Str) -> Rank {
-  rank(town, burdens, feeder, town.areas.filter(area => area.feeder == feeder))
-}
-
-// The end feeders that are on, free and lighter than `feeder`, and meet the order in its place.
-fn stand_ins(
-  town: Request,
-  burdens: Burdens,
-  period: PeriodRow,
-  opened: [Text],
-  feeder: Str,
-) -> List<Text> {
-  (recent, whole, _, _, _) = own_rank(town, burdens, feeder)
-  end_feeders(town).filter(other => {
-    (other_recent, other_whole, _, _, path) = own_rank(town, burdens, other)
-    (other_recent, other_whole) < (recent, whole)
-      and not path.any(upper => opened.has(upper))
-      and may_open(town, other, period.start)
-      and saved_kw(town, opened.filter(name => name != feeder) + [other]) >= period.reduction_kw
-  })
 }
 
 // This knows nothing of the steps by which turns are chosen.

@@ -330,7 +330,85 @@ pub fn choose_switches(
   }
 
   prove switched_kw(network, opened) == spare_kw + wanted_kw
-  let_off_trunks(network, burdens, opened, max(spare_kw, 0))
+  settle(network, burdens, is_barred, opened, max(spare_kw, 0))
+}
+
+// Letting a trunk off leaves its branches open, though it may not be their turn. Handing their
+// turns over may then leave enough to spare for another trunk. So this repeats both.
+fn settle(
+  network: Network,
+  burdens: [Burden],
+  is_barred: [Bool],
+  opened: [Size],
+  spare_kw: Int,
+) -> List<Size> {
+  require burdens.size == network.areas.size and is_barred.size == network.feeders.size
+
+  ends = free_end_feeders(network, burdens, is_barred)
+  var switches = copy opened, left_kw = spare_kw
+  loop {
+    needed = let_off_trunks(network, burdens, switches, edit left_kw)
+    switches = hand_over_turns(network, ends, needed, edit left_kw) else return needed
+  }
+}
+
+// The end feeders that have load to shed and may be opened, lightest first.
+fn free_end_feeders(network: Network, burdens: [Burden], is_barred: [Bool]) -> List<Candidate> {
+  require burdens.size == network.areas.size and is_barred.size == network.feeders.size
+
+  is_trunk =
+    network.needed_by(network.areas.filter_map(area => network.feeders[area.feeder].parent))
+  var ends = List<Candidate>()
+  for feeder, load in own_loads(network, burdens) {
+    if load.kw > 0 and not is_trunk[feeder] and not is_barred[feeder] {
+      ends.push(load.candidate(feeder))
+    }
+  }
+
+  ends.sort()
+  ends
+}
+
+// Goes through the `ends` whose own switches are open, heaviest first. Each is let off if it's no
+// longer needed, or if a lighter one can be opened in its place. Returns the feeders of the areas
+// that are then off, or none if nothing changed.
+fn hand_over_turns(
+  network: Network,
+  ends: [Candidate],
+  opened: [Size],
+  edit spare_kw: Int,
+) -> List<Size>? {
+  var is_cut = network.cut_off_by(opened), has_changed = false
+
+  // The lightest is last, where it's cheap to remove. None saves more than `most_kw`, which spares
+  // most feeders a search.
+  var still_on = ends.filter(end => not is_cut[end.feeder]).reversed(), most_kw = Int.max_value()
+  for end in reverse ends {
+    is_cut_above = network.feeders[end.feeder].parent is some(parent) and is_cut[parent]
+    needed_kw = end.kw - spare_kw
+    if not is_cut[end.feeder] or is_cut_above or needed_kw > most_kw { continue }
+
+    if needed_kw > 0 {
+      at = still_on.find_last_where(
+        other => other.kw >= needed_kw and other.mean_burden < end.mean_burden
+      ) else {
+        still_on.retain(other => other.mean_burden < end.mean_burden)
+        most_kw = still_on.map(other => other.kw).max() else 0
+        continue
+      }
+
+      stand_in = still_on.remove(at)
+      is_cut[stand_in.feeder] = true
+      spare_kw += stand_in.kw
+    }
+
+    is_cut[end.feeder] = false
+    spare_kw -= end.kw
+    has_changed = true
+  }
+
+  if not has_changed { return none }
+  network.areas.map(area => area.feeder).filter(feeder => is_cut[feeder])
 }
 
 // Gives up to `spare_kw` back to the areas on open trunks, by opening their branches instead. The
@@ -339,13 +417,13 @@ fn let_off_trunks(
   network: Network,
   burdens: [Burden],
   opened: [Size],
-  spare_kw: Int,
+  edit spare_kw: Int,
 ) -> List<Size> {
   require burdens.size == network.areas.size and spare_kw >= 0
   require every feeder in opened { feeder < network.feeders.size }
 
-  spec least_kw = switched_kw(network, opened) - spare_kw
-  claim switched_kw(network, result) >= least_kw
+  spec least_kw = switched_kw(network, opened) - old spare_kw
+  claim 0 <= spare_kw == switched_kw(network, result) - least_kw
   claim none_is_above_another(network, result)
   claim every feeder in result {
     feeder < network.feeders.size and is_cut_off(network, feeder, opened)
@@ -357,7 +435,7 @@ fn let_off_trunks(
 
   loads = own_loads(network, burdens)
   prove every feeder, load in loads { load.kw == own_kw(network.areas, feeder) }
-  var is_cut = network.cut_off_by(opened), left_kw = spare_kw
+  var is_cut = network.cut_off_by(opened)
   loop {
     decreases is_cut.count(marked => marked)
 
@@ -367,18 +445,18 @@ fn let_off_trunks(
       if marked { is_cut_off(network, feeder, opened) }
     }
 
-    invariant 0 <= left_kw == cut_kw(network, is_cut) - least_kw
+    invariant 0 <= spare_kw == cut_kw(network, is_cut) - least_kw
 
     switches = network.switches_for(is_cut)
     prove switched_kw(network, switches) == cut_kw(network, is_cut)
-    unneeded = switches.filter(feeder => loads[feeder].kw <= left_kw)
+    unneeded = switches.filter(feeder => loads[feeder].kw <= spare_kw)
 
     // A feeder with no load costs nothing to let off, and that lets those below it be weighed too.
     next = unneeded.first_where(feeder => loads[feeder].kw == 0)
       else unneeded.max_by(feeder => loads[feeder].candidate(feeder))
       else return switches
     is_cut[next] = false
-    left_kw -= loads[next].kw
+    spare_kw -= loads[next].kw
   }
 }
 

@@ -84,3 +84,83 @@ test "letting off goes on down a trunk, and past a feeder with no load" {
   expect switches(rows, [0, 0, 2, 3, 9], 61) == [2, 4]
   expect switches(rows, [0, 0, 2, 3, 9], 66) == [0, 4]
 }
+
+// Each of these towns has a trunk that's picked first, and let off once the last feeder is picked.
+test "the heaviest end feeder hands its turn to the lightest that can take it" {
+  rows: List<(Size?, Int, Int)> = [
+    (none, 100, 0),
+    (0, 10, 0),
+    (0, 10, 0),
+    (none, 10, 0),
+    (none, 500, 0),
+  ]
+  expect switches(rows, [0, 80, 90, 20, 30], 520) == [1, 3, 4]
+  expect switches(rows, [0, 90, 80, 20, 30], 520) == [2, 3, 4]
+
+  others: List<(Size?, Int, Int)> = [
+    (none, 100, 0),
+    (0, 10, 0),
+    (none, 12, 0),
+    (none, 10, 0),
+    (none, 500, 0),
+  ]
+  expect switches(others, [0, 90, 20, 21, 30], 510) == [2, 4]
+  expect switches(others, [0, 90, 20, 20, 30], 510) == [3, 4]
+  expect switches(others, [0, 20, 20, 20, 30], 510) == [1, 4]
+}
+
+test "a larger feeder that takes a turn lets off the switches that it makes needless" {
+  ends: List<(Size?, Int, Int)> = [
+    (none, 100, 0),
+    (0, 10, 0),
+    (0, 10, 0),
+    (none, 20, 0),
+    (none, 500, 0),
+  ]
+  expect switches(ends, [0, 80, 90, 20, 30], 520) == [3, 4]
+
+  // Feeder 4 takes the turn of 1, which lets off the trunk 2. Then 5 takes the turn of its branch.
+  trunks: List<(Size?, Int, Int)> = [
+    (none, 1000, 0),
+    (0, 20, 0),
+    (0, 5, 0),
+    (2, 10, 0),
+    (none, 25, 0),
+    (none, 10, 0),
+    (none, 5000, 0),
+  ]
+  expect switches(trunks, [0, 90, 90, 90, 20, 20, 30], 5035) == [4, 5, 6]
+}
+
+test "an end feeder may have feeders below it, but no areas on them, even with no load" {
+  above = each(1, 2)
+  network = network_of([(none, 100, 0), (0, 10, 0), (none, 10, 0), (none, 500, 0), (above, 0, 0)])
+  (burdens, is_barred) = (all_recent([0, 90, 20, 30, 0]), List.filled(5, false))
+  expect choose_switches(network, burdens, is_barred, 510) == [1, 3]
+
+  emptied = Network { ..network, areas: network.areas[..4] }
+  expect choose_switches(emptied, burdens[..4], is_barred, 510) == [2, 3]
+}
+
+// Here the first three steps decide alone: the lightest are picked, and let off latest first.
+test "no turn is handed over if every feeder is fed from the grid" (
+  drawn: List<(u8, u8)>,
+  wanted_kw: u16,
+) {
+  rows: List<(Size?, Int, Int)> = drawn.map(((kw, _)) => (none, Int(kw), 0))
+  burdens = drawn.map(((_, burden)) => Int(burden) % 4)
+  order_kw = 1 + Int(wanted_kw) % (1 + rows.sum(row => row.1))
+
+  var picks = List<Size>(), spare_kw = -order_kw
+  for at in List<Size>.filled_by(rows.size, at => at).sorted_by(at => (burdens[at], rows[at].1)) {
+    if spare_kw >= 0 or rows[at].1 == 0 { continue }
+    picks.push(at)
+    spare_kw += rows[at].1
+  }
+
+  for at in reverse 0..picks.size {
+    if rows[picks[at]].1 <= spare_kw { spare_kw -= rows[picks.remove(at)].1 }
+  }
+
+  expect switches(rows, burdens, order_kw) == picks.sorted()
+}
