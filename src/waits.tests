@@ -6,6 +6,7 @@ import ./request { AreaRow, FeederRow, HistoryRow, PeriodRow, Request }
 import ./rota
 
 const wednesday = "2027-01-06"
+const thursday = "2027-01-07"
 const friday = "2027-01-08"
 const saturday = "2027-01-09"
 
@@ -184,4 +185,44 @@ test "the end of the wait always has its date" {
     ("9999-12-31", "22:00", "23:29", "9999-12-31 23:59"),
   )
   expect printed_rota(ash_and_birch([order(700, date, start, end)])).last() == "Back on: {back_on}"
+}
+
+// Yesterday's rota ended at midnight, and Ash's power was back at 00:30.
+fn after_last_night(town: Request) -> Request {
+  outage = HistoryRow { area: "Ash", start: time(thursday, "22:00"), end: time(friday, "00:30") }
+  Request { ..town, history: [outage] }
+}
+
+test "a rota may start during a wait that's in its history" {
+  town = after_last_night(ash_and_birch([order(700, friday, "00:00", "02:00")]))
+  expect printed_rota(town)[0] == "2027-01-08 00:00 to 02:00 700 kW ordered, 1,000 kW saved, met"
+  expect areas_off(town) == ["Birch"]
+  expect printed_shares(town) == ["Ash 02:30 00:00 02:30 50.00%", "Birch 02:30 00:00 02:30 50.00%"]
+}
+
+test "a wait in the history counts as off where a limit overlaps it" {
+  town = after_last_night(metered_ash([order(200, friday, "00:00", "02:30")]))
+  expect printed_rota(town)
+    == ["2027-01-08 00:00 to 02:30 200 kW ordered, 250 kW saved, met", "Limit meters: Ash"]
+  expect printed_shares(town) == ["Ash 02:30 02:00 03:00 100.00%"]
+}
+
+test "time on starts when a wait in the history ends" {
+  (start, outcome) =
+    each(("04:29", "250 kW saved, SHORT by 450 kW"), ("04:30", "1,000 kW saved, met"))
+  town = metered_ash([order(200, friday, "00:00", "02:30"), order(700, friday, start, "06:00")])
+  expect printed(after_last_night(town))
+    .has("2027-01-08 {start} to 06:00 700 kW ordered, {outcome}")
+}
+
+test "no other history may end after the first period starts" {
+  var town = after_last_night(metered_ash([order(700, friday, "00:00", "02:00")]))
+  match each(0..4) {
+    0 => town.history[0].end = time(friday, "00:31")
+    1 => town.history[0].start = time(friday, "00:00")
+    2 => town.history[0].supply = :limited
+    else => town.restore_minutes = 0
+  }
+
+  expect town.to_town() fails :history_too_late("Ash", _)
 }
