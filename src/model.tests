@@ -750,3 +750,13 @@ test "no end feeder is opened while a lighter one could meet the order in its pl
   expect_no_stand_ins(drawn_waiting_request(edit rng))
   for _ in 0..10 { expect_no_stand_ins(drawn_mill_request(edit rng)) }
 }
+
+test "a rota that's cut anywhere, with its first part as history, ends the same" (seed: u32) {
+  var rng = random.new(seed)
+  request = drawn_waiting_request(edit rng)
+  planned = rota.plan(request.to_town())
+  blocks = printed(request).split_text("\n\n").map(block => copy block)
+  for cut in 0..=request.periods.size {
+    expect printed(cut_at(request, planned, cut)) == blocks[cut..].join("\n\n")
+  }
+}
