@@ -31,6 +31,8 @@
 14. No end feeder is opened while a lighter one that's on, and free to go off, could meet the order in
     its place with the other switches unchanged. An end feeder has no areas on any feeders below it. It's
     free if it feeds no protected site and no area that's owed time on.
+15. If a rota is cut between any two periods, and its first part is given back as history, waits
+    included, the remaining periods and the shares come out the same.
 
 In rules 2, 3, 5, 8 and 14, loads and savings are those that count in the period: each area's figures
 at its own lowest percent in the hours that the period touches.
@@ -88,8 +90,8 @@ at its own lowest percent in the hours that the period touches.
 - A minute that the history gives twice counts once, and as off if either entry is an outage.
 - A limit in the history is credited by the load, meters and profile that the area has today. It's
   refused if the area has no meters.
-- History that ends after the first period starts is refused, and so are periods that overlap. So a new
-  rota can't start during a wait that's in its history.
+- History that ends after the first period starts is refused, except for a wait: an outage that starts
+  before that period does, and ends at most `restore_minutes` into it. Periods that overlap are refused.
 - Also refused: an unknown field, a feeder, area or profile that's unknown or named twice, a loop of
   feeders, metered households that draw more than their area's load at 100 percent, and a limit of 0 W.
   Names match exactly, and can't be blank or hold control characters.

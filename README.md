@@ -74,6 +74,8 @@ in a period stays off for that long after it ends, and the period says until whe
 - Meters are released at once, so a limit has no wait. An area that's waiting may be limited, and the
   minutes that overlap count as off.
 - Nothing is added to the history, so give it the times at which power really came back.
+- A new rota can start during a wait. An outage in the history that starts before the first period may
+  end up to `restore_minutes` after that period starts, and counts just like a wait in the rota.
 - A town is refused if a period's end plus the wait is later than 9999-12-31 23:59.
 
 ## How turns are chosen
@@ -154,9 +156,9 @@ in the period, rounded down to whole kilowatts. Meters that save nothing by thos
 a period can open a switch, or be called short, where the real savings would have met the order.
 
 **Checked at run time,** whenever a `Town` is built: every feeder that it refers to exists, and its periods
-are in order, come after its history and leave room for the wait before the calendar ends. If an area has
-a profile, its meters agree with its load and its stated saving. That `to_town` refuses a request which
-would fail these checks is only tested.
+are in order, come after all its history but the waits, and leave room for the wait before the calendar
+ends. If an area has a profile, its meters agree with its load and its stated saving. That `to_town`
+refuses a request which would fail these checks is only tested.
 
 **Only tested:**
 - Which feeders' turn it is, how ties are broken, and which meters are let off. **It isn't proved that
@@ -165,6 +167,8 @@ would fail these checks is only tested.
   slow model of the five steps in "How turns are chosen".
 - That equal areas, each fed straight from the grid, take equal turns when orders are far apart
   (src/ties.tests), and that whole burdens change nothing if nothing is older than the recent days.
+- That a rota can be cut between any two periods, and its first part given back as history, with no
+  change to the remaining periods or the shares.
 - That the days which the proofs take as the weekend are the calendar's Saturdays and Sundays.
 - That a profile which is always at 100 percent changes nothing that's printed, and nor does a wait of 0.
 - That a sound request is accepted, that names which differ only in spaces or invisible characters are

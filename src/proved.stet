@@ -31,7 +31,8 @@ pub proof fn a_protected_site_keeps_its_power(request: Request, site: SiteRow, r
   if request.to_town() returns town { a_route_feeds_its_start(request, town.network, route) }
 }
 
-// No switch is opened between an area and the grid too soon after an outage in its history.
+// No switch is opened between an area and the grid too soon after an outage in its history. Only
+// an area that needs no time on may go off before that outage's wait is over.
 pub proof fn an_outage_in_the_history_earns_time_on(
   request: Request,
   area: AreaRow,
@@ -42,10 +43,11 @@ pub proof fn an_outage_in_the_history_earns_time_on(
   require request.history.has(outage) and outage.area == area.name and outage.supply == :off
 
   spec min_on = area.min_on_minutes else request.min_on_minutes
+  spec least_gap = if min_on == 0 { -request.restore_minutes } else { min_on }
   claim if request.to_town() returns town and rota.plan(town) returns planned {
     every at, shedding in planned.sheddings {
       if opens_any(shedding, town.network, route) {
-        town.periods[at].span.start - outage.end.minute >= min_on
+        town.periods[at].span.start - outage.end.minute >= least_gap
       }
     }
   }
@@ -58,15 +60,17 @@ pub proof fn an_outage_in_the_history_earns_time_on(
       outage.area == names[at] and any spell in spells { outage.describes(spell) }
     }
 
-    // A minimum of 0 is met because the history comes before all the periods.
-    prove every period in town.periods { outage.end.minute <= period.span.start }
+    // A minimum of 0 is met because only a wait in the history reaches into the periods.
+    prove every period in town.periods {
+      outage.end.minute <= period.span.start + request.restore_minutes
+    }
 
     prove every at, kept in areas {
       if kept.name == area.name { request.describes(area, kept, town.network.feeders) }
     }
 
     prove every at, period in town.periods {
-      if period.span.start - outage.end.minute < min_on {
+      if period.span.start - outage.end.minute < least_gap {
         any position, kept in areas {
           kept.name == area.name and every earlier: List<Shedding> {
             rota.is_owed_time_on(town, earlier, position, period.span.start)

@@ -7,7 +7,7 @@ import ./lookalikes { is_visible, spelled_out }
 import ./metering { Meters }
 import ./network { Area, Feeder, Kilowatts, Network, Site, Variation }
 import ./profile { DayPercents, Profile }
-import ./town { Period, RecentDays, RestoreMinutes, Town }
+import ./town { Period, RecentDays, RestoreMinutes, Town, is_history }
 
 // A line break in a name could pass for a line of the rota.
 pub type Name = Text
@@ -275,7 +275,7 @@ pub fn Request.to_town(self) -> Town fails Problem {
     network: Network { feeders, areas, protected_sites },
     evening: @evening,
     recent_days: @recent_days,
-    history: history_by_area(@history, area_rows, periods),
+    history: history_by_area(@history, area_rows, periods, @restore_minutes),
     periods,
     restore_minutes: @restore_minutes,
   }
@@ -464,7 +464,12 @@ fn refuse_late_waits(periods: [Period], restore_minutes: RestoreMinutes) {
   }
 }
 
-fn history_by_area(rows: [HistoryRow], areas: [AreaRow], periods: [Period]) -> List<List<Spell>> {
+fn history_by_area(
+  rows: [HistoryRow],
+  areas: [AreaRow],
+  periods: [Period],
+  restore_minutes: RestoreMinutes,
+) -> List<List<Spell>> {
   claim if succeeds { keeps_history(rows, result, areas.map(area => area.name)) }
 
   spec names = areas.map(area => area.name)
@@ -487,11 +492,12 @@ fn history_by_area(rows: [HistoryRow], areas: [AreaRow], periods: [Period]) -> L
       fail Problem.limited_without_meters(row.area)
     }
 
-    if periods.first() is some(first) and span.end > first.span.start {
+    spell = Spell { span, cut: row.supply }
+    if periods.first() is some(first) and not is_history(spell, first.span.start, restore_minutes) {
       fail Problem.history_too_late(row.area, span)
     }
 
-    history[at].push(Spell { span, cut: row.supply })
+    history[at].push(spell)
   }
 
   history

@@ -1,6 +1,6 @@
 // All that a rota is planned from.
 import ./burden { Evening, Spell }
-import ./clock { Span }
+import ./clock { Minute, Span }
 import ./network { Kilowatts, Network }
 
 // No window needs to be longer than the calendar.
@@ -11,8 +11,15 @@ pub type RestoreMinutes = Int where 0 <= it <= 240
 
 pub data Period { span: Span, reduction_kw: Kilowatts }
 
-// The periods are in order of time, and come after all the history. Each one's wait ends within the
-// calendar.
+// Whether a spell may be in the history of a rota that starts at `start`. Only an outage may still
+// be going on then, and for no longer than the wait.
+internal fn is_history(spell: Spell, start: Minute, restore_minutes: RestoreMinutes) -> Bool {
+  wait = if spell.cut == :off { restore_minutes } else { 0 }
+  spell.span.start < start and spell.span.end <= start + wait
+}
+
+// The periods are in order of time, and come after all the history but its waits. Each one's own
+// wait ends within the calendar.
 pub data Town {
   network: Network,
   evening: Evening,
@@ -27,7 +34,9 @@ pub data Town {
       period.span.end + restore_minutes < clock.minutes_in_calendar
     },
     periods.is_empty()
-      or history.all(spells => spells.all(spell => spell.span.end <= periods[0].span.start))
+      or history.all(
+        spells => spells.all(spell => is_history(spell, periods[0].span.start, restore_minutes))
+      )
 
 // How long the areas that are off in one of the town's periods go without power, with the wait.
 internal fn Town.outage_in(self, period: Span) -> Span {
