@@ -226,3 +226,43 @@ test "no other history may end after the first period starts" {
 
   expect town.to_town() fails :history_too_late("Ash", _)
 }
+
+// These are just as they're printed.
+fn back_on_lines(request: Request) -> List<Text> {
+  town = request.to_town()
+  text = report.text(town, rota.plan(town))
+  text.lines().filter(line => line.contains("Back on:")).map(line => copy line)
+}
+
+test "an area that goes off again by the end of its wait isn't promised power" {
+  (start, exception, time_off) = each(
+    ("12:10", ", except Ash", "04:30"),
+    ("12:30", ", except Ash", "04:30"),
+    ("12:31", "", "04:29"),
+  )
+  var town =
+    ash_and_birch([order(1500, friday, "10:00", "12:00"), order(700, friday, start, "14:00")])
+  town.min_on_minutes = 0
+  expect areas_off(town) == ["Ash, Birch", "Ash"]
+  expect back_on_lines(town)
+    == ["  Back on:      2027-01-08 12:30{exception}", "  Back on:      2027-01-08 14:30"]
+  expect printed_shares(town)[0].starts_with("Ash {time_off} ")
+  expect printed_shares(town)[1].starts_with("Birch 02:30 ")
+}
+
+test "areas are excepted for any later period, in order and quoted, even if that's all of them" {
+  var town = ash_and_birch([
+    order(1500, friday, "10:00", "12:00"),
+    order(700, friday, "12:00", "12:10"),
+    order(700, friday, "12:20", "14:00"),
+  ])
+  town.min_on_minutes = 0
+  town.areas[1].name = "Birch, East"
+  town.areas[1].load_kw = 900
+  expect areas_off(town) == [`Ash, "Birch, East"`, `"Birch, East"`, "Ash"]
+  expect back_on_lines(town) == [
+    `  Back on:      2027-01-08 12:30, except Ash, "Birch, East"`,
+    "  Back on:      2027-01-08 12:40",
+    "  Back on:      2027-01-08 14:30",
+  ]
+}
