@@ -760,3 +760,25 @@ test "a rota that's cut anywhere, with its first part as history, ends the same"
     expect printed(cut_at(request, planned, cut)) == blocks[cut..].join("\n\n")
   }
 }
+
+// This goes by the minutes in which each area has no power, and not by when periods start.
+test "a Back on line covers just the areas that have power at that time" (seed: u32) {
+  var rng = random.new(seed)
+  request = drawn_waiting_request(edit rng)
+  afterward = cut_at(request, rota.plan(request.to_town()), request.periods.size)
+  text = printed(request)
+  lines = text.lines()
+  for at, line in lines {
+    promise = line.strip_prefix("  Back on:      ") else continue
+    (when, excepted) = promise.cut_text(", except ")
+    back_on = Time.read(when) else panic("it's a time")
+    off = lines[at - 1].strip_prefix("  Areas off:    ") else panic("the areas come just before")
+    still_off = off.split_text(", ").filter(name => {
+      request.areas.any(
+        area => area.name == name and cuts_of(afterward, area).get(back_on.minute) == :off
+      )
+    })
+
+    expect (excepted else "") == still_off.join(", ")
+  }
+}
