@@ -1,9 +1,7 @@
 # Notes
 
 ## Open questions about the spec
-- May an area whose minimum time on is 0 go off again while it's still waiting for its switch? It may,
-  since it's owed no time on and the period could otherwise be short. It then saves its load in that
-  period, as any area that's switched off does. A minimum of 1 would keep it from going off.
+None.
 
 ## Rules that must always hold
 1. A protected site never loses power: no switch above it is opened.
@@ -33,6 +31,7 @@
     free if it feeds no protected site and no area that's owed time on.
 15. If a rota is cut between any two periods, and its first part is given back as history, waits
     included, the remaining periods and the shares come out the same.
+16. Every area that a `Back on:` line covers has power at that time, by that rota.
 
 In rules 2, 3, 5, 8 and 14, loads and savings are those that count in the period: each area's figures
 at its own lowest percent in the hours that the period touches.

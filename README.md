@@ -70,7 +70,10 @@ in a period stays off for that long after it ends, and the period says until whe
 - The wait is time off, with the evening's weight if it falls in the evening. It counts in full in
   choosing the next turn, even if that period starts during it. It saves nothing towards any order.
 - **An area's minimum time on starts when its wait ends.** So periods that are spaced by just that minimum
-  may now be short. Only an area whose minimum is 0 can go off again while it waits.
+  may now be short. Only an area whose minimum is 0 can go off again while it waits, and it then saves its
+  load as any other does.
+- If a later period that starts at or before the `Back on:` time puts some of those areas off again, the
+  line lists them, even if that's all of them: `Back on:      2027-01-08 12:30, except Ash`.
 - Meters are released at once, so a limit has no wait. An area that's waiting may be limited, and the
   minutes that overlap count as off.
 - Nothing is added to the history, so give it the times at which power really came back.
@@ -173,7 +176,7 @@ refuses a request which would fail these checks is only tested.
 - That a profile which is always at 100 percent changes nothing that's printed, and nor does a wait of 0.
 - That a sound request is accepted, that names which differ only in spaces or invisible characters are
   refused, and that each refusal gives the right reason.
-- Reading the JSON and its times, and printing, including the columns and the `Back on:` line.
-  test/city.py checks a large printed rota and its shares against the input, with and without profiles,
-  and with a wait.
+- Reading the JSON and its times, and printing, including the columns, and that every area which a
+  `Back on:` line covers has power at that time. test/city.py checks a large printed rota and its shares
+  against the input, with and without profiles, and with a wait.
 - Calling the library from another project, which test/library.sh does with the example above.

@@ -525,6 +525,25 @@ fn share_line(town: Request, area: AreaRow, whole_burden: Int) -> Text {
   "{area.name} {minutes.map(duration).join(" ")} {share / 100}.{two_digits(share % 100)}%"
 }
 
+// `outages` has each period, with the areas that are off in it.
+fn back_on_lines(outages: [(PeriodRow, List<Name>)], wait: Int) -> List<Text> {
+  var lines = List<Text>()
+  for at, (period, off) in outages {
+    if wait == 0 or off.is_empty() { continue }
+    back_on = Time { minute: period.end.minute + wait }
+    again = off.filter(name => {
+      outages[at + 1..].any(
+        ((later, off_later)) => later.start.minute <= back_on.minute and off_later.has(name)
+      )
+    })
+
+    line = "  Back on:      {back_on}"
+    lines.push(if again.is_empty() { line } else { "{line}, except {again.join(", ")}" })
+  }
+
+  lines
+}
+
 fn compare_with_model(take request: Request, uses_whole_burden: Bool) {
   var model = request
   town = model.to_town()
@@ -532,7 +551,7 @@ fn compare_with_model(take request: Request, uses_whole_burden: Bool) {
   areas = model.areas.sorted_by(area => area.name[..])
   expect town.network.areas.map(area => area.name) == areas.map(area => area.name)
 
-  var back_on_lines = List<Text>()
+  var outages = List<(PeriodRow, List<Name>)>()
   for at, period in model.periods.sorted_by(period => period.start.minute) {
     since = period.start.minute - model.recent_days * day
     burdens = Map.of(areas, area => {
@@ -547,9 +566,7 @@ fn compare_with_model(take request: Request, uses_whole_burden: Bool) {
     expect shedding.opened.map(feeder => town.network.feeders[feeder].name).sorted() == opened
 
     back_on = Time { minute: period.end.minute + model.restore_minutes }
-    if model.restore_minutes > 0 and areas.any(area => is_off(model, area, opened)) {
-      back_on_lines.push("  Back on:      {back_on}")
-    }
+    outages.push((period, areas.filter(area => is_off(model, area, opened)).map(area => area.name)))
 
     var saved = 0
     for position, area in counted.areas {
@@ -581,7 +598,7 @@ fn compare_with_model(take request: Request, uses_whole_burden: Bool) {
 
   printed = report.text(town, planned)
   expect printed.lines().filter(line => line.contains("Back on:")).map(line => copy line)
-    == back_on_lines
+    == back_on_lines(outages, model.restore_minutes)
   expect printed.lines().last_items(areas.size).map(line => line.words().list().join(" "))
     == areas.map(area => share_line(model, area, burdens.sum()))
 }

@@ -10,25 +10,38 @@ import ./town { Period, Town }
 pub fn text(town: Town, rota: Rota) -> Text {
   var report = ""
   for at, period in town.periods {
-    report.add(period_text(town, period, rota.sheddings[at]) + "\n")
+    report.add(period_text(town.network, period, rota.sheddings[at]))
+    report.add(back_on_line(town, rota, at) + "\n")
   }
 
   report + shares_text(town.network, rota.ledgers)
 }
 
-fn period_text(town: Town, period: Period, shedding: Shedding) -> Text {
-  network = town.network
+fn period_text(network: Network, period: Period, shedding: Shedding) -> Text {
   outcome = if shedding.shortfall_kw > 0 { "SHORT by {kw(shedding.shortfall_kw)}" } else { "met" }
   "{period.span}  {kw(period.reduction_kw)} ordered, {kw(shedding.saved_kw)} saved, {outcome}\n"
     + names_line("Limit meters:", areas_with(:limited, network, shedding))
     + names_line("Open feeders:", shedding.opened.map(at => network.feeders[at].name).sorted())
     + names_line("Areas off:   ", areas_with(:off, network, shedding))
-    + back_on_line(town, period, shedding)
 }
 
-fn back_on_line(town: Town, period: Period, shedding: Shedding) -> Text {
+// Says when the wait for the period at `at` ends, and who is switched off again by then.
+fn back_on_line(town: Town, rota: Rota, at: Size) -> Text {
+  shedding = rota.sheddings[at]
   if town.restore_minutes == 0 or not shedding.supplies.has(:off) { return "" }
-  "  Back on:      {Time { minute: town.outage_in(period.span).end }}\n"
+
+  back_on = town.outage_in(town.periods[at].span).end
+  started = town.periods.partition_point(period => period.span.start <= back_on)
+  meanwhile = rota.sheddings[at + 1..started]
+  var off_again = List<Text>()
+  for area, supply in shedding.supplies {
+    if supply == :off and meanwhile.any(later => later.supplies[area] == :off) {
+      off_again.push(town.network.areas[area].name)
+    }
+  }
+
+  exception = if off_again.is_empty() { "" } else { ", except {listed(off_again)}" }
+  "  Back on:      {Time { minute: back_on }}{exception}\n"
 }
 
 fn kw(amount: Int) -> Text { "{amount.with_commas()} kW" }
@@ -43,12 +56,15 @@ fn areas_with(supply: Supply, network: Network, shedding: Shedding) -> List<Text
 }
 
 fn names_line(label: Str, take names: List<Text>) -> Text {
-  if names.is_empty() { return "" }
+  if names.is_empty() { "" } else { "  {label} {listed(names)}\n" }
+}
+
+fn listed(take names: List<Text>) -> Text {
   for edit name in names {
     if needs_quotes(name) { name = `"` + name.replace(`"`, `""`) + `"` }
   }
 
-  "  {label} {names.join(", ")}\n"
+  names.join(", ")
 }
 
 // Without quotes, a feeder named "South, North" would read as an order to open South, which may
