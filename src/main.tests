@@ -129,3 +129,34 @@ test "a bad wait prints no rota, and exits with 2" with scenarios {
       == CommandResult { exit_code: 2, stderr: "fair-turns: {problem}\n" }
   })
 }
+
+// South feeds a hospital, so the other feeder is opened if the town is accepted.
+fn town_beside_south(name: Str) -> Text {
+  town_with_wait
+    .replace(`"restore_minutes": 30,`, "")
+    .replace(
+      `"protected_sites": []`,
+      `"protected_sites": [{"name": "Hospital", "feeder": "South"}]`,
+    )
+    .replace("Ash", "South")
+    .replace("Birch", name)
+}
+
+test "a blank Braille cell doesn't make a name, or tell two apart" with scenarios {
+  (name, problem) = each(
+    ("South\u{2800}", `the feeders "South" and "South<U+2800>" would look alike in the rota`),
+    ("\u{2800}", `"feeders[1].name": can't be blank`),
+  )
+  with_tool(() => {
+    expect run_command("", input: town_beside_south(name))
+      == CommandResult { exit_code: 2, stderr: "fair-turns: {problem}\n" }
+  })
+}
+
+test "a name with a full-width comma, or that ends in a blank cell, is quoted" with scenarios {
+  name = each("North\u{ff0c}South", "North\u{2800}")
+  with_tool(() => {
+    expect run_command("", input: town_beside_south(name)).stdout
+      .contains("\n  Open feeders: \"{name}\"\n  Areas off:    \"{name}\"\n")
+  })
+}

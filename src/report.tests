@@ -10,6 +10,8 @@ test "a feeder to open can't be misread as the hospital's" {
     ("South ", `"South "`),
     ("\u{a0}South", "\"\u{a0}South\""),
     (`"South"`, `"""South"""`),
+    ("\u{ff02}South\u{ff02}", "\"\u{ff02}South\u{ff02}\""),
+    ("South\u{2800}2", "South\u{2800}2"),
     ("South (2)", "South (2)"),
   )
 
