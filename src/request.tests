@@ -98,14 +98,14 @@ test "a feeder whose name would print just like the clinic's is refused" {
 // Writes the name in a way that a reader can't tell from the original.
 fn disguised(edit rng: random.Rng, name: Str) -> Text {
   invisible = ["", "", "", "", "\u{200b}", "\u{ad}", "\u{feff}", "\u{2060}", "\u{fe0f}"]
-  spaces = [" ", "  ", "\u{a0}", "\u{202f}"]
-  var written = " ".repeat(rng.below(2))
+  spaces = [" ", "  ", "\u{a0}", "\u{202f}", "\u{2800}", " \u{2800}"]
+  var written = spaces[rng.below(spaces.size)].repeat(rng.below(2))
   for c in (if rng.below(2) == 0 { unicode.nfd(name) } else { unicode.nfc(name) }).chars {
     if c == ' ' { written.add(spaces[rng.below(spaces.size)]) } else { written.push_char(c) }
     written.add(invisible[rng.below(invisible.size)])
   }
 
-  if written == name { written + " " } else { written }
+  if written == name { written + spaces[rng.below(spaces.size)] } else { written }
 }
 
 fn is_accepted(feeders: [Text], areas: [Text]) -> Bool {
@@ -134,7 +134,7 @@ test "two names are accepted just if a reader can tell them apart" (seed: u32) {
 }
 
 test "a name with nothing to see is refused" {
-  name = each(`\u00a0`, `\u200b`, `\u00ad`, ` \ufe0f`)
+  name = each(`\u00a0`, `\u200b`, `\u00ad`, ` \ufe0f`, `\u2800 \u200b`)
   expect problem_with("Hill", name) == `"areas[1].name": can't be blank`
 }
 
