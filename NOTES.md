@@ -96,10 +96,11 @@ at its own lowest percent in the hours that the period touches.
   Names match exactly, and can't be blank or hold control characters.
 - A profile that no area uses is accepted, but is checked like any other.
 - Two feeders, areas or profiles are refused if their names differ only in extra or unusual spaces,
-  invisible characters or how a letter is encoded. Case, accents and alphabets do tell names apart, so
-  a Cyrillic letter that looks like a Latin one isn't caught.
-- In a period's lists, a name with a comma, a quote or a space at either end is printed in quotes, with
-  its own quotes doubled, so that it can't be read as other names.
+  invisible characters or how a letter is encoded. Case, accents and alphabets do tell names apart.
+- In a period's lists, a name is printed in quotes if it has a space at either end, or if its Unicode
+  compatibility form (NFKC) has a comma or a double quote. It's printed as given, and only its plain
+  double quotes are doubled.
+- U+2800, the blank Braille cell, counts as a space in each rule about names.
 - A limit at or above a household's usual draw saves nothing, and isn't applied.
 - A feeder with no load of its own to shed in a period isn't opened in it. The feeders below it are
   opened instead.

@@ -44,6 +44,11 @@ One JSON object, like [examples/town.json](examples/town.json). Times are local,
 | [`recent_days`] | How far back a burden counts when turns are chosen. It's 30 by default. |
 | [`evening`] | [`start_hour`], [`end_hour`], [`percent`]. By default, 17 to 21 counts 200 percent. |
 
+Names that differ only in spaces (including U+2800, a blank Braille cell), invisible characters or how a
+letter is encoded are refused. A name with a comma or a double quote, even a full-width one, is quoted in
+lists. **Other lookalikes are accepted.** `South` with a Cyrillic "о" can stand beside the hospital's
+`South`, and a mark that only resembles a comma, such as U+201A, isn't quoted. So check where names come from.
+
 ## Loads by the hour
 If an area names a profile, as in [examples/profiles.json](examples/profiles.json) (which prints
 [examples/profiles.txt](examples/profiles.txt)), its `load_kw` and `usual_watts` are its figures at 100
@@ -175,7 +180,7 @@ refuses a request which would fail these checks is only tested.
 - That the days which the proofs take as the weekend are the calendar's Saturdays and Sundays.
 - That a profile which is always at 100 percent changes nothing that's printed, and nor does a wait of 0.
 - That a sound request is accepted, that names which differ only in spaces or invisible characters are
-  refused, and that each refusal gives the right reason.
+  refused, which names are quoted, and that each refusal gives the right reason.
 - Reading the JSON and its times, and printing, including the columns, and that every area which a
   `Back on:` line covers has power at that time. test/city.py checks a large printed rota and its shares
   against the input, with and without profiles, and with a wait.

@@ -1,7 +1,10 @@
 // Finds names that differ only in ways that a reader can't see.
 import unicode
 
-pub fn is_visible(c: Char) -> Bool { not c.is_space() and not unicode.is_default_ignorable(c) }
+// Unicode doesn't call the blank Braille cell a space, but it looks like one.
+pub fn is_space(c: Char) -> Bool { c.is_space() or c == '\u{2800}' }
+
+pub fn is_visible(c: Char) -> Bool { not is_space(c) and not unicode.is_default_ignorable(c) }
 
 pub fn first_pair(names: [Text]) -> (Text, Text)? {
   var seen = Map<Text, Text>()
@@ -17,7 +20,7 @@ pub fn first_pair(names: [Text]) -> (Text, Text)? {
 // Drops what's invisible, and settles on one way to write each accent and each run of spaces.
 fn appearance(name: Str) -> Text {
   shown = unicode.split_where(name, unicode.is_default_ignorable).join("")
-  unicode.words(unicode.nfkc(shown)).join(" ")
+  unicode.split_where(unicode.nfkc(shown), is_space).filter(word => not word.is_empty()).join(" ")
 }
 
 // Writes all but ASCII as in <U+200B>, so that a message can show how two names differ.

@@ -2,6 +2,7 @@
 import unicode
 import ./burden { Ledger, plain_minute }
 import ./clock { Time, hours_and_minutes }
+import ./lookalikes { is_space }
 import ./network { Network }
 import ./rota { Rota }
 import ./shedding { Shedding, Supply }
@@ -68,9 +69,10 @@ fn listed(take names: List<Text>) -> Text {
 }
 
 // Without quotes, a feeder named "South, North" would read as an order to open South, which may
-// feed a hospital. So would one named "South ".
+// feed a hospital. So would one named "South ", or one with a full-width comma.
 fn needs_quotes(name: Str) -> Bool {
-  name.bytes.any(byte => byte is ',' | '"') or unicode.trim(name).size != name.size
+  unicode.nfkc(name).bytes.any(byte => byte is ',' | '"')
+    or unicode.trim_where(name, is_space).size != name.size
 }
 
 fn shares_text(network: Network, ledgers: [Ledger]) -> Text {
