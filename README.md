@@ -154,14 +154,17 @@ outside them. They take Stet's standard library on trust, and suppose that memor
 - An area is limited only if its meters save something. If no switch is opened, the order would be
   missed without it. An order of 0 kW switches off and limits nobody.
 - No area is limited if the meters of areas with lighter burdens could meet the order.
+- No end feeder is opened while another could meet the order in its place that has a lighter mean burden,
+  isn't switched off in that period, and feeds no protected site and no area that's owed time on.
 - An area's burden counts each minute of its history and the rota once, waits included. Evenings are
   weighted, and a limit counts for the part of the load that it saves in that hour, rounded down to 0.01%.
 - An area's time off and time limited also count each minute once. A minute that's both counts as off.
 - `shares` gives each area's part of the whole burden, to the nearest 0.01%.
 
-The rules on shortfalls, meters and what's needed go by cautious figures: each area at its lowest percent
-in the period, rounded down to whole kilowatts. Meters that save nothing by those figures aren't used. So
-a period can open a switch, or be called short, where the real savings would have met the order.
+The rules on shortfalls, meters, end feeders and what's needed go by cautious figures: each area at its
+lowest percent in the period, rounded down to whole kilowatts. Meters that save nothing by those figures
+aren't used. So a period can open a switch, or be called short, where the real savings would have met the
+order.
 
 **Checked at run time,** whenever a `Town` is built: every feeder that it refers to exists, and its periods
 are in order, come after all its history but the waits, and leave room for the wait before the calendar
@@ -169,10 +172,12 @@ ends. If an area has a profile, its meters agree with its load and its stated sa
 refuses a request which would fail these checks is only tested.
 
 **Only tested:**
-- Which feeders' turn it is, how ties are broken, and which meters are let off. **It isn't proved that
-  outages are shared fairly.** The proofs allow any switches that keep the rules above, however unfair
-  and however far they overshoot. On generated towns, src/model.tests compares rotas and shares with a
-  slow model of the five steps in "How turns are chosen".
+- Whose turn it is beyond that one rule on end feeders, how ties are broken, and which meters are let
+  off. **It isn't proved that outages are shared fairly.** The rule doesn't compare trunks, or one feeder
+  with several lighter ones that could meet the order together, and no proof limits the overshoot. On
+  generated towns, src/model.tests compares rotas and shares with a slow model of the five steps in "How
+  turns are chosen".
+- That step 5 changes nothing in a town whose feeders are all fed from the grid.
 - That equal areas, each fed straight from the grid, take equal turns when orders are far apart
   (src/ties.tests), and that whole burdens change nothing if nothing is older than the recent days.
 - That a rota can be cut between any two periods, and its first part given back as history, with no

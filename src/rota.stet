@@ -250,6 +250,8 @@ pub fn plan(town: Town) -> Rota {
     proof loads.the_tree_is_the_same(town.network, span)
     shedding = shed(network, reduction_kw, burdens, resting)
     proof the_lowest_figures_are_safe(town.network, span, shedding)
+    prove every area in resting { is_owed_time_on(town, sheddings, area, span.start) }
+    prove opens_in_turn(town, sheddings, shedding, town.periods[done])
 
     outage = town.outage_in(span)
     spec before = ledgers

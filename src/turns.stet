@@ -343,23 +343,67 @@ fn settle(
   spare_kw: Int,
 ) -> List<Size> {
   require burdens.size == network.areas.size and is_barred.size == network.feeders.size
+  require spare_kw >= 0
+  proved require spare_kw <= switched_kw(network, opened)
+  proved require network.marks_all_above(is_barred) and none_is_barred(opened, is_barred)
+
+  spec least_kw = switched_kw(network, opened) - spare_kw
+  claim switched_kw(network, result) >= least_kw
+  claim none_is_above_another(network, result) and none_is_barred(result, is_barred)
+  claim every feeder in result {
+    own_kw(network.areas, feeder) > switched_kw(network, result) - least_kw
+  }
+
+  claim every other, barred in is_barred {
+    if could_stand_in(network, burdens, other, result, switched_kw(network, result) - least_kw) {
+      barred
+    }
+  }
 
   ends = free_end_feeders(network, burdens, is_barred)
   var switches = copy opened, left_kw = spare_kw
   loop {
+    decreases switched_rank(network, burdens, switches)
+    invariant none_is_barred(switches, is_barred)
+    invariant 0 <= left_kw == switched_kw(network, switches) - least_kw
+
     needed = let_off_trunks(network, burdens, switches, edit left_kw)
-    switches = hand_over_turns(network, ends, needed, edit left_kw) else return needed
+    proof letting_off_adds_no_rank(network, burdens, switches, needed)
+    switches = hand_over_turns(network, burdens, ends, needed, edit left_kw) else return needed
   }
 }
 
 // The end feeders that have load to shed and may be opened, lightest first.
 fn free_end_feeders(network: Network, burdens: [Burden], is_barred: [Bool]) -> List<Candidate> {
   require burdens.size == network.areas.size and is_barred.size == network.feeders.size
+  claim every end in result {
+    end.is_end_of(network, burdens) and not is_barred[end.feeder]
+  }
+
+  claim every feeder, barred in is_barred {
+    if not barred and is_end_feeder(network, feeder) and own_kw(network.areas, feeder) > 0 {
+      any end in result { end.feeder == feeder }
+    }
+  }
+
+  claim is_lightest_first(result) and feeders_differ(result)
 
   is_trunk =
     network.needed_by(network.areas.filter_map(area => network.feeders[area.feeder].parent))
+  prove every feeder, marked in is_trunk { marked != is_end_feeder(network, feeder) }
   var ends = List<Candidate>()
   for feeder, load in own_loads(network, burdens) {
+    invariant every end in ends {
+      end.is_end_of(network, burdens) and not is_barred[end.feeder]
+    }
+
+    invariant feeders_differ(ends) and every end in ends { end.feeder < feeder }
+    invariant every other in 0..feeder {
+      if not is_barred[other] and not is_trunk[other] and own_kw(network.areas, other) > 0 {
+        any end in ends { end.feeder == other }
+      }
+    }
+
     if load.kw > 0 and not is_trunk[feeder] and not is_barred[feeder] {
       ends.push(load.candidate(feeder))
     }
@@ -371,44 +415,124 @@ fn free_end_feeders(network: Network, burdens: [Burden], is_barred: [Bool]) -> L
 
 // Goes through the `ends` whose own switches are open, heaviest first. Each is let off if it's no
 // longer needed, or if a lighter one can be opened in its place. Returns the feeders of the areas
-// that are then off, or none if nothing changed.
+// that are then off, or none if nothing changed. Only the claims use `burdens`.
 fn hand_over_turns(
   network: Network,
+  burdens: [Burden],
   ends: [Candidate],
   opened: [Size],
   edit spare_kw: Int,
 ) -> List<Size>? {
+  require every feeder in opened { feeder < network.feeders.size }
+  proved require 0 <= spare_kw <= switched_kw(network, opened)
+  proved require none_is_above_another(network, opened)
+  proved require is_lightest_first(ends) and feeders_differ(ends)
+  proved require every end in ends { end.is_end_of(network, burdens) }
+
+  spec least_kw = switched_kw(network, opened) - old spare_kw
+  claim if result is some(cut) { 0 <= spare_kw == switched_kw(network, cut) - least_kw }
+  claim if result is some(cut) {
+    switched_rank(network, burdens, cut) < switched_rank(network, burdens, opened)
+  }
+
+  claim if result is some(cut) {
+    every feeder in cut {
+      feeder < network.feeders.size
+        and (is_cut_off(network, feeder, opened) or any end in ends { end.feeder == feeder })
+    }
+  }
+
+  claim if result is none {
+    every end in ends { keeps_its_turn(network, ends, end, opened, old spare_kw) }
+  }
+
   var is_cut = network.cut_off_by(opened), has_changed = false
-
-  // The lightest is last, where it's cheap to remove. None saves more than `most_kw`, which spares
-  // most feeders a search.
-  var still_on = ends.filter(end => not is_cut[end.feeder]).reversed(), most_kw = Int.max_value()
-  for end in reverse ends {
-    is_cut_above = network.feeders[end.feeder].parent is some(parent) and is_cut[parent]
-    needed_kw = end.kw - spare_kw
-    if not is_cut[end.feeder] or is_cut_above or needed_kw > most_kw { continue }
-
-    if needed_kw > 0 {
-      at = still_on.find_last_where(
-        other => other.kw >= needed_kw and other.mean_burden < end.mean_burden
-      ) else {
-        still_on.retain(other => other.mean_burden < end.mean_burden)
-        most_kw = still_on.map(other => other.kw).max() else 0
-        continue
-      }
-
-      stand_in = still_on.remove(at)
-      is_cut[stand_in.feeder] = true
-      spare_kw += stand_in.kw
+  var reserve = Reserve(ends, is_cut)
+  spec was_cut = is_cut
+  for done, end in reverse ends {
+    invariant only_ends_change(network, ends, was_cut, is_cut)
+    invariant 0 <= spare_kw == cut_kw(network, is_cut) - least_kw
+    invariant every other in reserve.ends {
+      ends.has(other) and not was_cut[other.feeder] and not is_cut[other.feeder]
     }
 
+    invariant cut_rank(network, burdens, is_cut) + Int(has_changed)
+      <= cut_rank(network, burdens, was_cut)
+    invariant has_changed or (is_cut == was_cut and spare_kw == old spare_kw)
+    invariant has_changed
+      or every kept in ends[done..] { keeps_its_turn(network, ends, kept, opened, spare_kw) }
+    invariant has_changed or done == 0 or every other in ends {
+      if not was_cut[other.feeder]
+          and other.mean_burden.is_lighter_than(ends[done - 1].mean_burden) {
+        reserve.ends.has(other)
+      }
+    }
+
+    is_cut_above = network.feeders[end.feeder].parent is some(parent) and is_cut[parent]
+    prove if not has_changed and opened.has(end.feeder) { is_cut[end.feeder] and not is_cut_above }
+    if not is_cut[end.feeder] or is_cut_above { continue }
+    proof no_end_is_above_a_load(network, end.feeder)
+    prove is_fed(network, end.feeder, was_cut)
+
+    if end.kw > spare_kw {
+      stand_in = reserve.take_stand_in(end.mean_burden, end.kw - spare_kw) else continue
+      proof marking_one_feeder(network, burdens, is_cut, stand_in.feeder, true)
+      is_cut[stand_in.feeder] = true
+      spare_kw += stand_in.kw
+      prove rank(network, burdens, stand_in.feeder) < rank(network, burdens, end.feeder)
+    }
+
+    proof marking_one_feeder(network, burdens, is_cut, end.feeder, false)
     is_cut[end.feeder] = false
     spare_kw -= end.kw
     has_changed = true
   }
 
   if not has_changed { return none }
-  network.areas.map(area => area.feeder).filter(feeder => is_cut[feeder])
+  cut = network.areas.map(area => area.feeder).filter(feeder => is_cut[feeder])
+  proof marks_still_cover_the_areas(network, ends, was_cut, is_cut)
+  proof marks_and_switches_agree(network, burdens, was_cut, opened)
+  proof marks_and_switches_agree(network, burdens, is_cut, cut)
+  cut
+}
+
+// The end feeders that are on, and could take another's turn.
+type Reserve {
+  ends: List<Candidate>,           // The lightest is last, where it's cheap to remove.
+  most_kw: Int = Int.max_value(),  // Knowing this spares most feeders a search.
+}
+  claim feeders_differ(@ends) and every end in @ends { end.kw <= @most_kw }
+
+fn Reserve.new(ends: [Candidate], is_cut: [Bool]) -> Reserve {
+  proved require feeders_differ(ends) and every end in ends { end.feeder < is_cut.size }
+  claim every end in result.ends { ends.has(end) and not is_cut[end.feeder] }
+  claim every end in ends { is_cut[end.feeder] or result.ends.has(end) }
+
+  Reserve { ends: ends.filter(end => not is_cut[end.feeder]).reversed() }
+}
+
+// Removes the lightest that's lighter than `burden` and saves `needed_kw`. It may drop those that
+// aren't lighter, so the heaviest burden has to ask first.
+fn Reserve.take_stand_in(edit self, burden: Burden, needed_kw: Int) -> Candidate? {
+  claim every end in @ends { (old @ends).has(end) and result?.feeder != end.feeder }
+  claim if result is some(end) {
+    (old @ends).has(end) and end.mean_burden.is_lighter_than(burden) and end.kw >= needed_kw
+  }
+
+  claim every end in old @ends {
+    if result is none and end.mean_burden.is_lighter_than(burden) {
+      @ends.has(end) and end.kw < needed_kw
+    }
+  }
+
+  if needed_kw > @most_kw { return none }
+  if @ends.find_last_where(end => end.kw >= needed_kw and end.mean_burden < burden) is some(at) {
+    return @ends.remove(at)
+  }
+
+  @ends.retain(end => end.mean_burden < burden)
+  @most_kw = @ends.map(end => end.kw).max() else 0
+  none
 }
 
 // Gives up to `spare_kw` back to the areas on open trunks, by opening their branches instead. The
