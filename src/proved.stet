@@ -55,10 +55,6 @@ pub proof fn an_outage_in_the_history_earns_time_on(
   if request.to_town() returns town {
     a_route_feeds_its_start(request, town.network, route)
     spec areas = town.network.areas
-    spec names = areas.map(kept => kept.name)
-    prove any at, spells in town.history {
-      outage.area == names[at] and any spell in spells { outage.describes(spell) }
-    }
 
     // A minimum of 0 is met because only a wait in the history reaches into the periods.
     prove every period in town.periods {

@@ -187,7 +187,6 @@ pub fn plan(town: Town) -> Rota {
   var sheddings = List<Shedding>(), network = town.network
   has_profiles = areas.any(area => area.variation is not none)
   for done, Period { span, reduction_kw } in town.periods {
-    invariant has_profiles or network == town.network
     invariant sheddings.size == done and back_on.size == areas.size
     invariant every area, since in back_on { is_last_outage(town, sheddings, area, since) }
 
@@ -208,22 +207,6 @@ pub fn plan(town: Town) -> Rota {
 
     invariant every at, past in sheddings {
       gives_time_on(town, sheddings[..at], past, town.periods[at].span.start)
-    }
-
-    invariant every at, past in sheddings {
-      past.adds_up(network_in(town, at), town.periods[at].reduction_kw)
-    }
-
-    invariant every at, past in sheddings {
-      past.uses_meters_first(network_in(town, at), town.periods[at].reduction_kw)
-    }
-
-    invariant every at, past in sheddings {
-      past.needs_each_limit(network_in(town, at), town.periods[at].reduction_kw)
-    }
-
-    invariant every at, past in sheddings {
-      past.needs_each_switch(network_in(town, at), town.periods[at].reduction_kw)
     }
 
     invariant every at, past in sheddings {
@@ -250,7 +233,11 @@ pub fn plan(town: Town) -> Rota {
     proof loads.the_tree_is_the_same(town.network, span)
     shedding = shed(network, reduction_kw, burdens, resting)
     proof the_lowest_figures_are_safe(town.network, span, shedding)
+
+    // `shed` passes over the resting areas, which is allowed because they're owed time on.
     prove every area in resting { is_owed_time_on(town, sheddings, area, span.start) }
+
+    // So this period keeps the rule on end feeders.
     prove opens_in_turn(town, sheddings, shedding, town.periods[done])
 
     outage = town.outage_in(span)

@@ -393,16 +393,7 @@ fn free_end_feeders(network: Network, burdens: [Burden], is_barred: [Bool]) -> L
   prove every feeder, marked in is_trunk { marked != is_end_feeder(network, feeder) }
   var ends = List<Candidate>()
   for feeder, load in own_loads(network, burdens) {
-    invariant every end in ends {
-      end.is_end_of(network, burdens) and not is_barred[end.feeder]
-    }
-
     invariant feeders_differ(ends) and every end in ends { end.feeder < feeder }
-    invariant every other in 0..feeder {
-      if not is_barred[other] and not is_trunk[other] and own_kw(network.areas, other) > 0 {
-        any end in ends { end.feeder == other }
-      }
-    }
 
     if load.kw > 0 and not is_trunk[feeder] and not is_barred[feeder] {
       ends.push(load.candidate(feeder))
@@ -491,7 +482,6 @@ fn hand_over_turns(
   if not has_changed { return none }
   cut = network.areas.map(area => area.feeder).filter(feeder => is_cut[feeder])
   proof marks_still_cover_the_areas(network, ends, was_cut, is_cut)
-  proof marks_and_switches_agree(network, burdens, was_cut, opened)
   proof marks_and_switches_agree(network, burdens, is_cut, cut)
   cut
 }

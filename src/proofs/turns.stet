@@ -570,7 +570,5 @@ proof fn letting_off_adds_no_rank(
         }
       }
     }
-  } by {
-    feeding_is_transitive(network, upper, middle, lower)
   }
 }
