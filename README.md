@@ -44,10 +44,10 @@ One JSON object, like [examples/town.json](examples/town.json). Times are local,
 | [`recent_days`] | How far back a burden counts when turns are chosen. It's 30 by default. |
 | [`evening`] | [`start_hour`], [`end_hour`], [`percent`]. By default, 17 to 21 counts 200 percent. |
 
-Names that differ only in spaces (including U+2800, a blank Braille cell), invisible characters or how a
-letter is encoded are refused. A name with a comma or a double quote, even a full-width one, is quoted in
-lists. **Other lookalikes are accepted.** `South` with a Cyrillic "о" can stand beside the hospital's
-`South`, and a mark that only resembles a comma, such as U+201A, isn't quoted. So check where names come from.
+Two names are refused if they differ only in extra or unusual spaces (including U+2800, a blank Braille
+cell), invisible characters or how a letter is encoded. A name with a comma or a double quote, even a
+full-width one, is quoted in lists. **Other lookalikes are accepted.** `South` with a Cyrillic "о" can
+stand beside the hospital's `South`, and a mark that only resembles a comma, such as U+201A, isn't quoted.
 
 ## Loads by the hour
 If an area names a profile, as in [examples/profiles.json](examples/profiles.json) (which prints
@@ -154,8 +154,8 @@ outside them. They take Stet's standard library on trust, and suppose that memor
 - An area is limited only if its meters save something. If no switch is opened, the order would be
   missed without it. An order of 0 kW switches off and limits nobody.
 - No area is limited if the meters of areas with lighter burdens could meet the order.
-- No end feeder is opened while another could meet the order in its place that has a lighter mean burden,
-  isn't switched off in that period, and feeds no protected site and no area that's owed time on.
+- No end feeder is opened while a lighter one that isn't switched off in that period could meet the order
+  in its place, unless that one feeds a protected site or an area that's owed time on.
 - An area's burden counts each minute of its history and the rota once, waits included. Evenings are
   weighted, and a limit counts for the part of the load that it saves in that hour, rounded down to 0.01%.
 - An area's time off and time limited also count each minute once. A minute that's both counts as off.

@@ -1,5 +1,8 @@
 # Reviews
 
+Each review describes the commit that it names. Both bugs have since been fixed, and so have items 1, 2 and
+5, apart from the Cyrillic letter.
+
 ## 2027-01-08, of commit 8103408
 One bug was found, in whose turn it is. Nothing broke the rules on protected sites, savings, shortfalls,
 time on or the wait.
