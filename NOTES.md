@@ -1,9 +1,5 @@
 # Notes
 
-## Open questions about the spec
-- In rule 14, is a feeder "on" if it's only waiting for its switch? It counts as on, as it isn't switched
-  off in that period. So if its areas' minimum time on is 0, it can take a heavier feeder's turn.
-
 ## Rules that must always hold
 1. A protected site never loses power: no switch above it is opened.
 2. No kilowatt is counted twice, whether switches are nested or a limited area is then switched off.
@@ -29,7 +25,8 @@
     the minute that a period ends.
 14. No end feeder is opened while a lighter one that's on, and free to go off, could meet the order in
     its place with the other switches unchanged. An end feeder has no areas on any feeders below it.
-    It's free if it feeds no protected site and no area that's owed time on.
+    It's free if it feeds no protected site and no area that's owed time on. One that's only waiting
+    for its switch counts as on.
 15. If a rota is cut between any two periods, and its first part is given back as history, waits
     included, the remaining periods and the shares come out the same.
 16. Every area that a `Back on:` line covers has power at that time, by that rota.
