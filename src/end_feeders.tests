@@ -1,8 +1,7 @@
 // Whose turn it is among end feeders, from a town's request to its printed rota.
 import ./clock { Time }
-import ./report
+import ./helpers/printed
 import ./request { AreaRow, FeederRow, HistoryRow, Name, PeriodRow, Request, SiteRow }
-import ./rota
 
 // An area on a feeder of the same name: what feeds it, its load, and its hours off on Wednesday.
 type Row = (Name, Name?, Int, Int)
@@ -30,15 +29,8 @@ fn town_of(rows: [Row], reduction_kw: Int, days: Int = 1) -> Request {
   }
 }
 
-// What follows `label` on each printed line that begins with it.
-fn printed(request: Request, label: Str) -> List<Text> {
-  town = request.to_town()
-  text = report.text(town, rota.plan(town))
-  text.lines().filter_map(line => line.strip_prefix(label)).map(rest => "{rest.trim()}")
-}
-
 fn times_off(request: Request, areas: [Str]) -> List<Text> {
-  areas.map(area => "{printed(request, area)[0].cut(' ').0}")
+  areas.map(area => "{printed.after(request, area)[0].cut(' ').0}")
 }
 
 fn two_substations(north: Name) -> List<Row> {
@@ -64,15 +56,17 @@ fn ash_below_a_trunk(birch_kw: Int) -> List<Row> {
 
 test "below two like substations, the lighter twin goes off, whatever their names" {
   town = town_of(two_substations(each("North", "West")), 3100)
-  expect printed(town, "  Open feeders:") == ["Birch, Dairy, Mill, Quarry"]
-  expect printed(town, "2027-01-08 10:00 to 12:00") == ["3,100 kW ordered, 3,200 kW saved, met"]
+  expect printed.open_feeders(town) == ["Birch, Dairy, Mill, Quarry"]
+  expect printed.after(town, "2027-01-08 10:00 to 12:00")
+    == ["3,100 kW ordered, 3,200 kW saved, met"]
   expect times_off(town, ["Ash", "Birch"]) == ["10:00", "02:00"]
 }
 
 test "an area below a trunk that stays on doesn't take its equal's turn" {
   town = town_of(ash_below_a_trunk(100), 2100)
-  expect printed(town, "  Open feeders:") == ["Birch, Mill"]
-  expect printed(town, "2027-01-08 10:00 to 12:00") == ["2,100 kW ordered, 2,100 kW saved, met"]
+  expect printed.open_feeders(town) == ["Birch, Mill"]
+  expect printed.after(town, "2027-01-08 10:00 to 12:00")
+    == ["2,100 kW ordered, 2,100 kW saved, met"]
   expect times_off(town, ["Ash", "Birch", "Mill", "Trunk"]) == ["10:00", "03:00", "04:00", "00:00"]
 }
 
@@ -85,8 +79,9 @@ test "equal areas in different parts of the tree share 24 like orders evenly" {
 test "a lighter end feeder of another size takes the turn, if it meets the order" {
   (birch_kw, opened, saved) = each((110, "Birch, Mill", "2,110"), (90, "Ash, Mill", "2,100"))
   town = town_of(ash_below_a_trunk(birch_kw), 2100)
-  expect printed(town, "  Open feeders:") == [opened]
-  expect printed(town, "2027-01-08 10:00 to 12:00") == ["2,100 kW ordered, {saved} kW saved, met"]
+  expect printed.open_feeders(town) == [opened]
+  expect printed.after(town, "2027-01-08 10:00 to 12:00")
+    == ["2,100 kW ordered, {saved} kW saved, met"]
 }
 
 test "a lighter end feeder stays on if it's protected or owed time on" {
@@ -97,5 +92,5 @@ test "a lighter end feeder stays on if it's protected or owed time on" {
     town.areas[2].min_on_minutes = 3 * 24 * 60
   }
 
-  expect printed(town, "  Open feeders:") == ["Ash, Mill"]
+  expect printed.open_feeders(town) == ["Ash, Mill"]
 }

@@ -1,8 +1,8 @@
 // Towns with load profiles, from the request to the printed rota.
 import ./clock { Time }
+import ./helpers/printed
 import ./metering { Meters }
 import ./profile { LoadPercent }
-import ./report
 import ./request { AreaRow, FeederRow, HistoryRow, Name, PeriodRow, ProfileRow, Request }
 import ./rota
 
@@ -67,30 +67,14 @@ fn town_of(areas: [AreaRow], periods: [PeriodRow]) -> Request {
   }
 }
 
-// The printed lines, with one space between words and no blank lines.
-fn printed(request: Request) -> List<Text> {
-  town = request.to_town()
-  text = report.text(town, rota.plan(town))
-  text.lines().filter(line => not line.is_empty()).map(line => line.words().list().join(" "))
-}
-
-fn printed_rota(request: Request) -> List<Text> {
-  lines = printed(request)
-  lines[..lines.size - request.areas.size - 2]
-}
-
-fn printed_shares(request: Request) -> List<Text> {
-  printed(request).last_items(request.areas.size)
-}
-
 test "an order at night takes more areas than in the evening" {
   areas = [homes("Ash"), homes("Birch")]
-  expect printed_rota(town_of(areas, [order(700, friday, "02:00", "04:00")])) == [
+  expect printed.periods(town_of(areas, [order(700, friday, "02:00", "04:00")])) == [
     "2027-01-08 02:00 to 04:00 700 kW ordered, 800 kW saved, met",
     "Open feeders: Ash, Birch",
     "Areas off: Ash, Birch",
   ]
-  expect printed_rota(town_of(areas, [order(700, friday, "18:00", "20:00")])) == [
+  expect printed.periods(town_of(areas, [order(700, friday, "18:00", "20:00")])) == [
     "2027-01-08 18:00 to 20:00 700 kW ordered, 1,000 kW saved, met",
     "Open feeders: Ash",
     "Areas off: Ash",
@@ -99,12 +83,12 @@ test "an order at night takes more areas than in the evening" {
 
 test "each area counts at its own lowest percent in the hours that a period touches" {
   areas = [homes("Ash"), mill()]
-  expect printed_rota(town_of(areas, [order(1500, friday, "15:00", "17:00")])) == [
+  expect printed.periods(town_of(areas, [order(1500, friday, "15:00", "17:00")])) == [
     "2027-01-08 15:00 to 17:00 1,500 kW ordered, 1,600 kW saved, met",
     "Open feeders: Ash, Mill",
     "Areas off: Ash, Mill",
   ]
-  expect printed_rota(town_of(areas, [order(1500, friday, "15:00", "17:01")])) == [
+  expect printed.periods(town_of(areas, [order(1500, friday, "15:00", "17:01")])) == [
     "2027-01-08 15:00 to 17:01 1,500 kW ordered, 800 kW saved, SHORT by 700 kW",
     "Open feeders: Ash, Mill",
     "Areas off: Ash, Mill",
@@ -113,9 +97,9 @@ test "each area counts at its own lowest percent in the hours that a period touc
 
 test "meters limit only in a period in which they count for something" {
   areas = [metered_homes("Ash")]
-  expect printed_rota(town_of(areas, [order(50, friday, "16:00", "18:00")]))
+  expect printed.periods(town_of(areas, [order(50, friday, "16:00", "18:00")]))
     == ["2027-01-08 16:00 to 18:00 50 kW ordered, 50 kW saved, met", "Limit meters: Ash"]
-  expect printed_rota(town_of(areas, [order(50, friday, "02:00", "04:00")])) == [
+  expect printed.periods(town_of(areas, [order(50, friday, "02:00", "04:00")])) == [
     "2027-01-08 02:00 to 04:00 50 kW ordered, 400 kW saved, met",
     "Open feeders: Ash",
     "Areas off: Ash",
@@ -123,7 +107,7 @@ test "meters limit only in a period in which they count for something" {
 }
 
 test "a tie goes to the smaller saving in the period" {
-  expect printed_rota(town_of([mill(), cedar()], [order(150, friday, "22:00", "24:00")])) == [
+  expect printed.periods(town_of([mill(), cedar()], [order(150, friday, "22:00", "24:00")])) == [
     "2027-01-08 22:00 to 24:00 150 kW ordered, 200 kW saved, met",
     "Open feeders: Mill",
     "Areas off: Mill",
@@ -137,7 +121,7 @@ test "a feeder isn't opened in a period that runs into a day when it draws nothi
     reduction_kw: 400,
   }
 
-  expect printed_rota(town_of([mill(), cedar()], [period])) == [
+  expect printed.periods(town_of([mill(), cedar()], [period])) == [
     "2027-01-08 23:00 to 2027-01-09 01:00 400 kW ordered, 300 kW saved, SHORT by 100 kW",
     "Open feeders: Cedar",
     "Areas off: Cedar",
@@ -147,21 +131,21 @@ test "a feeder isn't opened in a period that runs into a day when it draws nothi
 test "an area that draws nothing below an open switch bears the outage, and is owed time on" {
   var town = town_of([mill(), cedar()], [order(300, saturday, "10:00", "12:00")])
   town.feeders[0].fed_from = "Cedar"
-  expect printed_rota(town) == [
+  expect printed.periods(town) == [
     "2027-01-09 10:00 to 12:00 300 kW ordered, 300 kW saved, met",
     "Open feeders: Cedar",
     "Areas off: Cedar, Mill",
   ]
-  expect printed_shares(town) == ["Cedar 02:00 00:00 02:00 50.00%", "Mill 02:00 00:00 02:00 50.00%"]
+  expect printed.shares(town) == ["Cedar 02:00 00:00 02:00 50.00%", "Mill 02:00 00:00 02:00 50.00%"]
 
   town.areas[1].min_on_minutes = 0
   town.periods.push(order(300, saturday, "12:00", "14:00"))
-  expect printed_rota(town)[3..]
+  expect printed.periods(town)[3..]
     == ["2027-01-09 12:00 to 14:00 300 kW ordered, 0 kW saved, SHORT by 300 kW"]
 }
 
 test "a limit weighs as each of its hours does, and not as the period's lowest" {
-  expect printed_shares(town_of([metered_homes("Ash")], [order(50, friday, "16:00", "18:00")]))
+  expect printed.shares(town_of([metered_homes("Ash")], [order(50, friday, "16:00", "18:00")]))
     == ["Ash 00:00 02:00 00:35 100.00%"]
 }
 
@@ -172,7 +156,7 @@ fn limit(area: Name, start: Time, end: Time) -> HistoryRow {
 test "a limit in the history adds no burden where it saves nothing, but is still shown" {
   var town = town_of([metered_homes("Ash")], [])
   town.history = [limit("Ash", time(thursday, "04:00"), time(thursday, "19:00"))]
-  expect printed_shares(town) == ["Ash 00:00 15:00 01:55 100.00%"]
+  expect printed.shares(town) == ["Ash 00:00 15:00 01:55 100.00%"]
 }
 
 // Ash's recent burden is 8.33% of half an hour and 25% of an evening hour, or 32.499 minutes.
@@ -184,7 +168,7 @@ test "the recent part of a limit counts by its own hours too" {
     limit("Ash", time(thursday, "04:00"), time(thursday, "18:00")),
     HistoryRow { area: "Cedar", start: time(friday, "10:00"), end: time(friday, back_on) },
   ]
-  expect printed_rota(town).last() == "Areas off: {next}"
+  expect printed.periods(town).last() == "Areas off: {next}"
 }
 
 test "loads, draws and a limit's fraction are each rounded down" {
@@ -194,14 +178,14 @@ test "loads, draws and a limit's fraction are each rounded down" {
     [order(477, friday, "10:00", "12:00"), order(478, friday, "12:00", "14:00")],
   )
   town.profiles.push(ProfileRow { name: "Third", weekday: List<LoadPercent>.filled(24, 33) })
-  expect printed_rota(town) == [
+  expect printed.periods(town) == [
     "2027-01-08 10:00 to 12:00 477 kW ordered, 477 kW saved, met",
     "Limit meters: Ash",
     "2027-01-08 12:00 to 14:00 478 kW ordered, 3,299 kW saved, met",
     "Open feeders: Ash",
     "Areas off: Ash",
   ]
-  expect printed_shares(town) == ["Ash 02:00 02:00 02:17 100.00%"]
+  expect printed.shares(town) == ["Ash 02:00 02:00 02:17 100.00%"]
 }
 
 // 4,000 years have 1,460,970 days. Each has 14 hours at 8.33% and 4 evening hours at 25%.
@@ -210,7 +194,7 @@ test "a limit and a period may last for thousands of years" {
   period = PeriodRow { start, end: time("8000-01-01", "00:00"), reduction_kw: 300 }
   var town = town_of([metered_homes("Ash"), cedar(), mill()], [period])
   town.history = [limit("Ash", time("0000-01-01", "00:00"), start)]
-  expect printed_rota(town)[1..] == ["Open feeders: Cedar", "Areas off: Cedar"]
+  expect printed.periods(town)[1..] == ["Open feeders: Cedar", "Areas off: Cedar"]
   expect rota.plan(town.to_town()).ledgers[0].total
     == 1_460_970 * 60 * (14 * 100 * 833 + 4 * 200 * 2500)
 }

@@ -4,6 +4,7 @@ import random
 import time
 import ./burden { Cut, Evening }
 import ./clock { Time }
+import ./helpers/printed
 import ./metering { Meters }
 import ./profile { DayPercents, LoadPercent }
 import ./report
@@ -596,10 +597,10 @@ fn compare_with_model(take request: Request, uses_whole_burden: Bool) {
   burdens = areas.map(area => burden_of(model, area, 0))
   expect planned.ledgers.map(ledger => ledger.total) == burdens
 
-  printed = report.text(town, planned)
-  expect printed.lines().filter(line => line.contains("Back on:")).map(line => copy line)
+  text = report.text(town, planned)
+  expect text.lines().filter(line => line.contains("Back on:")).map(line => copy line)
     == back_on_lines(outages, model.restore_minutes)
-  expect printed.lines().last_items(areas.size).map(line => line.words().list().join(" "))
+  expect text.lines().last_items(areas.size).map(line => line.words().list().join(" "))
     == areas.map(area => share_line(model, area, burdens.sum()))
 }
 
@@ -655,21 +656,16 @@ test "every minute of a period saves at least what's stated" (seed: u32) {
   }
 }
 
-fn printed(request: Request) -> Text {
-  town = request.to_town()
-  report.text(town, rota.plan(town))
-}
-
 test "a profile that's always at 100 percent changes nothing" (seed: u32) {
   var rng = random.new(seed)
   var request = drawn_request(edit rng)
-  without_profiles = printed(request)
+  without_profiles = printed.text(request)
   request.profiles = [ProfileRow { name: "Full", weekday: List<LoadPercent>.filled(24, 100) }]
   for edit area in request.areas {
     if rng.below(4) > 0 { area.profile = "Full" }
   }
 
-  expect printed(request) == without_profiles
+  expect printed.text(request) == without_profiles
 }
 
 // Every period here begins with a tie, so whole burdens decide it all the way down the tree.
@@ -717,10 +713,9 @@ test "the order of the town's lists doesn't change the rota" (seed: u32) {
   var rng = random.new(seed)
   has_profiles = each(false, true)
   var request = if has_profiles { drawn_hourly_request(edit rng) } else { drawn_request(edit rng) }
-  town = request.to_town()
+  as_drawn = printed.text(request)
   shuffle_lists(edit rng, edit request)
-  shuffled = request.to_town()
-  expect report.text(shuffled, rota.plan(shuffled)) == report.text(town, rota.plan(town))
+  expect printed.text(request) == as_drawn
 }
 
 // The town with just its periods from `cut` on, and what was planned for the rest as its history.
@@ -772,9 +767,9 @@ test "a rota that's cut anywhere, with its first part as history, ends the same"
   var rng = random.new(seed)
   request = drawn_waiting_request(edit rng)
   planned = rota.plan(request.to_town())
-  blocks = printed(request).split_text("\n\n").map(block => copy block)
+  blocks = printed.text(request).split_text("\n\n").map(block => copy block)
   for cut in 0..=request.periods.size {
-    expect printed(cut_at(request, planned, cut)) == blocks[cut..].join("\n\n")
+    expect printed.text(cut_at(request, planned, cut)) == blocks[cut..].join("\n\n")
   }
 }
 
@@ -783,7 +778,7 @@ test "a Back on line covers just the areas that have power at that time" (seed: 
   var rng = random.new(seed)
   request = drawn_waiting_request(edit rng)
   afterward = cut_at(request, rota.plan(request.to_town()), request.periods.size)
-  text = printed(request)
+  text = printed.text(request)
   lines = text.lines()
   for at, line in lines {
     promise = line.strip_prefix("  Back on:      ") else continue

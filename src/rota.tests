@@ -1,6 +1,6 @@
 import ./burden { Cut, Evening, plain_minute }
+import ./helpers/samples { network_of }
 import ./network { Network }
-import ./samples { network_of }
 
 const three_alike: List<(Size?, Int, Int)> = [(none, 100, 0), (none, 100, 0), (none, 100, 0)]
 

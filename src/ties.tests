@@ -1,8 +1,8 @@
 // Whose turn it is when recent burdens are equal, from a town's request to its printed rota.
 import random
 import ./clock { Time }
+import ./helpers/printed
 import ./metering { Meters }
-import ./report
 import ./request { AreaRow, FeederRow, HistoryRow, Name, PeriodRow, Request }
 import ./rota
 
@@ -35,33 +35,29 @@ fn town_of(
   }
 }
 
-// What follows `label` on each printed line that begins with it, with one space between words.
-fn printed(request: Request, label: Str) -> List<Text> {
-  town = request.to_town()
-  planned = rota.plan(town)
-  expect planned.sheddings.all(shedding => shedding.shortfall_kw == 0)
-  text = report.text(town, planned)
-  text.lines()
-    .filter_map(line => line.strip_prefix(label))
-    .map(rest => rest.words().list().join(" "))
+fn meets_every_order(request: Request) -> Bool {
+  rota.plan(request.to_town()).sheddings.all(shedding => shedding.shortfall_kw == 0)
 }
 
 test "turns go round when orders are further apart than the recent days" {
   town = town_of([("Ash", 100), ("Birch", 110), ("Cedar", 120)], 100, months: [1, 3, 5, 7, 9, 11])
-  expect printed(town, "  Areas off:") == ["Ash", "Birch", "Cedar", "Ash", "Birch", "Cedar"]
-  for area in town.areas {
-    expect printed(town, area.name) == ["04:00 00:00 04:00 33.33%"]
-  }
+  expect meets_every_order(town)
+  expect printed.areas_off(town) == ["Ash", "Birch", "Cedar", "Ash", "Birch", "Cedar"]
+  expect printed.shares(town) == town.areas.map(area => "{area.name} 04:00 00:00 04:00 33.33%")
 }
 
 test "an old evening outage still counts for more" {
   history = [outage("Ash", june, "18:00", "20:00"), outage("Birch", june, "09:00", "12:00")]
-  expect printed(town_of([("Ash", 100), ("Birch", 110)], 100, history), "  Areas off:") == ["Birch"]
+  town = town_of([("Ash", 100), ("Birch", 110)], 100, history)
+  expect meets_every_order(town)
+  expect printed.areas_off(town) == ["Birch"]
 }
 
 test "a recent minute outweighs an old day" {
   history = [outage("Ash", june, "00:00", "24:00"), outage("Birch", yesterday, "10:00", "10:01")]
-  expect printed(town_of([("Ash", 100), ("Birch", 100)], 100, history), "  Areas off:") == ["Ash"]
+  town = town_of([("Ash", 100), ("Birch", 100)], 100, history)
+  expect meets_every_order(town)
+  expect printed.areas_off(town) == ["Ash"]
 }
 
 test "an old outage settles a tie that isn't at zero" {
@@ -70,7 +66,8 @@ test "an old outage settles a tie that isn't at zero" {
     outage("Birch", yesterday, "10:00", "12:00"),
     outage("Ash", june, "10:00", "11:00"),
   ])
-  expect printed(town, "  Areas off:") == ["Birch"]
+  expect meets_every_order(town)
+  expect printed.areas_off(town) == ["Birch"]
 }
 
 test "meters take turns when orders are further apart than the recent days" {
@@ -79,8 +76,9 @@ test "meters take turns when orders are further apart than the recent days" {
     area.meters = Meters { households: 100, usual_watts: 2000, limit_watts: 1000 }
   }
 
-  expect printed(town, "  Limit meters:") == ["Ash", "Birch", "Ash"]
-  expect printed(town, "  Open feeders:").is_empty()
+  expect meets_every_order(town)
+  expect printed.limit_meters(town) == ["Ash", "Birch", "Ash"]
+  expect printed.open_feeders(town).is_empty()
 }
 
 test "a feeder's whole burden is a mean that's weighted by load" {
@@ -94,8 +92,9 @@ test "a feeder's whole burden is a mean that's weighted by load" {
     area.feeder = if area.name == "Cedar" { "West" } else { "East" }
   }
 
-  expect printed(town, "  Open feeders:") == ["East"]
-  expect printed(town, "2027-01-01 10:00 to 12:00") == ["90 kW ordered, 100 kW saved, met"]
+  expect meets_every_order(town)
+  expect printed.open_feeders(town) == ["East"]
+  expect printed.after(town, "2027-01-01 10:00 to 12:00") == ["90 kW ordered, 100 kW saved, met"]
 }
 
 test "of two trunks with equal recent burdens, the one with the heavier whole burden is let off" {
@@ -108,9 +107,10 @@ test "of two trunks with equal recent burdens, the one with the heavier whole bu
   town.feeders[2].fed_from = "Ash"
   town.feeders[3].fed_from = "Birch"
 
-  expect printed(town, "  Open feeders:") == ["Birch, Cedar, Elm"]
-  expect printed(town, "  Areas off:") == ["Birch, Cedar, Dune, Elm"]
-  expect printed(town, "2027-01-01 10:00 to 12:00") == ["80 kW ordered, 80 kW saved, met"]
+  expect meets_every_order(town)
+  expect printed.open_feeders(town) == ["Birch, Cedar, Elm"]
+  expect printed.areas_off(town) == ["Birch, Cedar, Dune, Elm"]
+  expect printed.after(town, "2027-01-01 10:00 to 12:00") == ["80 kW ordered, 80 kW saved, met"]
 }
 
 // The positions of the areas that are off or limited, in each period.

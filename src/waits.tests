@@ -1,9 +1,8 @@
 // Towns that wait for their switches to be closed, from the request to the printed rota.
 import ./clock { Time }
+import ./helpers/printed
 import ./metering { Meters }
-import ./report
 import ./request { AreaRow, FeederRow, HistoryRow, PeriodRow, Request }
-import ./rota
 
 const wednesday = "2027-01-06"
 const thursday = "2027-01-07"
@@ -41,30 +40,10 @@ fn metered_ash(periods: [PeriodRow]) -> Request {
   }
 }
 
-// The printed lines, with one space between words and no blank lines.
-fn printed(request: Request) -> List<Text> {
-  town = request.to_town()
-  text = report.text(town, rota.plan(town))
-  text.lines().filter(line => not line.is_empty()).map(line => line.words().list().join(" "))
-}
-
-fn printed_rota(request: Request) -> List<Text> {
-  lines = printed(request)
-  lines[..lines.size - request.areas.size - 2]
-}
-
-fn printed_shares(request: Request) -> List<Text> {
-  printed(request).last_items(request.areas.size)
-}
-
-fn areas_off(request: Request) -> List<Text> {
-  printed(request).filter_map(line => line.strip_prefix("Areas off: ")).map(names => "{names}")
-}
-
 test "the wait is time off" {
   town = ash_and_birch([order(700, friday, "10:00", "12:00")])
-  expect printed_shares(town) == ["Ash 02:30 00:00 02:30 100.00%", "Birch 00:00 00:00 00:00 0.00%"]
-  expect printed_shares(Request { ..town, restore_minutes: 0 })[0]
+  expect printed.shares(town) == ["Ash 02:30 00:00 02:30 100.00%", "Birch 00:00 00:00 00:00 0.00%"]
+  expect printed.shares(Request { ..town, restore_minutes: 0 })[0]
     == "Ash 02:00 00:00 02:00 100.00%"
 }
 
@@ -75,13 +54,13 @@ test "each minute of the wait has its own weight" {
     ("19:00", "21:00", "04:30"),
     ("22:00", "24:00", "02:30"),
   )
-  expect printed_shares(ash_and_birch([order(700, friday, start, end)]))[0]
+  expect printed.shares(ash_and_birch([order(700, friday, start, end)]))[0]
     == "Ash 02:30 00:00 {burden} 100.00%"
 }
 
 test "a wait saves nothing, and counts in full though the next period starts during it" {
   town = ash_and_birch([order(700, friday, "10:00", "12:00"), order(700, friday, "12:00", "12:20")])
-  expect printed_rota(town) == [
+  expect printed.periods(town) == [
     "2027-01-08 10:00 to 12:00 700 kW ordered, 1,000 kW saved, met",
     "Open feeders: Ash",
     "Areas off: Ash",
@@ -91,7 +70,7 @@ test "a wait saves nothing, and counts in full though the next period starts dur
     "Areas off: Birch",
     "Back on: 2027-01-08 12:50",
   ]
-  expect printed_shares(town) == ["Ash 02:30 00:00 02:30 75.00%", "Birch 00:50 00:00 00:50 25.00%"]
+  expect printed.shares(town) == ["Ash 02:30 00:00 02:30 75.00%", "Birch 00:50 00:00 00:50 25.00%"]
 }
 
 test "waits decide turns, and none is added to the history" {
@@ -100,12 +79,12 @@ test "waits decide turns, and none is added to the history" {
   town.history = [
     HistoryRow { area: "Birch", start: time(wednesday, "10:00"), end: time(wednesday, "12:15") },
   ]
-  expect areas_off(town) == ["Ash", "Birch"]
-  expect printed_shares(town) == ["Ash 02:30 00:00 02:30 34.48%", "Birch 04:45 00:00 04:45 65.52%"]
+  expect printed.areas_off(town) == ["Ash", "Birch"]
+  expect printed.shares(town) == ["Ash 02:30 00:00 02:30 34.48%", "Birch 04:45 00:00 04:45 65.52%"]
 
   town.restore_minutes = 0
-  expect areas_off(town) == ["Ash", "Ash"]
-  expect printed_shares(town) == ["Ash 04:00 00:00 04:00 64.00%", "Birch 02:15 00:00 02:15 36.00%"]
+  expect printed.areas_off(town) == ["Ash", "Ash"]
+  expect printed.shares(town) == ["Ash 04:00 00:00 04:00 64.00%", "Birch 02:15 00:00 02:15 36.00%"]
 }
 
 test "a wait that's still to come already counts in choosing a turn" {
@@ -115,15 +94,15 @@ test "a wait that's still to come already counts in choosing a turn" {
   town.history = [
     HistoryRow { area: "Birch", start: time(wednesday, "10:00"), end: time(wednesday, "12:15") },
   ]
-  expect areas_off(town) == ["Ash", "Birch"]
+  expect printed.areas_off(town) == ["Ash", "Birch"]
 }
 
 test "an area may be limited while it waits, and those minutes count as off" {
   town = metered_ash([order(700, friday, "10:00", "12:00"), order(200, friday, "12:00", "14:30")])
-  expect printed_rota(town).last_items(2)
+  expect printed.periods(town).last_items(2)
     == ["2027-01-08 12:00 to 14:30 200 kW ordered, 250 kW saved, met", "Limit meters: Ash"]
-  expect areas_off(town) == ["Ash"]
-  expect printed_shares(town) == ["Ash 02:30 02:00 03:00 100.00%"]
+  expect printed.areas_off(town) == ["Ash"]
+  expect printed.shares(town) == ["Ash 02:30 02:00 03:00 100.00%"]
 }
 
 test "a wait may outlast several limits" {
@@ -133,19 +112,19 @@ test "a wait may outlast several limits" {
     order(200, friday, "12:15", "12:30"),
     order(200, friday, "12:30", "12:50"),
   ])
-  expect printed_shares(town) == ["Ash 02:30 00:20 02:35 100.00%"]
+  expect printed.shares(town) == ["Ash 02:30 00:20 02:35 100.00%"]
 }
 
 test "every area below an open switch waits" {
   var town = ash_and_birch([order(1500, friday, "10:00", "12:00")])
   town.feeders[1].fed_from = "Ash"
-  expect printed_rota(town) == [
+  expect printed.periods(town) == [
     "2027-01-08 10:00 to 12:00 1,500 kW ordered, 2,000 kW saved, met",
     "Open feeders: Ash",
     "Areas off: Ash, Birch",
     "Back on: 2027-01-08 12:30",
   ]
-  expect printed_shares(town) == ["Ash 02:30 00:00 02:30 50.00%", "Birch 02:30 00:00 02:30 50.00%"]
+  expect printed.shares(town) == ["Ash 02:30 00:00 02:30 50.00%", "Birch 02:30 00:00 02:30 50.00%"]
 }
 
 test "time on starts when the wait ends, even if that leaves a shortfall" {
@@ -156,7 +135,7 @@ test "time on starts when the wait ends, even if that leaves a shortfall" {
     ("16:30", "1,000 kW saved, met"),
   )
   town = metered_ash([order(700, friday, "10:00", "12:00"), order(700, friday, start, "17:00")])
-  expect printed(town).has("2027-01-08 {start} to 17:00 700 kW ordered, {outcome}")
+  expect printed.periods(town).has("2027-01-08 {start} to 17:00 700 kW ordered, {outcome}")
 }
 
 test "time on after the history starts when the history says" {
@@ -164,18 +143,18 @@ test "time on after the history starts when the history says" {
   town.history = [
     HistoryRow { area: "Ash", start: time(friday, "10:00"), end: time(friday, "12:00") },
   ]
-  expect areas_off(town) == ["Ash"]
+  expect printed.areas_off(town) == ["Ash"]
 }
 
 test "only with a minimum of 0 may a waiting area go off again, and no minute counts twice" {
   var town =
     metered_ash([order(700, friday, "10:00", "12:00"), order(700, friday, "12:10", "14:00")])
   town.min_on_minutes = 0
-  expect areas_off(town) == ["Ash", "Ash"]
-  expect printed_shares(town) == ["Ash 04:30 00:00 04:30 100.00%"]
+  expect printed.areas_off(town) == ["Ash", "Ash"]
+  expect printed.shares(town) == ["Ash 04:30 00:00 04:30 100.00%"]
 
   town.min_on_minutes = 1
-  expect areas_off(town) == ["Ash"]
+  expect printed.areas_off(town) == ["Ash"]
 }
 
 test "the end of the wait always has its date" {
@@ -184,7 +163,8 @@ test "the end of the wait always has its date" {
     ("2027-01-08", "22:00", "23:30", "2027-01-09 00:00"),
     ("9999-12-31", "22:00", "23:29", "9999-12-31 23:59"),
   )
-  expect printed_rota(ash_and_birch([order(700, date, start, end)])).last() == "Back on: {back_on}"
+  expect printed.periods(ash_and_birch([order(700, date, start, end)])).last()
+    == "Back on: {back_on}"
 }
 
 // Yesterday's rota ended at midnight, and Ash's power was back at 00:30.
@@ -195,23 +175,23 @@ fn after_last_night(town: Request) -> Request {
 
 test "a rota may start during a wait that's in its history" {
   town = after_last_night(ash_and_birch([order(700, friday, "00:00", "02:00")]))
-  expect printed_rota(town)[0] == "2027-01-08 00:00 to 02:00 700 kW ordered, 1,000 kW saved, met"
-  expect areas_off(town) == ["Birch"]
-  expect printed_shares(town) == ["Ash 02:30 00:00 02:30 50.00%", "Birch 02:30 00:00 02:30 50.00%"]
+  expect printed.periods(town)[0] == "2027-01-08 00:00 to 02:00 700 kW ordered, 1,000 kW saved, met"
+  expect printed.areas_off(town) == ["Birch"]
+  expect printed.shares(town) == ["Ash 02:30 00:00 02:30 50.00%", "Birch 02:30 00:00 02:30 50.00%"]
 }
 
 test "a wait in the history counts as off where a limit overlaps it" {
   town = after_last_night(metered_ash([order(200, friday, "00:00", "02:30")]))
-  expect printed_rota(town)
+  expect printed.periods(town)
     == ["2027-01-08 00:00 to 02:30 200 kW ordered, 250 kW saved, met", "Limit meters: Ash"]
-  expect printed_shares(town) == ["Ash 02:30 02:00 03:00 100.00%"]
+  expect printed.shares(town) == ["Ash 02:30 02:00 03:00 100.00%"]
 }
 
 test "time on starts when a wait in the history ends" {
   (start, outcome) =
     each(("04:29", "250 kW saved, SHORT by 450 kW"), ("04:30", "1,000 kW saved, met"))
   town = metered_ash([order(200, friday, "00:00", "02:30"), order(700, friday, start, "06:00")])
-  expect printed(after_last_night(town))
+  expect printed.periods(after_last_night(town))
     .has("2027-01-08 {start} to 06:00 700 kW ordered, {outcome}")
 }
 
@@ -229,8 +209,7 @@ test "no other history may end after the first period starts" {
 
 // These are just as they're printed.
 fn back_on_lines(request: Request) -> List<Text> {
-  town = request.to_town()
-  text = report.text(town, rota.plan(town))
+  text = printed.text(request)
   text.lines().filter(line => line.contains("Back on:")).map(line => copy line)
 }
 
@@ -243,11 +222,11 @@ test "an area that goes off again by the end of its wait isn't promised power" {
   var town =
     ash_and_birch([order(1500, friday, "10:00", "12:00"), order(700, friday, start, "14:00")])
   town.min_on_minutes = 0
-  expect areas_off(town) == ["Ash, Birch", "Ash"]
+  expect printed.areas_off(town) == ["Ash, Birch", "Ash"]
   expect back_on_lines(town)
     == ["  Back on:      2027-01-08 12:30{exception}", "  Back on:      2027-01-08 14:30"]
-  expect printed_shares(town)[0].starts_with("Ash {time_off} ")
-  expect printed_shares(town)[1].starts_with("Birch 02:30 ")
+  expect printed.shares(town)[0].starts_with("Ash {time_off} ")
+  expect printed.shares(town)[1].starts_with("Birch 02:30 ")
 }
 
 test "areas are excepted for any later period, in order and quoted, even if that's all of them" {
@@ -259,7 +238,7 @@ test "areas are excepted for any later period, in order and quoted, even if that
   town.min_on_minutes = 0
   town.areas[1].name = "Birch, East"
   town.areas[1].load_kw = 900
-  expect areas_off(town) == [`Ash, "Birch, East"`, `"Birch, East"`, "Ash"]
+  expect printed.areas_off(town) == [`Ash, "Birch, East"`, `"Birch, East"`, "Ash"]
   expect back_on_lines(town) == [
     `  Back on:      2027-01-08 12:30, except Ash, "Birch, East"`,
     "  Back on:      2027-01-08 12:40",

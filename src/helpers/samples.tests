@@ -1,5 +1,5 @@
-import ./burden { Burden }
-import ./network { Area, Feeder, Network, Site }
+import ../burden { Burden }
+import ../network { Area, Feeder, Network, Site }
 
 // A network with one area on each feeder, from rows of (parent, load, what meters save).
 pub fn network_of(rows: [(Size?, Int, Int)], protected: [Size] = [], min_on: Size = 0) -> Network {
