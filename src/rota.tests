@@ -1,5 +1,5 @@
 import ./burden { Cut, Evening, plain_minute }
-import ./helpers/samples { network_of }
+import ./helpers/networks { network_of }
 import ./network { Network }
 
 const three_alike: List<(Size?, Int, Int)> = [(none, 100, 0), (none, 100, 0), (none, 100, 0)]

@@ -1,4 +1,4 @@
-import ./helpers/samples { all_recent, network_of }
+import ./helpers/networks { all_recent, network_of }
 
 // A trunk with two branches, of which the first has meters, and a separate feeder.
 const rows: List<(Size?, Int, Int)> = [(none, 10, 0), (0, 100, 30), (0, 50, 0), (none, 40, 0)]

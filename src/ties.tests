@@ -2,37 +2,17 @@
 import random
 import ./clock { Time }
 import ./helpers/printed
+import ./helpers/towns { area, order, outage, time, town_of }
 import ./metering { Meters }
-import ./request { AreaRow, FeederRow, HistoryRow, Name, PeriodRow, Request }
+import ./request { FeederRow, PeriodRow, Request }
 import ./rota
 
 const june = "2026-06-01"
 const yesterday = "2026-12-31"
 
-fn time(date: Str, of_day: Str) -> Time { Time.read("{date} {of_day}") else panic("it's a time") }
-
-fn outage(area: Name, date: Str, start: Str, end: Str) -> HistoryRow {
-  HistoryRow { area, start: time(date, start), end: time(date, end) }
-}
-
-// Each area has a feeder of the same name. An order comes on the first of each of the `months`.
-fn town_of(
-  loads: [(Name, Int)],
-  reduction_kw: Int,
-  history: [HistoryRow] = [],
-  months: [Int] = [1],
-) -> Request {
-  Request {
-    min_on_minutes: 240,
-    feeders: loads.map(((name, _)) => FeederRow { name }),
-    areas: loads.map(((name, load_kw)) => AreaRow { name, feeder: name, load_kw }),
-    protected_sites: [],
-    history,
-    periods: months.map(month => {
-      date = "2027-{month.zero_pad(2)}-01"
-      PeriodRow { start: time(date, "10:00"), end: time(date, "12:00"), reduction_kw }
-    }),
-  }
+// An order on the first of each of the `months` of 2027.
+fn orders(reduction_kw: Int, months: [Int] = [1]) -> List<PeriodRow> {
+  months.map(month => order(reduction_kw, "2027-{month.zero_pad(2)}-01", "10:00", "12:00"))
 }
 
 fn meets_every_order(request: Request) -> Bool {
@@ -40,28 +20,29 @@ fn meets_every_order(request: Request) -> Bool {
 }
 
 test "turns go round when orders are further apart than the recent days" {
-  town = town_of([("Ash", 100), ("Birch", 110), ("Cedar", 120)], 100, months: [1, 3, 5, 7, 9, 11])
+  areas = [area("Ash", 100), area("Birch", 110), area("Cedar", 120)]
+  town = town_of(areas, orders(100, months: [1, 3, 5, 7, 9, 11]))
   expect meets_every_order(town)
   expect printed.areas_off(town) == ["Ash", "Birch", "Cedar", "Ash", "Birch", "Cedar"]
-  expect printed.shares(town) == town.areas.map(area => "{area.name} 04:00 00:00 04:00 33.33%")
+  expect printed.shares(town) == town.areas.map(row => "{row.name} 04:00 00:00 04:00 33.33%")
 }
 
 test "an old evening outage still counts for more" {
   history = [outage("Ash", june, "18:00", "20:00"), outage("Birch", june, "09:00", "12:00")]
-  town = town_of([("Ash", 100), ("Birch", 110)], 100, history)
+  town = town_of([area("Ash", 100), area("Birch", 110)], orders(100), history)
   expect meets_every_order(town)
   expect printed.areas_off(town) == ["Birch"]
 }
 
 test "a recent minute outweighs an old day" {
   history = [outage("Ash", june, "00:00", "24:00"), outage("Birch", yesterday, "10:00", "10:01")]
-  town = town_of([("Ash", 100), ("Birch", 100)], 100, history)
+  town = town_of([area("Ash", 100), area("Birch", 100)], orders(100), history)
   expect meets_every_order(town)
   expect printed.areas_off(town) == ["Ash"]
 }
 
 test "an old outage settles a tie that isn't at zero" {
-  town = town_of([("Ash", 100), ("Birch", 110)], 100, [
+  town = town_of([area("Ash", 100), area("Birch", 110)], orders(100), [
     outage("Ash", yesterday, "10:00", "12:00"),
     outage("Birch", yesterday, "10:00", "12:00"),
     outage("Ash", june, "10:00", "11:00"),
@@ -71,9 +52,9 @@ test "an old outage settles a tie that isn't at zero" {
 }
 
 test "meters take turns when orders are further apart than the recent days" {
-  var town = town_of([("Ash", 1000), ("Birch", 1000)], 100, months: [1, 3, 5])
-  for edit area in town.areas {
-    area.meters = Meters { households: 100, usual_watts: 2000, limit_watts: 1000 }
+  var town = town_of([area("Ash", 1000), area("Birch", 1000)], orders(100, months: [1, 3, 5]))
+  for edit row in town.areas {
+    row.meters = Meters { households: 100, usual_watts: 2000, limit_watts: 1000 }
   }
 
   expect meets_every_order(town)
@@ -82,14 +63,15 @@ test "meters take turns when orders are further apart than the recent days" {
 }
 
 test "a feeder's whole burden is a mean that's weighted by load" {
-  var town = town_of([("Ash", 90), ("Birch", 10), ("Cedar", 90)], 90, [
+  areas = [area("Ash", 90), area("Birch", 10), area("Cedar", 90)]
+  var town = town_of(areas, orders(90), [
     outage("Ash", june, "10:00", "11:00"),
     outage("Birch", june, "10:00", "15:00"),
     outage("Cedar", june, "10:00", "12:00"),
   ])
   town.feeders = [FeederRow { name: "East" }, FeederRow { name: "West" }]
-  for edit area in town.areas {
-    area.feeder = if area.name == "Cedar" { "West" } else { "East" }
+  for edit row in town.areas {
+    row.feeder = if row.name == "Cedar" { "West" } else { "East" }
   }
 
   expect meets_every_order(town)
@@ -98,7 +80,8 @@ test "a feeder's whole burden is a mean that's weighted by load" {
 }
 
 test "of two trunks with equal recent burdens, the one with the heavier whole burden is let off" {
-  var town = town_of([("Ash", 10), ("Birch", 10), ("Cedar", 10), ("Dune", 10), ("Elm", 50)], 80, [
+  areas = [area("Ash", 10), area("Birch", 10), area("Cedar", 10), area("Dune", 10), area("Elm", 50)]
+  var town = town_of(areas, orders(80), [
     outage("Cedar", yesterday, "10:00", "11:00"),
     outage("Dune", yesterday, "10:00", "11:00"),
     outage("Elm", yesterday, "10:00", "12:00"),
@@ -122,19 +105,20 @@ fn turns_taken(request: Request) -> List<List<Int>> {
 
 test "a turn goes to whoever had least lately, and then least before that" (seed: u32) {
   var rng = random.new(seed)
-  var town = town_of(List.filled_by(2 + rng.below(6), at => ("A{at}", 100 + rng.below(50))), 10)
+  areas = List.filled_by(2 + rng.below(6), at => area("A{at}", 100 + rng.below(50)))
+  var town = town_of(areas, orders(10))
   has_meters = each(false, true)
   var hours_off = List<(Int, Int)>()
-  for edit area in town.areas {
+  for edit row in town.areas {
     if has_meters {
-      area.meters = Meters { households: 10 + rng.below(40), usual_watts: 2000, limit_watts: 1000 }
+      row.meters = Meters { households: 10 + rng.below(40), usual_watts: 2000, limit_watts: 1000 }
     }
 
     (lately, before) = (rng.below(3), rng.below(17))
     hours_off.push((lately, before))
     for (date, hours) in [(yesterday, lately), (june, before)] {
       if hours > 0 {
-        town.history.push(outage(area.name, date, "00:00", "{hours.zero_pad(2)}:00"))
+        town.history.push(outage(row.name, date, "00:00", "{hours.zero_pad(2)}:00"))
       }
     }
   }
@@ -145,7 +129,7 @@ test "a turn goes to whoever had least lately, and then least before that" (seed
 test "equal areas stay within one turn of each other, however far apart the orders" (seed: u32) {
   var rng = random.new(seed)
   load_kw = 2 + rng.below(1000)
-  var town = town_of(List.filled_by(1 + rng.below(9), at => ("A{at}", load_kw)), 0, months: [])
+  var town = town_of(List.filled_by(1 + rng.below(9), at => area("A{at}", load_kw)), [])
   town.recent_days = 1 + rng.below(60)
   (reduction_kw, minutes) = (1 + rng.below(load_kw), 1 + rng.below(1440))
   var start = time("2027-01-01", "00:00").minute + rng.below(1440)

@@ -1,4 +1,4 @@
-import ./helpers/samples { all_recent, network_of }
+import ./helpers/networks { all_recent, network_of }
 
 fn switches(rows: [(Size?, Int, Int)], burdens: [Int], wanted_kw: Int) -> List<Size> {
   choose_switches(network_of(rows), all_recent(burdens), List.filled(rows.size, false), wanted_kw)

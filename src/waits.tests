@@ -1,43 +1,16 @@
 // Towns that wait for their switches to be closed, from the request to the printed rota.
-import ./clock { Time }
 import ./helpers/printed
-import ./metering { Meters }
-import ./request { AreaRow, FeederRow, HistoryRow, PeriodRow, Request }
-
-const wednesday = "2027-01-06"
-const thursday = "2027-01-07"
-const friday = "2027-01-08"
-const saturday = "2027-01-09"
-
-fn time(date: Str, of_day: Str) -> Time { Time.read("{date} {of_day}") else panic("it's a time") }
-
-fn order(reduction_kw: Int, date: Str, start: Str, end: Str) -> PeriodRow {
-  PeriodRow { start: time(date, start), end: time(date, end), reduction_kw }
+import ./helpers/towns {
+  area, friday, order, outage, saturday, thursday, time, town_of, usual_meters, wednesday,
 }
+import ./request { HistoryRow, PeriodRow, Request }
 
 fn ash_and_birch(periods: [PeriodRow]) -> Request {
-  Request {
-    min_on_minutes: 240,
-    restore_minutes: 30,
-    feeders: [FeederRow { name: "Ash" }, FeederRow { name: "Birch" }],
-    areas: [
-      AreaRow { name: "Ash", feeder: "Ash", load_kw: 1000 },
-      AreaRow { name: "Birch", feeder: "Birch", load_kw: 1000 },
-    ],
-    protected_sites: [],
-    history: [],
-    periods,
-  }
+  Request { ..town_of([area("Ash"), area("Birch")], periods), restore_minutes: 30 }
 }
 
-// Its meters save 250 kW.
 fn metered_ash(periods: [PeriodRow]) -> Request {
-  meters = Meters { households: 250, usual_watts: 2000, limit_watts: 1000 }
-  Request {
-    ..ash_and_birch(periods),
-    feeders: [FeederRow { name: "Ash" }],
-    areas: [AreaRow { name: "Ash", feeder: "Ash", load_kw: 1000, meters }],
-  }
+  Request { ..town_of([area("Ash", meters: usual_meters)], periods), restore_minutes: 30 }
 }
 
 test "the wait is time off" {
@@ -76,9 +49,7 @@ test "a wait saves nothing, and counts in full though the next period starts dur
 test "waits decide turns, and none is added to the history" {
   var town =
     ash_and_birch([order(700, friday, "10:00", "12:00"), order(700, saturday, "10:00", "12:00")])
-  town.history = [
-    HistoryRow { area: "Birch", start: time(wednesday, "10:00"), end: time(wednesday, "12:15") },
-  ]
+  town.history = [outage("Birch", wednesday, "10:00", "12:15")]
   expect printed.areas_off(town) == ["Ash", "Birch"]
   expect printed.shares(town) == ["Ash 02:30 00:00 02:30 34.48%", "Birch 04:45 00:00 04:45 65.52%"]
 
@@ -91,9 +62,7 @@ test "a wait that's still to come already counts in choosing a turn" {
   var town =
     ash_and_birch([order(700, friday, "10:00", "12:00"), order(700, friday, "12:00", "14:00")])
   town.min_on_minutes = 0
-  town.history = [
-    HistoryRow { area: "Birch", start: time(wednesday, "10:00"), end: time(wednesday, "12:15") },
-  ]
+  town.history = [outage("Birch", wednesday, "10:00", "12:15")]
   expect printed.areas_off(town) == ["Ash", "Birch"]
 }
 
@@ -140,9 +109,7 @@ test "time on starts when the wait ends, even if that leaves a shortfall" {
 
 test "time on after the history starts when the history says" {
   var town = metered_ash([order(700, friday, "16:00", "17:00")])
-  town.history = [
-    HistoryRow { area: "Ash", start: time(friday, "10:00"), end: time(friday, "12:00") },
-  ]
+  town.history = [outage("Ash", friday, "10:00", "12:00")]
   expect printed.areas_off(town) == ["Ash"]
 }
 
@@ -169,8 +136,8 @@ test "the end of the wait always has its date" {
 
 // Yesterday's rota ended at midnight, and Ash's power was back at 00:30.
 fn after_last_night(town: Request) -> Request {
-  outage = HistoryRow { area: "Ash", start: time(thursday, "22:00"), end: time(friday, "00:30") }
-  Request { ..town, history: [outage] }
+  row = HistoryRow { area: "Ash", start: time(thursday, "22:00"), end: time(friday, "00:30") }
+  Request { ..town, history: [row] }
 }
 
 test "a rota may start during a wait that's in its history" {

@@ -1,3 +1,4 @@
+// Builds networks and burdens by position, for the tests that begin after `to_town`.
 import ../burden { Burden }
 import ../network { Area, Feeder, Network, Site }
 
