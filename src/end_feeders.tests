@@ -1,6 +1,6 @@
 // Whose turn it is among end feeders, from a town's request to its printed rota.
 import ./helpers/printed
-import ./helpers/towns { area, daily_orders, outage, town_of, wednesday }
+import ./helpers/towns { area, daily_orders, friday, outage, town_of, wednesday }
 import ./request { Name, Request, SiteRow }
 
 fn two_substations(north: Name, days: Int = 1) -> Request {
@@ -76,4 +76,15 @@ test "a lighter end feeder stays on if it's protected or owed time on" {
   }
 
   expect printed.open_feeders(town) == ["Ash, Mill"]
+}
+
+test "an end feeder that's only waiting counts as on, so it takes a turn if it needs no time on" {
+  var town = Request { ..ash_below_a_trunk(), min_on_minutes: 0, restore_minutes: 30 }
+  town.history[1] = outage("Birch", friday, "09:30", "10:30")
+  expect printed.open_feeders(town) == ["Birch, Mill"]
+  expect times_off(town, ["Birch", "Mill", "Ash"]) == ["03:00", "04:30", "10:00"]
+
+  town.min_on_minutes = 1
+  expect printed.open_feeders(town) == ["Ash, Mill"]
+  expect times_off(town, ["Ash"]) == ["12:30"]
 }

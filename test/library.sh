@@ -13,7 +13,9 @@ stet add "$library" town/fair_turns
 sed -n '/^```stet$/,/^```$/p' "$library/README.md" | grep -v '^```' > src/readme.stet
 cp "$library/examples/town.json" src/
 cat > src/readme.tests <<'END'
-import town/fair_turns { AreaRow, FeederRow, LoadPercent, PeriodRow, ProfileRow, Request, Time }
+import town/fair_turns {
+  AreaRow, FeederRow, LoadPercent, PeriodRow, ProfileRow, Request, SiteRow, Time,
+}
 
 const example: [u8] = embed "town.json"
 
@@ -51,6 +53,30 @@ test "a caller can build a request, read its rota and shares, and see why one is
   waited = fair_turns.plan(waiting)
   expect waited.ledgers[0].minutes(:off) == 150
   expect fair_turns.text(waiting, waited).contains("Back on:      2027-01-07 10:30")
+}
+
+test "positions go by the town's sorted lists, and not by the request's" {
+  request = Request {
+    min_on_minutes: 240,
+    feeders: [FeederRow { name: "Birch" }, FeederRow { name: "Ash" }],
+    areas: [
+      AreaRow { name: "Birch", feeder: "Birch", load_kw: 1000 },
+      AreaRow { name: "Ash", feeder: "Ash", load_kw: 1000 },
+    ],
+    protected_sites: [SiteRow { name: "Hospital", feeder: "Ash" }],
+    history: [],
+    periods: [
+      PeriodRow { start: at("2027-01-08 10:00"), end: at("2027-01-08 12:00"), reduction_kw: 700 },
+    ],
+  }
+
+  town = request.to_town()
+  rota = fair_turns.plan(town)
+  expect rota.sheddings[0].opened == [1]
+  expect town.network.feeders[1].name == "Birch"
+  expect town.network.areas.map(area => area.name) == ["Ash", "Birch"]
+  expect rota.sheddings[0].supplies == [:on, :off]
+  expect fair_turns.shares(rota).map(share => share.text()) == ["0.00", "100.00"]
 }
 END
 
