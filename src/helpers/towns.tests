@@ -3,6 +3,8 @@ import ../clock { Time }
 import ../metering { Meters }
 import ../request { AreaRow, FeederRow, HistoryRow, Name, PeriodRow, Request }
 
+pub const day = 24 * 60
+
 pub const wednesday = "2027-01-06"
 pub const thursday = "2027-01-07"
 pub const friday = "2027-01-08"
@@ -21,7 +23,7 @@ pub fn order(reduction_kw: Int, date: Str, start: Str, end: Str) -> PeriodRow {
 
 // The same order on each of the `days` that begin with Friday, which all have to be in January.
 pub fn daily_orders(reduction_kw: Int, days: Int, start: Str, end: Str) -> List<PeriodRow> {
-  List.filled_by(days, day => order(reduction_kw, "2027-01-{(8 + day).zero_pad(2)}", start, end))
+  List.filled_by(days, at => order(reduction_kw, "2027-01-{(8 + at).zero_pad(2)}", start, end))
 }
 
 pub fn outage(area: Name, date: Str, start: Str, end: Str) -> HistoryRow {

@@ -1,0 +1,160 @@
+// Tries single rules on drawn towns. These tests use the slow model's terms but not its way of
+// choosing, so they can catch a mistake that the model shares with the code.
+import random
+import ./clock { Time }
+import ./helpers/drawn {
+  drawn_hourly_request, drawn_mill_request, drawn_request, drawn_uneven_request,
+  drawn_waiting_request, shuffle_lists,
+}
+import ./helpers/printed
+import ./helpers/slow_model {
+  as_counted_in, at_percent, burden_of, cuts_of, end_feeders, meter_kw, path_to, percent_at,
+  saved_kw, stand_ins,
+}
+import ./helpers/towns { day }
+import ./profile { LoadPercent }
+import ./request { FeederRow, HistoryRow, ProfileRow, Request }
+import ./rota
+
+// This knows nothing of lowest percents.
+test "every minute of a period saves at least what's stated" (seed: u32) {
+  var rng = random.new(seed)
+  request = drawn_hourly_request(edit rng)
+  town = request.to_town()
+  areas = request.areas.sorted_by(area => area.name[..])
+  for at, shedding in rota.plan(town).sheddings {
+    span = town.periods[at].span
+    for minute in span.start..span.end {
+      var saved = 0
+      for position, area in areas {
+        just_then = at_percent(area, percent_at(request, area, minute))
+        saved += match shedding.supplies[position] {
+          :on => 0
+          :limited => meter_kw(just_then)
+          :off => just_then.load_kw
+        }
+      }
+
+      expect saved >= shedding.saved_kw
+    }
+  }
+}
+
+test "a profile that's always at 100 percent changes nothing" (seed: u32) {
+  var rng = random.new(seed)
+  var request = drawn_request(edit rng)
+  without_profiles = printed.text(request)
+  request.profiles = [ProfileRow { name: "Full", weekday: List<LoadPercent>.filled(24, 100) }]
+  for edit area in request.areas {
+    if rng.below(4) > 0 { area.profile = "Full" }
+  }
+
+  expect printed.text(request) == without_profiles
+}
+
+// This knows nothing of how turns are chosen. It tries every set of the feeders that are cut off.
+test "no other switches would meet the order with just some of the same areas off" (seed: u32) {
+  var rng = random.new(seed)
+  request = drawn_uneven_request(edit rng)
+  town = request.to_town()
+  for at, shedding in rota.plan(town).sheddings {
+    opened = shedding.opened.map(feeder => town.network.feeders[feeder].name)
+    var choices: List<List<Text>> = [[]]
+    for FeederRow { name, .. } in request.feeders {
+      if path_to(request, name).any(upper => opened.has(upper)) {
+        choices += choices.map(others => others + [name])
+      }
+    }
+
+    planned_kw = saved_kw(request, opened)
+    for others in choices {
+      expect not (town.periods[at].reduction_kw <= saved_kw(request, others) < planned_kw)
+    }
+  }
+}
+
+test "the order of the town's lists doesn't change the rota" (seed: u32) {
+  var rng = random.new(seed)
+  has_profiles = each(false, true)
+  var request = if has_profiles { drawn_hourly_request(edit rng) } else { drawn_request(edit rng) }
+  as_drawn = printed.text(request)
+  shuffle_lists(edit rng, edit request)
+  expect printed.text(request) == as_drawn
+}
+
+// The town with just its periods from `cut` on, and what was planned for the rest as its history.
+fn cut_at(request: Request, planned: rota.Rota, cut: Int) -> Request {
+  periods = request.periods.sorted_by(period => period.start.minute)
+  var rest = Request { ..request, periods: periods[cut..] }
+  for at, period in periods[..cut] {
+    back_on = Time { minute: period.end.minute + request.restore_minutes }
+    for position, area in request.areas.sorted_by(area => area.name[..]) {
+      row = HistoryRow { area: area.name, start: period.start, end: period.end }
+      match planned.sheddings[at].supplies[position] {
+        :on => {}
+        :limited => rest.history.push(HistoryRow { ..row, supply: :limited })
+        :off => rest.history.push(HistoryRow { ..row, end: back_on })
+      }
+    }
+  }
+
+  rest
+}
+
+// This knows nothing of the steps by which turns are chosen.
+fn expect_no_stand_ins(request: Request) {
+  town = request.to_town()
+  planned = rota.plan(town)
+  for at, shedding in planned.sheddings {
+    rest = cut_at(request, planned, at)
+    period = rest.periods[0]
+    since = period.start.minute - rest.recent_days * day
+    burdens = Map.of(
+      rest.areas,
+      area => (area.name, (burden_of(rest, area, since), burden_of(rest, area, 0))),
+    )
+    counted = as_counted_in(rest, period)
+    opened = shedding.opened.map(feeder => town.network.feeders[feeder].name)
+    for feeder in end_feeders(rest).filter(name => opened.has(name)) {
+      expect stand_ins(counted, burdens, period, opened, feeder) == []
+    }
+  }
+}
+
+test "no end feeder is opened while a lighter one could meet the order in its place" (seed: u32) {
+  var rng = random.new(seed)
+  expect_no_stand_ins(drawn_waiting_request(edit rng))
+  for _ in 0..10 { expect_no_stand_ins(drawn_mill_request(edit rng)) }
+}
+
+test "a rota that's cut anywhere, with its first part as history, ends the same" (seed: u32) {
+  var rng = random.new(seed)
+  request = drawn_waiting_request(edit rng)
+  planned = rota.plan(request.to_town())
+  blocks = printed.text(request).split_text("\n\n").map(block => copy block)
+  for cut in 0..=request.periods.size {
+    expect printed.text(cut_at(request, planned, cut)) == blocks[cut..].join("\n\n")
+  }
+}
+
+// This goes by the minutes in which each area has no power, and not by when periods start.
+test "a Back on line covers just the areas that have power at that time" (seed: u32) {
+  var rng = random.new(seed)
+  request = drawn_waiting_request(edit rng)
+  afterward = cut_at(request, rota.plan(request.to_town()), request.periods.size)
+  text = printed.text(request)
+  lines = text.lines()
+  for at, line in lines {
+    promise = line.strip_prefix("  Back on:      ") else continue
+    (when, excepted) = promise.cut_text(", except ")
+    back_on = Time.read(when) else panic("it's a time")
+    off = lines[at - 1].strip_prefix("  Areas off:    ") else panic("the areas come just before")
+    still_off = off.split_text(", ").filter(name => {
+      request.areas.any(
+        area => area.name == name and cuts_of(afterward, area).get(back_on.minute) == :off
+      )
+    })
+
+    expect (excepted else "") == still_off.join(", ")
+  }
+}
