@@ -6,14 +6,14 @@ import ./helpers/drawn {
   drawn_hourly_request, drawn_mill_request, drawn_request, drawn_uneven_request,
   drawn_waiting_request, shuffle_lists,
 }
+import ./helpers/outcomes { Outcome, planned_outcomes, town_after }
 import ./helpers/printed
 import ./helpers/slow_model {
-  as_counted_in, at_percent, burden_of, cuts_of, end_feeders, meter_kw, path_to, percent_at,
+  as_counted_in, at_percent, burdens_before, cuts_of, end_feeders, meter_kw, path_to, percent_at,
   saved_kw, stand_ins,
 }
-import ./helpers/towns { day }
 import ./profile { LoadPercent }
-import ./request { FeederRow, HistoryRow, ProfileRow, Request }
+import ./request { FeederRow, ProfileRow, Request }
 import ./rota
 
 // This knows nothing of lowest percents.
@@ -56,9 +56,7 @@ test "a profile that's always at 100 percent changes nothing" (seed: u32) {
 test "no other switches would meet the order with just some of the same areas off" (seed: u32) {
   var rng = random.new(seed)
   request = drawn_uneven_request(edit rng)
-  town = request.to_town()
-  for at, shedding in rota.plan(town).sheddings {
-    opened = shedding.opened.map(feeder => town.network.feeders[feeder].name)
+  for Outcome { period, opened, .. } in planned_outcomes(request) {
     var choices: List<List<Text>> = [[]]
     for FeederRow { name, .. } in request.feeders {
       if path_to(request, name).any(upper => opened.has(upper)) {
@@ -68,7 +66,7 @@ test "no other switches would meet the order with just some of the same areas of
 
     planned_kw = saved_kw(request, opened)
     for others in choices {
-      expect not (town.periods[at].reduction_kw <= saved_kw(request, others) < planned_kw)
+      expect not (period.reduction_kw <= saved_kw(request, others) < planned_kw)
     }
   }
 }
@@ -82,40 +80,13 @@ test "the order of the town's lists doesn't change the rota" (seed: u32) {
   expect printed.text(request) == as_drawn
 }
 
-// The town with just its periods from `cut` on, and what was planned for the rest as its history.
-fn cut_at(request: Request, planned: rota.Rota, cut: Int) -> Request {
-  periods = request.periods.sorted_by(period => period.start.minute)
-  var rest = Request { ..request, periods: periods[cut..] }
-  for at, period in periods[..cut] {
-    back_on = Time { minute: period.end.minute + request.restore_minutes }
-    for position, area in request.areas.sorted_by(area => area.name[..]) {
-      row = HistoryRow { area: area.name, start: period.start, end: period.end }
-      match planned.sheddings[at].supplies[position] {
-        :on => {}
-        :limited => rest.history.push(HistoryRow { ..row, supply: :limited })
-        :off => rest.history.push(HistoryRow { ..row, end: back_on })
-      }
-    }
-  }
-
-  rest
-}
-
 // This knows nothing of the steps by which turns are chosen.
 fn expect_no_stand_ins(request: Request) {
-  town = request.to_town()
-  planned = rota.plan(town)
-  for at, shedding in planned.sheddings {
-    rest = cut_at(request, planned, at)
-    period = rest.periods[0]
-    since = period.start.minute - rest.recent_days * day
-    burdens = Map.of(
-      rest.areas,
-      area => (area.name, (burden_of(rest, area, since), burden_of(rest, area, 0))),
-    )
-    counted = as_counted_in(rest, period)
-    opened = shedding.opened.map(feeder => town.network.feeders[feeder].name)
-    for feeder in end_feeders(rest).filter(name => opened.has(name)) {
+  outcomes = planned_outcomes(request)
+  for at, Outcome { period, opened, .. } in outcomes {
+    town = town_after(request, outcomes[..at])
+    (counted, burdens) = (as_counted_in(town, period), burdens_before(town, period))
+    for feeder in end_feeders(town).filter(name => opened.has(name)) {
       expect stand_ins(counted, burdens, period, opened, feeder) == []
     }
   }
@@ -130,10 +101,10 @@ test "no end feeder is opened while a lighter one could meet the order in its pl
 test "a rota that's cut anywhere, with its first part as history, ends the same" (seed: u32) {
   var rng = random.new(seed)
   request = drawn_waiting_request(edit rng)
-  planned = rota.plan(request.to_town())
+  outcomes = planned_outcomes(request)
   blocks = printed.text(request).split_text("\n\n").map(block => copy block)
   for cut in 0..=request.periods.size {
-    expect printed.text(cut_at(request, planned, cut)) == blocks[cut..].join("\n\n")
+    expect printed.text(town_after(request, outcomes[..cut])) == blocks[cut..].join("\n\n")
   }
 }
 
@@ -141,7 +112,7 @@ test "a rota that's cut anywhere, with its first part as history, ends the same"
 test "a Back on line covers just the areas that have power at that time" (seed: u32) {
   var rng = random.new(seed)
   request = drawn_waiting_request(edit rng)
-  afterward = cut_at(request, rota.plan(request.to_town()), request.periods.size)
+  afterward = town_after(request, planned_outcomes(request))
   text = printed.text(request)
   lines = text.lines()
   for at, line in lines {

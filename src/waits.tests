@@ -174,12 +174,6 @@ test "no other history may end after the first period starts" {
   expect town.to_town() fails :history_too_late("Ash", _)
 }
 
-// These are just as they're printed.
-fn back_on_lines(request: Request) -> List<Text> {
-  text = printed.text(request)
-  text.lines().filter(line => line.contains("Back on:")).map(line => copy line)
-}
-
 test "an area that goes off again by the end of its wait isn't promised power" {
   (start, exception, time_off) = each(
     ("12:10", ", except Ash", "04:30"),
@@ -190,7 +184,7 @@ test "an area that goes off again by the end of its wait isn't promised power" {
     ash_and_birch([order(1500, friday, "10:00", "12:00"), order(700, friday, start, "14:00")])
   town.min_on_minutes = 0
   expect printed.areas_off(town) == ["Ash, Birch", "Ash"]
-  expect back_on_lines(town)
+  expect printed.back_on_lines(town)
     == ["  Back on:      2027-01-08 12:30{exception}", "  Back on:      2027-01-08 14:30"]
   expect printed.shares(town)[0].starts_with("Ash {time_off} ")
   expect printed.shares(town)[1].starts_with("Birch 02:30 ")
@@ -206,7 +200,7 @@ test "areas are excepted for any later period, in order and quoted, even if that
   town.areas[1].name = "Birch, East"
   town.areas[1].load_kw = 900
   expect printed.areas_off(town) == [`Ash, "Birch, East"`, `"Birch, East"`, "Ash"]
-  expect back_on_lines(town) == [
+  expect printed.back_on_lines(town) == [
     `  Back on:      2027-01-08 12:30, except Ash, "Birch, East"`,
     "  Back on:      2027-01-08 12:40",
     "  Back on:      2027-01-08 14:30",

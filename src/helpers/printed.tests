@@ -34,3 +34,9 @@ pub fn after(request: Request, label: Str) -> List<Text> {
 pub fn limit_meters(request: Request) -> List<Text> { after(request, "  Limit meters:") }
 pub fn open_feeders(request: Request) -> List<Text> { after(request, "  Open feeders:") }
 pub fn areas_off(request: Request) -> List<Text> { after(request, "  Areas off:") }
+
+// These are just as they're printed.
+pub fn back_on_lines(request: Request) -> List<Text> {
+  whole = text(request)
+  whole.lines().filter(line => line.contains("Back on:")).map(line => copy line)
+}

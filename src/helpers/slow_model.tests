@@ -5,7 +5,45 @@ import ../burden { Cut }
 import ../clock { Time }
 import ../metering { Meters }
 import ../request { AreaRow, FeederRow, Name, PeriodRow, Request }
+import ../shedding { Supply }
+import ./outcomes { Outcome, periods_in_order, town_after }
 import ./towns { day }
+
+// `weigh` gives the burdens by which a period's turns are chosen.
+pub fn plan(request: Request, weigh: fn(Request, PeriodRow) -> Burdens) -> List<Outcome> {
+  var outcomes = List<Outcome>()
+  for period in periods_in_order(request) {
+    town = town_after(request, outcomes)
+    outcomes.push(outcome_of(as_counted_in(town, period), weigh(town, period), period))
+  }
+
+  outcomes
+}
+
+fn outcome_of(town: Request, burdens: Burdens, period: PeriodRow) -> Outcome {
+  limited = meters_to_limit(town, burdens, period.reduction_kw)
+  opened = switches_to_open(town, burdens, period)
+  var supplies = List<(Name, Supply)>(), saved = 0
+  for area in town.areas.sorted_by(area => area.name[..]) {
+    if is_off(town, area, opened) {
+      supplies.push((area.name, :off))
+      saved += area.load_kw
+    } else if limited.has(area.name) {
+      supplies.push((area.name, :limited))
+      saved += meter_kw(area)
+    } else {
+      supplies.push((area.name, :on))
+    }
+  }
+
+  Outcome {
+    period,
+    opened,
+    supplies,
+    saved_kw: saved,
+    shortfall_kw: max(period.reduction_kw - saved, 0),
+  }
+}
 
 // The names of the feeders from the national grid down to this one.
 pub fn path_to(town: Request, feeder: Str) -> List<Text> {
@@ -13,7 +51,7 @@ pub fn path_to(town: Request, feeder: Str) -> List<Text> {
   if row.fed_from is some(parent) { path_to(town, parent) + [row.name] } else { [row.name] }
 }
 
-pub fn is_off(town: Request, area: AreaRow, opened: [Text]) -> Bool {
+fn is_off(town: Request, area: AreaRow, opened: [Text]) -> Bool {
   path_to(town, area.feeder).any(feeder => opened.has(feeder))
 }
 
@@ -111,7 +149,12 @@ fn may_open(town: Request, feeder: Text, start: Time) -> Bool {
 // Each area's recent burden, and then its whole burden.
 pub type Burdens = Map<Name, (Int, Int)>
 
-pub fn meters_to_limit(town: Request, burdens: Burdens, reduction_kw: Int) -> List<Text> {
+pub fn burdens_before(town: Request, period: PeriodRow) -> Burdens {
+  since = period.start.minute - town.recent_days * day
+  Map.of(town.areas, area => (area.name, (burden_of(town, area, since), burden_of(town, area, 0))))
+}
+
+fn meters_to_limit(town: Request, burdens: Burdens, reduction_kw: Int) -> List<Text> {
   var picks = List<AreaRow>()
   for area in town.areas.sorted_by(area => (burdens[area.name], meter_kw(area), area.name[..])) {
     if meter_kw(area) > 0 and picks.sum(meter_kw) < reduction_kw { picks.push(area) }
@@ -175,7 +218,7 @@ fn with_branches_instead(town: Request, opened: [Text], trunk: Str) -> List<Text
   opened.filter(other => other != trunk) + children_of(town, trunk)
 }
 
-pub fn switches_to_open(town: Request, burdens: Burdens, period: PeriodRow) -> List<Text> {
+fn switches_to_open(town: Request, burdens: Burdens, period: PeriodRow) -> List<Text> {
   var picks = List<Text>()
   while saved_kw(town, picks) < period.reduction_kw {
     var choices = List<Rank>()
@@ -264,15 +307,15 @@ pub fn share_line(town: Request, area: AreaRow, whole_burden: Int) -> Text {
   "{area.name} {minutes.map(duration).join(" ")} {share / 100}.{two_digits(share % 100)}%"
 }
 
-// `outages` has each period, with the areas that are off in it.
-pub fn back_on_lines(outages: [(PeriodRow, List<Name>)], wait: Int) -> List<Text> {
+pub fn back_on_lines(outcomes: [Outcome], wait: Int) -> List<Text> {
   var lines = List<Text>()
-  for at, (period, off) in outages {
+  for at, outcome in outcomes {
+    off = outcome.areas_off()
     if wait == 0 or off.is_empty() { continue }
-    back_on = Time { minute: period.end.minute + wait }
+    back_on = Time { minute: outcome.period.end.minute + wait }
     again = off.filter(name => {
-      outages[at + 1..].any(
-        ((later, off_later)) => later.start.minute <= back_on.minute and off_later.has(name)
+      outcomes[at + 1..].any(
+        later => later.period.start.minute <= back_on.minute and later.areas_off().has(name)
       )
     })
 
