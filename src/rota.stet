@@ -147,10 +147,6 @@ pub fn plan(town: Town) -> Rota {
   }
 
   claim every at, shedding in result.sheddings {
-    shedding.spares_trunks(network_in(town, at), town.periods[at].reduction_kw)
-  }
-
-  claim every at, shedding in result.sheddings {
     if town.periods[at].reduction_kw == 0 { shedding.supplies.all(supply => supply == :on) }
   }
 

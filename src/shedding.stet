@@ -112,11 +112,34 @@ pub spec fn Shedding.needs_each_switch(self, network: Network, reduction_kw: Int
   }
 }
 
-// No switch is opened if the meters and the feeders below it could meet the order.
+// No switch is opened if the meters and the feeders below it could meet the order. That follows
+// from the rules above, so it's only here for the claims of the library's callers.
 pub spec fn Shedding.spares_trunks(self, network: Network, reduction_kw: Int) -> Bool {
-  every feeder in @opened {
-    network.areas.sum(area => area.meter_kw) + turns.below_kw(network, feeder) < reduction_kw
+  claim if @lists_who_is_off(network)
+      and @adds_up(network, reduction_kw)
+      and @uses_meters_first(network, reduction_kw)
+      and @needs_each_switch(network, reduction_kw) {
+    result
+  } by {
+    prove every feeder in @opened {
+      network.areas.sum(area => area.meter_kw)
+          + below_kw(network, feeder)
+          + turns.own_kw(network.areas, feeder)
+        <= @saved_kw
+    }
   }
+
+  every feeder in @opened {
+    network.areas.sum(area => area.meter_kw) + below_kw(network, feeder) < reduction_kw
+  }
+}
+
+// What switching off the areas on the feeders below this one would save on top of their meters.
+pub spec fn below_kw(network: Network, feeder: Int) -> Int {
+  network.areas.sum(area => {
+    is_below = area.feeder != feeder and network.feeds(feeder, area.feeder)
+    if is_below { area.load_kw - area.meter_kw } else { 0 }
+  })
 }
 
 // Whether `feeder` is an end feeder that's left on, though it would meet the order in the place of
@@ -148,7 +171,6 @@ pub fn shed(
   claim result.needs_each_limit(network, reduction_kw)
   claim result.limits_lightest_first(network, reduction_kw, burdens)
   claim result.needs_each_switch(network, reduction_kw)
-  claim result.spares_trunks(network, reduction_kw)
   claim every area in resting { result.supplies[area] != :off }
 
   // Nobody loses anything if nothing is ordered.

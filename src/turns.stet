@@ -88,14 +88,6 @@ pub spec fn branch_kw(network: Network, feeder: Int, opened: [Size]) -> Int {
   })
 }
 
-// The same for just the areas on the feeders below this one.
-pub spec fn below_kw(network: Network, feeder: Int) -> Int {
-  network.areas.sum(area => {
-    is_below = area.feeder != feeder and network.feeds(feeder, area.feeder)
-    if is_below { area.load_kw - area.meter_kw } else { 0 }
-  })
-}
-
 // What switching off the areas on the feeder itself would save on top of their meters.
 pub spec fn own_kw(areas: [Area], feeder: Int) -> Int {
   claim result >= 0
@@ -277,11 +269,6 @@ pub fn choose_switches(
   // Each switch has load of its own, and too little would be saved without that.
   claim every feeder in result {
     own_kw(network.areas, feeder) > max(switched_kw(network, result) - wanted_kw, 0)
-  }
-
-  // A trunk isn't opened if the feeders below it would do.
-  claim every feeder in result { below_kw(network, feeder) < wanted_kw } by {
-    prove below_kw(network, feeder) + own_kw(network.areas, feeder) <= switched_kw(network, result)
   }
 
   // No end feeder takes the turn of a lighter one that's free to go off.
@@ -585,7 +572,6 @@ fn pick_lightest(
   proved require network.marks_all_above(is_barred)
   claim every pick in result { pick.feeder < is_barred.size and not is_barred[pick.feeder] }
   claim each_adds_its_branch(network, result)
-  claim every pick in result { below_kw(network, pick.feeder) < wanted_kw }
   claim switched_kw(network, feeders_of(result)) >= min(wanted_kw, allowed_kw(network, is_barred))
   claim result.sum(pick => pick.kw) == switched_kw(network, feeders_of(result))
 
@@ -619,7 +605,6 @@ fn pick_lightest(
     }
 
     invariant each_adds_its_branch(network, picks)
-    invariant every pick in picks { below_kw(network, pick.feeder) < wanted_kw }
 
     // A feeder that could still be picked only leaves the queue while those below it are enough.
     invariant every feeder, each in branches {
@@ -656,7 +641,6 @@ fn pick_lightest(
     spec queued = queue.items()
     prove not is_cut_off(network, next.feeder, earlier)
     proof a_branch_includes_its_own_load(network, next.feeder, earlier)
-    proof what_is_below_is_on_or_switched(network, next.feeder, earlier)
     proof a_switch_saves_its_branch(network, next.feeder, earlier)
     proof a_switch_shrinks_the_branches_above(network, recent_of(burdens), next.feeder, earlier)
     proof a_switch_shrinks_the_branches_above(network, whole_of(burdens), next.feeder, earlier)

@@ -267,13 +267,6 @@ proof fn a_branch_includes_its_own_load(network: Network, feeder: Int, opened: [
   claim own_kw(network.areas, feeder) <= branch_kw(network, feeder, opened)
 }
 
-proof fn what_is_below_is_on_or_switched(network: Network, feeder: Int, opened: [Size]) {
-  require not is_cut_off(network, feeder, opened)
-
-  claim below_kw(network, feeder) + own_kw(network.areas, feeder)
-    <= branch_kw(network, feeder, opened) + switched_kw(network, opened)
-}
-
 proof fn a_switch_saves_its_branch(network: Network, feeder: Size, opened: [Size]) {
   claim switched_kw(network, opened + [feeder])
     == switched_kw(network, opened) + branch_kw(network, feeder, opened)
