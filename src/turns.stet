@@ -34,45 +34,9 @@ pub fn choose_switches(
   }
 
   picks = pick_lightest(network, burdens, is_barred, wanted_kw)
-
-  // The last pick may have saved enough to let earlier ones off. A feeder is picked after any that
-  // were picked below it, so going backward settles it before them.
-  var spare_kw = picks.sum(pick => pick.kw) - wanted_kw
-  var is_open = List.filled(network.feeders.size, false), opened = List<Size>()
-  for done, pick in reverse picks {
-    invariant is_open.size == network.feeders.size
-    invariant every feeder, marked in is_open { marked == opened.has(feeder) }
-    invariant every feeder in opened { feeder < is_barred.size and not is_barred[feeder] }
-    invariant every feeder in opened { not is_cut_off(network, feeder, feeders_of(picks[..done])) }
-    invariant spare_kw + wanted_kw >= min(wanted_kw, allowed_kw(network, is_barred))
-
-    // What's spare counts the picks that aren't settled yet as open.
-    invariant spare_kw + wanted_kw == switched_kw(network, feeders_of(picks[..done]) + opened)
-
-    spec earlier = feeders_of(picks[..done])
-    prove feeders_of(picks[..done + 1]) == earlier + [pick.feeder]
-    prove not is_cut_off(network, pick.feeder, earlier)
-      and 0 < pick.kw == branch_kw(network, pick.feeder, earlier)
-    prove every feeder in opened {
-      not network.feeds(pick.feeder, feeder) and not is_cut_off(network, feeder, earlier)
-    }
-
-    proof a_pick_adds_its_branch_unless_it_is_cut_off(network, pick.feeder, earlier, opened)
-    prove switched_kw(network, earlier + [pick.feeder] + opened)
-      == switched_kw(network, earlier + (opened + [pick.feeder]))
-
-    if network.above(pick.feeder).any(upper => is_open[upper]) { continue }
-    prove not is_cut_off(network, pick.feeder, opened)
-    if pick.kw <= spare_kw {
-      spare_kw -= pick.kw
-    } else {
-      is_open[pick.feeder] = true
-      opened.push(pick.feeder)
-    }
-  }
-
-  prove switched_kw(network, opened) == spare_kw + wanted_kw
-  settle(network, burdens, is_barred, opened, max(spare_kw, 0))
+  var spare_kw = max(picks.sum(pick => pick.kw) - wanted_kw, 0)
+  opened = let_off_picks(network, picks, edit spare_kw)
+  settle(network, burdens, is_barred, opened, spare_kw)
 }
 
 // Letting a trunk off leaves its branches open, though it may not be their turn. Handing their

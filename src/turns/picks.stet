@@ -1,4 +1,4 @@
-// Step 2: pick the lightest feeders.
+// Steps 2 and 3: pick the lightest feeders, and then let off those that turn out not to be needed.
 part of turns
 
 // Picks the feeder with the lightest mean burden, again and again, until the picks save enough.
@@ -134,4 +134,49 @@ fn pick_lightest(
   }
 
   picks
+}
+
+// The last pick may have saved enough to let earlier ones off. A feeder is picked after any that
+// were picked below it, so going backward settles it before them.
+fn let_off_picks(network: Network, picks: [Candidate], edit spare_kw: Int) -> List<Size> {
+  proved require every pick in picks { pick.feeder < network.feeders.size }
+  proved require each_adds_its_branch(network, picks) and spare_kw >= 0
+
+  spec least_kw = switched_kw(network, feeders_of(picks)) - old spare_kw
+  claim 0 <= spare_kw == switched_kw(network, result) - least_kw
+  claim every feeder in result { feeders_of(picks).has(feeder) }
+
+  var is_open = List.filled(network.feeders.size, false), opened = List<Size>()
+  for done, pick in reverse picks {
+    invariant is_open.size == network.feeders.size
+    invariant every feeder, marked in is_open { marked == opened.has(feeder) }
+    invariant every feeder in opened { feeders_of(picks).has(feeder) }
+    invariant every feeder in opened { not is_cut_off(network, feeder, feeders_of(picks[..done])) }
+
+    // What's spare counts the picks that aren't settled yet as open.
+    invariant 0 <= spare_kw == switched_kw(network, feeders_of(picks[..done]) + opened) - least_kw
+
+    spec earlier = feeders_of(picks[..done])
+    prove feeders_of(picks[..done + 1]) == earlier + [pick.feeder]
+    prove not is_cut_off(network, pick.feeder, earlier)
+      and 0 < pick.kw == branch_kw(network, pick.feeder, earlier)
+    prove every feeder in opened {
+      not network.feeds(pick.feeder, feeder) and not is_cut_off(network, feeder, earlier)
+    }
+
+    proof a_pick_adds_its_branch_unless_it_is_cut_off(network, pick.feeder, earlier, opened)
+    prove switched_kw(network, earlier + [pick.feeder] + opened)
+      == switched_kw(network, earlier + (opened + [pick.feeder]))
+
+    if network.above(pick.feeder).any(upper => is_open[upper]) { continue }
+    prove not is_cut_off(network, pick.feeder, opened)
+    if pick.kw <= spare_kw {
+      spare_kw -= pick.kw
+    } else {
+      is_open[pick.feeder] = true
+      opened.push(pick.feeder)
+    }
+  }
+
+  opened
 }
