@@ -130,6 +130,7 @@ pub fn Network.cut_off_by(self, opened: [Size]) -> List<Bool> {
 }
 
 // The opposite of `cut_off_by`: the fewest switches that cut off just the feeders in `is_cut`.
+// Planning doesn't need it, but the library's callers can use it.
 pub fn Network.switches_for(self, is_cut: [Bool]) -> List<Size> {
   require is_cut.size == @feeders.size
   proved require @marks_all_below(is_cut)

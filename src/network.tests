@@ -15,6 +15,10 @@ test "a switch cuts off all that's below it, and nothing else" {
   expect two_trees().cut_off_by([3, 0]) == [true, true, true, true, false]
 }
 
+test "the fewest switches leave out any that's below another" {
+  expect two_trees().switches_for(two_trees().cut_off_by([4, 3, 1])) == [1, 4]
+}
+
 test "a feeder needs every switch above it, and no other" {
   expect two_trees().needed_by([]) == [false, false, false, false, false]
   expect two_trees().needed_by([3]) == [true, true, false, true, false]

@@ -1,8 +1,9 @@
 // Whose turn it is, in the five steps that README.md gives. `choose_meters` is step 1, and
 // `choose_switches` takes the other four. This module only chooses: shedding.stet works out from
 // scratch what a choice saves. `burdens` always has one for each area.
-part turns/meters, turns/branches, turns/picks, turns/trunks, turns/end_feeders
-part proofs/turns/meters, proofs/turns/branches, proofs/turns/picks, proofs/turns/end_feeders
+part turns/meters, turns/branches, turns/switches, turns/picks, turns/trunks, turns/end_feeders
+part proofs/turns/meters, proofs/turns/branches, proofs/turns/switches
+part proofs/turns/picks, proofs/turns/trunks, proofs/turns/end_feeders
 
 import ./burden { Burden }
 import ./network { Area, Kilowatts, Network, feeding_is_linear, feeding_is_transitive }
@@ -34,48 +35,23 @@ pub fn choose_switches(
   }
 
   picks = pick_lightest(network, burdens, is_barred, wanted_kw)
-  var spare_kw = max(picks.sum(pick => pick.kw) - wanted_kw, 0)
-  opened = let_off_picks(network, picks, edit spare_kw)
-  settle(network, burdens, is_barred, opened, spare_kw)
-}
+  var switches = let_off_picks(network, picks, wanted_kw)
+  loads = own_loads(network, burdens)
+  ends = free_end_feeders(network, burdens, loads, is_barred)
 
-// Letting a trunk off leaves its branches open, though it may not be their turn. Handing their
-// turns over may then leave enough to spare for another trunk. So this repeats both.
-fn settle(
-  network: Network,
-  burdens: [Burden],
-  is_barred: [Bool],
-  opened: [Size],
-  spare_kw: Int,
-) -> List<Size> {
-  require burdens.size == network.areas.size and is_barred.size == network.feeders.size
-  require spare_kw >= 0
-  proved require spare_kw <= switched_kw(network, opened)
-  proved require network.marks_all_above(is_barred) and none_is_barred(opened, is_barred)
-
-  spec least_kw = switched_kw(network, opened) - spare_kw
-  claim switched_kw(network, result) >= least_kw
-  claim none_is_above_another(network, result) and none_is_barred(result, is_barred)
-  claim every feeder in result {
-    own_kw(network.areas, feeder) > switched_kw(network, result) - least_kw
-  }
-
-  claim every other, barred in is_barred {
-    if could_stand_in(network, burdens, other, result, switched_kw(network, result) - least_kw) {
-      barred
-    }
-  }
-
-  ends = free_end_feeders(network, burdens, is_barred)
-  var switches = copy opened, left_kw = spare_kw
+  // Letting a trunk off leaves its branches open, though it may not be their turn. Handing their
+  // turns over may then leave enough to spare for another trunk. So this repeats both.
+  spec needed_kw = switches.needed_kw(network)
   loop {
-    decreases switched_rank(network, burdens, switches)
-    invariant none_is_barred(switches, is_barred)
-    invariant 0 <= left_kw == switched_kw(network, switches) - least_kw
+    decreases switched_rank(network, burdens, switches.opened())
+    invariant switches.are_sound(network) and switches.needed_kw(network) == needed_kw
+    invariant none_is_barred(switches.opened(), is_barred)
 
-    needed = let_off_trunks(network, burdens, switches, edit left_kw)
-    proof letting_off_adds_no_rank(network, burdens, switches, needed)
-    switches = hand_over_turns(network, burdens, ends, needed, edit left_kw) else return needed
+    spec before = switches.opened()
+    let_off_trunks(network, burdens, loads, edit switches)
+    proof letting_off_adds_no_rank(network, burdens, before, switches.opened())
+    prove none_is_barred(switches.opened(), is_barred)
+    if not hand_over_turns(network, burdens, ends, edit switches) { return switches.list() }
   }
 }
 

@@ -25,16 +25,7 @@ fn Branch.candidate(self, feeder: Size) -> Candidate {
 // Each feeder's branch, as if there were nothing below it.
 fn own_loads(network: Network, burdens: [Burden]) -> List<Branch> {
   require burdens.size == network.areas.size
-  claim result.size == network.feeders.size
-  claim every feeder, each in result {
-    each.own_kw == own_kw(network.areas, feeder)
-      and each.kw == each.own_kw
-      and each.recent_times_kw
-        == own_burden(network, recent_of(burdens), feeder, network.areas.size)
-      and each.whole_times_kw == own_burden(network, whole_of(burdens), feeder, network.areas.size)
-  }
-
-  claim every each in result { each.means_fit() }
+  claim are_own_loads(network, burdens, result)
 
   var branches = List.filled(network.feeders.size, Branch {})
   for at, area in network.areas {

@@ -1,9 +1,16 @@
 // Step 5: hand an end feeder's turn to a lighter one.
 part of turns
 
-// The end feeders that have load to shed and may be opened, lightest first.
-fn free_end_feeders(network: Network, burdens: [Burden], is_barred: [Bool]) -> List<Candidate> {
-  require burdens.size == network.areas.size and is_barred.size == network.feeders.size
+// The end feeders that have load to shed and may be opened, lightest first. Only the claims use
+// `burdens`.
+fn free_end_feeders(
+  network: Network,
+  burdens: [Burden],
+  loads: [Branch],
+  is_barred: [Bool],
+) -> List<Candidate> {
+  require is_barred.size == network.feeders.size
+  proved require are_own_loads(network, burdens, loads)
   claim every end in result {
     end.is_end_of(network, burdens) and not is_barred[end.feeder]
   }
@@ -20,7 +27,7 @@ fn free_end_feeders(network: Network, burdens: [Burden], is_barred: [Bool]) -> L
     network.needed_by(network.areas.filter_map(area => network.feeders[area.feeder].parent))
   prove every feeder, marked in is_trunk { marked != is_end_feeder(network, feeder) }
   var ends = List<Candidate>()
-  for feeder, load in own_loads(network, burdens) {
+  for feeder, load in loads {
     invariant feeders_differ(ends) and every end in ends { end.feeder < feeder }
 
     if load.kw > 0 and not is_trunk[feeder] and not is_barred[feeder] {
@@ -32,86 +39,71 @@ fn free_end_feeders(network: Network, burdens: [Burden], is_barred: [Bool]) -> L
   ends
 }
 
-// Goes through the `ends` whose own switches are open, heaviest first. Each is let off if it's no
-// longer needed, or if a lighter one can be opened in its place. Returns the feeders of the areas
-// that are then off, or none if nothing changed. Only the claims use `burdens`.
+// Goes through the `ends` whose switches are open, heaviest first. Each is let off if it's no
+// longer needed, or if a lighter one can be opened in its place. Returns whether anything changed.
+// Only the claims use `burdens`.
 fn hand_over_turns(
   network: Network,
   burdens: [Burden],
   ends: [Candidate],
-  opened: [Size],
-  edit spare_kw: Int,
-) -> List<Size>? {
-  require every feeder in opened { feeder < network.feeders.size }
-  proved require 0 <= spare_kw <= switched_kw(network, opened)
-  proved require none_is_above_another(network, opened)
+  edit switches: Switches,
+) -> Bool {
+  proved require switches.are_sound(network) and switches.needed_kw(network) >= 0
+  proved require each_has_load(network, switches.opened())
   proved require is_lightest_first(ends) and feeders_differ(ends)
   proved require every end in ends { end.is_end_of(network, burdens) }
 
-  spec least_kw = switched_kw(network, opened) - old spare_kw
-  claim if result is some(cut) { 0 <= spare_kw == switched_kw(network, cut) - least_kw }
-  claim if result is some(cut) {
-    switched_rank(network, burdens, cut) < switched_rank(network, burdens, opened)
+  spec before = old switches
+  spec rank_before = switched_rank(network, burdens, before.opened())
+  claim switches.are_sound(network) and switches.needed_kw(network) == before.needed_kw(network)
+  claim opens_only(ends, before, switches)
+  claim if result {
+    switched_rank(network, burdens, switches.opened()) < rank_before
   }
 
-  claim if result is some(cut) {
-    every feeder in cut {
-      feeder < network.feeders.size
-        and (is_cut_off(network, feeder, opened) or any end in ends { end.feeder == feeder })
-    }
+  claim if not result {
+    switches == before and every end in ends { keeps_its_turn(network, ends, end, before) }
   }
 
-  claim if result is none {
-    every end in ends { keeps_its_turn(network, ends, end, opened, old spare_kw) }
-  }
-
-  var is_cut = network.cut_off_by(opened), has_changed = false
-  var reserve = Reserve(ends, is_cut)
-  spec was_cut = is_cut
+  var reserve = Reserve(network, ends, switches), has_changed = false
   for done, end in reverse ends {
-    invariant only_ends_change(network, ends, was_cut, is_cut)
-    invariant 0 <= spare_kw == cut_kw(network, is_cut) - least_kw
+    invariant switches.are_sound(network) and each_has_load(network, switches.opened())
+    invariant switches.needed_kw(network) == before.needed_kw(network)
+    invariant opens_only(ends, before, switches)
     invariant every other in reserve.ends {
-      ends.has(other) and not was_cut[other.feeder] and not is_cut[other.feeder]
+      ends.has(other) and not is_cut_off(network, other.feeder, switches.opened())
     }
 
-    invariant cut_rank(network, burdens, is_cut) + Int(has_changed)
-      <= cut_rank(network, burdens, was_cut)
-    invariant has_changed or (is_cut == was_cut and spare_kw == old spare_kw)
+    invariant switched_rank(network, burdens, switches.opened()) + Int(has_changed) <= rank_before
+    invariant has_changed or switches == before
     invariant has_changed
-      or every kept in ends[done..] { keeps_its_turn(network, ends, kept, opened, spare_kw) }
+      or every kept in ends[done..] { keeps_its_turn(network, ends, kept, before) }
     invariant has_changed or done == 0 or every other in ends {
-      if not was_cut[other.feeder]
+      if not is_cut_off(network, other.feeder, before.opened())
           and other.mean_burden.is_lighter_than(ends[done - 1].mean_burden) {
         reserve.ends.has(other)
       }
     }
 
-    is_cut_above = network.feeders[end.feeder].parent is some(parent) and is_cut[parent]
-    prove if not has_changed and opened.has(end.feeder) { is_cut[end.feeder] and not is_cut_above }
-    if not is_cut[end.feeder] or is_cut_above { continue }
-    proof no_end_is_above_a_load(network, end.feeder)
-    prove is_fed(network, end.feeder, was_cut)
-
-    if end.kw > spare_kw {
-      stand_in = reserve.take_stand_in(end.mean_burden, end.kw - spare_kw) else continue
-      proof marking_one_feeder(network, burdens, is_cut, stand_in.feeder, true)
-      is_cut[stand_in.feeder] = true
-      spare_kw += stand_in.kw
+    if not switches.is_open[end.feeder] { continue }
+    if end.kw > switches.spare_kw {
+      stand_in = reserve.take_stand_in(end.mean_burden, end.kw - switches.spare_kw) else continue
+      spec fewer = switches
+      proof what_is_spare_fits(network, fewer, stand_in.feeder)
+      switches.is_open[stand_in.feeder] = true
+      switches.spare_kw += stand_in.kw
+      proof opening_an_end(network, burdens, fewer, switches, stand_in)
       prove rank(network, burdens, stand_in.feeder) < rank(network, burdens, end.feeder)
     }
 
-    proof marking_one_feeder(network, burdens, is_cut, end.feeder, false)
-    is_cut[end.feeder] = false
-    spare_kw -= end.kw
+    spec more = switches
+    switches.is_open[end.feeder] = false
+    switches.spare_kw -= end.kw
+    proof closing_an_end(network, burdens, more, switches, end)
     has_changed = true
   }
 
-  if not has_changed { return none }
-  cut = network.areas.map(area => area.feeder).filter(feeder => is_cut[feeder])
-  proof marks_still_cover_the_areas(network, ends, was_cut, is_cut)
-  proof marks_and_switches_agree(network, burdens, is_cut, cut)
-  cut
+  has_changed
 }
 
 // The end feeders that are on, and could take another's turn.
@@ -121,11 +113,20 @@ type Reserve {
 }
   claim feeders_differ(@ends) and every end in @ends { end.kw <= @most_kw }
 
-fn Reserve.new(ends: [Candidate], is_cut: [Bool]) -> Reserve {
-  proved require feeders_differ(ends) and every end in ends { end.feeder < is_cut.size }
-  claim every end in result.ends { ends.has(end) and not is_cut[end.feeder] }
-  claim every end in ends { is_cut[end.feeder] or result.ends.has(end) }
+fn Reserve.new(network: Network, ends: [Candidate], switches: Switches) -> Reserve {
+  proved require switches.are_sound(network) and feeders_differ(ends)
+  proved require every end in ends { end.feeder < network.feeders.size }
 
+  spec opened = switches.opened()
+  claim every end in result.ends {
+    ends.has(end) and not is_cut_off(network, end.feeder, opened)
+  }
+
+  claim every end in ends {
+    is_cut_off(network, end.feeder, opened) or result.ends.has(end)
+  }
+
+  is_cut = network.cut_off_by(switches.list())
   Reserve { ends: ends.filter(end => not is_cut[end.feeder]).reversed() }
 }
 

@@ -138,23 +138,26 @@ fn pick_lightest(
 
 // The last pick may have saved enough to let earlier ones off. A feeder is picked after any that
 // were picked below it, so going backward settles it before them.
-fn let_off_picks(network: Network, picks: [Candidate], edit spare_kw: Int) -> List<Size> {
+fn let_off_picks(network: Network, picks: [Candidate], wanted_kw: Kilowatts) -> Switches {
+  spec picked_kw = switched_kw(network, feeders_of(picks))
   proved require every pick in picks { pick.feeder < network.feeders.size }
-  proved require each_adds_its_branch(network, picks) and spare_kw >= 0
+  proved require each_adds_its_branch(network, picks) and picks.sum(pick => pick.kw) == picked_kw
+  claim result.are_sound(network) and result.needed_kw(network) == min(wanted_kw, picked_kw)
+  claim every feeder in result.opened() { feeders_of(picks).has(feeder) }
 
-  spec least_kw = switched_kw(network, feeders_of(picks)) - old spare_kw
-  claim 0 <= spare_kw == switched_kw(network, result) - least_kw
-  claim every feeder in result { feeders_of(picks).has(feeder) }
-
-  var is_open = List.filled(network.feeders.size, false), opened = List<Size>()
+  var spare_kw = max(picks.sum(pick => pick.kw) - wanted_kw, 0)
+  var is_open = List.filled(network.feeders.size, false)
+  spec var opened: [Size] = []
   for done, pick in reverse picks {
-    invariant is_open.size == network.feeders.size
+    invariant is_open.size == network.feeders.size and are_apart(network, opened)
     invariant every feeder, marked in is_open { marked == opened.has(feeder) }
     invariant every feeder in opened { feeders_of(picks).has(feeder) }
     invariant every feeder in opened { not is_cut_off(network, feeder, feeders_of(picks[..done])) }
 
     // What's spare counts the picks that aren't settled yet as open.
-    invariant 0 <= spare_kw == switched_kw(network, feeders_of(picks[..done]) + opened) - least_kw
+    invariant 0
+      <= spare_kw
+      == switched_kw(network, feeders_of(picks[..done]) + opened) - min(wanted_kw, picked_kw)
 
     spec earlier = feeders_of(picks[..done])
     prove feeders_of(picks[..done + 1]) == earlier + [pick.feeder]
@@ -174,9 +177,13 @@ fn let_off_picks(network: Network, picks: [Candidate], edit spare_kw: Int) -> Li
       spare_kw -= pick.kw
     } else {
       is_open[pick.feeder] = true
-      opened.push(pick.feeder)
+      spec opened = opened + [pick.feeder]
     }
   }
 
-  opened
+  switches = Switches { is_open, spare_kw }
+  prove every feeder in opened { switches.opened().has(feeder) }
+  prove every feeder in switches.opened() { opened.has(feeder) }
+  prove switched_kw(network, switches.opened()) == switched_kw(network, opened)
+  switches
 }

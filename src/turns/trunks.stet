@@ -1,51 +1,70 @@
 // Step 4: let a trunk's own areas off, and open its branches instead.
 part of turns
 
-// Gives up to `spare_kw` back to the areas on open trunks, by opening their branches instead. The
-// trunk whose own areas have the heaviest burden goes first.
-fn let_off_trunks(
-  network: Network,
-  burdens: [Burden],
-  opened: [Size],
-  edit spare_kw: Int,
-) -> List<Size> {
-  require burdens.size == network.areas.size and spare_kw >= 0
-  require every feeder in opened { feeder < network.feeders.size }
+// Gives what's spare back to the areas on open trunks. Only the claims use `burdens`.
+fn let_off_trunks(network: Network, burdens: [Burden], loads: [Branch], edit switches: Switches) {
+  proved require switches.are_sound(network) and are_own_loads(network, burdens, loads)
 
-  spec least_kw = switched_kw(network, opened) - old spare_kw
-  claim 0 <= spare_kw == switched_kw(network, result) - least_kw
-  claim none_is_above_another(network, result)
-  claim every feeder in result {
-    feeder < network.feeders.size and is_cut_off(network, feeder, opened)
-  }
+  spec before = old switches
+  claim switches.are_sound(network) and switches.needed_kw(network) == before.needed_kw(network)
+  claim every feeder in switches.opened() { is_cut_off(network, feeder, before.opened()) }
+  claim every feeder in switches.opened() { own_kw(network.areas, feeder) > switches.spare_kw }
 
-  claim every feeder in result {
-    own_kw(network.areas, feeder) > switched_kw(network, result) - least_kw
-  }
-
-  loads = own_loads(network, burdens)
-  prove every feeder, load in loads { load.kw == own_kw(network.areas, feeder) }
-  var is_cut = network.cut_off_by(opened)
-  loop {
-    decreases is_cut.count(marked => marked)
-
-    // Only a feeder at an open switch is let off, so none is on below one that's off.
-    invariant is_cut.size == network.feeders.size and network.marks_all_below(is_cut)
-    invariant every feeder, marked in is_cut {
-      if marked { is_cut_off(network, feeder, opened) }
+  while next_to_let_off(loads, switches) is some(trunk) {
+    decreases feeders_cut_off(network, switches.opened())
+    invariant switches.are_sound(network)
+    invariant switches.needed_kw(network) == before.needed_kw(network)
+    invariant every feeder in 0..network.feeders.size {
+      if is_cut_off(network, feeder, switches.opened()) {
+        is_cut_off(network, feeder, before.opened())
+      }
     }
 
-    invariant 0 <= spare_kw == cut_kw(network, is_cut) - least_kw
+    spec earlier = switches.opened()
+    switches.open_branches_instead(network, trunk)
+    proof one_more_feeder(network, burdens, switches.opened(), earlier, trunk)
+    switches.spare_kw -= loads[trunk].kw
+  }
+}
 
-    switches = network.switches_for(is_cut)
-    prove switched_kw(network, switches) == cut_kw(network, is_cut)
-    unneeded = switches.filter(feeder => loads[feeder].kw <= spare_kw)
+// Of the open feeders whose own loads can be spared, the one whose areas have the heaviest burden.
+fn next_to_let_off(loads: [Branch], switches: Switches) -> Size? {
+  require loads.size == switches.is_open.size
+  proved require every load in loads { load.kw >= 0 and load.means_fit() }
+  claim if result is some(feeder) {
+    feeder < loads.size and switches.is_open[feeder] and loads[feeder].kw <= switches.spare_kw
+  } else {
+    every feeder in switches.opened() { loads[feeder].kw > switches.spare_kw }
+  }
+
+  var unneeded = List<Size>()
+  for feeder, load in loads {
+    if not switches.is_open[feeder] or load.kw > switches.spare_kw { continue }
 
     // A feeder with no load costs nothing to let off, and that lets those below it be weighed too.
-    next = unneeded.first_where(feeder => loads[feeder].kw == 0)
-      else unneeded.max_by(feeder => loads[feeder].candidate(feeder))
-      else return switches
-    is_cut[next] = false
-    spare_kw -= loads[next].kw
+    if load.kw == 0 { return feeder }
+    unneeded.push(feeder)
   }
+
+  unneeded.max_by(feeder => loads[feeder].candidate(feeder))
+}
+
+fn Switches.open_branches_instead(edit self, network: Network, trunk: Size) {
+  proved require @are_sound(network) and @opened().has(trunk)
+
+  spec before = (old self).opened()
+  claim @are_sound(network) and @spare_kw == old @spare_kw
+  claim lets_off_just(network, before, @opened(), trunk)
+  claim feeders_cut_off(network, @opened()) < feeders_cut_off(network, before)
+
+  @is_open[trunk] = false
+  for done in trunk + 1..network.feeders.size {
+    invariant every at, feeder in network.feeders {
+      @is_open[at] == ((before.has(at) and at != trunk) or (at < done and feeder.parent == trunk))
+    }
+
+    if network.feeders[done].parent == trunk { @is_open[done] = true }
+  }
+
+  proof branches_cut_off_the_rest(network, before, @opened(), trunk)
 }

@@ -125,6 +125,18 @@ proof fn a_mean_fits_so_far(
   }
 }
 
+// Each feeder has the figures of just the areas on it.
+spec fn are_own_loads(network: Network, burdens: [Burden], loads: [Branch]) -> Bool {
+  loads.size == network.feeders.size and every feeder, each in loads {
+    each.own_kw == own_kw(network.areas, feeder)
+      and each.kw == each.own_kw
+      and each.recent_times_kw
+        == own_burden(network, recent_of(burdens), feeder, network.areas.size)
+      and each.whole_times_kw == own_burden(network, whole_of(burdens), feeder, network.areas.size)
+      and each.means_fit()
+  }
+}
+
 // Each feeder that still has power knows what its switch would add to those in `opened`.
 spec fn are_current(
   network: Network,

@@ -1,19 +1,6 @@
 // The lemmas for turns/end_feeders.stet, and the terms that only proofs use.
 part of turns
 
-// What the feeders that are marked in `is_cut` save on top of the meters.
-spec fn cut_kw(network: Network, is_cut: [Bool]) -> Int {
-  network.areas.sum(area => if is_cut.get(area.feeder) == true {
-    area.load_kw - area.meter_kw
-  } else {
-    0
-  })
-}
-
-spec fn none_is_barred(opened: [Size], is_barred: [Bool]) -> Bool {
-  every feeder in opened { feeder < is_barred.size and not is_barred[feeder] }
-}
-
 // Whether this is an end feeder with load to shed, and has that feeder's own figures.
 spec fn Candidate.is_end_of(self, network: Network, burdens: [Burden]) -> Bool {
   @feeder < network.feeders.size
@@ -31,161 +18,109 @@ spec fn is_lightest_first(ends: [Candidate]) -> Bool {
   }
 }
 
-// Whether power reaches the feeder's switch.
-spec fn is_fed(network: Network, feeder: Int, is_cut: [Bool]) -> Bool {
-  not (network.feeders.get(feeder) is some(each)
-    and each.parent is some(parent)
-    and is_cut.get(parent) == true)
-}
+spec fn feeders_differ(ends: [Candidate]) -> Bool { ends.all_distinct(end => end.feeder) }
 
 // Whether none of the `ends` could stand in for `end`, if its switch is open.
 spec fn keeps_its_turn(
   network: Network,
   ends: [Candidate],
   end: Candidate,
-  opened: [Size],
-  spare_kw: Int,
+  switches: Switches,
 ) -> Bool {
-  not opened.has(end.feeder) or every other in ends {
-    if not is_cut_off(network, other.feeder, opened)
+  not switches.opened().has(end.feeder) or every other in ends {
+    if not is_cut_off(network, other.feeder, switches.opened())
         and other.mean_burden.is_lighter_than(end.mean_burden) {
-      end.kw - other.kw > spare_kw
+      end.kw - other.kw > switches.spare_kw
     }
   }
 }
 
-// A feeder's two mean burdens as one positive number, in the same order. It's 0 with no load.
-spec fn rank(network: Network, burdens: [Burden], feeder: Int) -> Int {
-  claim result >= 0
-
-  if own_kw(network.areas, feeder) == 0 { return 0 }
-  recent = own_mean(network, recent_of(burdens), feeder) + (1 << 63)
-  whole = own_mean(network, whole_of(burdens), feeder) + (1 << 63)
-  1 + max(recent * (1 << 64) + whole, 0)
-}
-
-// This falls whenever a feeder with load is let off, or hands its turn to a lighter one.
-spec fn switched_rank(network: Network, burdens: [Burden], opened: [Size]) -> Int {
-  claim result >= 0
-
-  range_list(0, network.feeders.size).sum(feeder => if is_cut_off(network, feeder, opened) {
-    rank(network, burdens, feeder)
-  } else {
-    0
-  })
-}
-
-spec fn cut_rank(network: Network, burdens: [Burden], is_cut: [Bool]) -> Int {
-  range_list(0, network.feeders.size)
-    .sum(feeder => if is_cut.get(feeder) == true { rank(network, burdens, feeder) } else { 0 })
-}
-
-spec fn feeders_differ(ends: [Candidate]) -> Bool {
-  every at in 0..ends.size {
-    every other in 0..at { ends[other].feeder != ends[at].feeder }
-  }
-}
-
-// Whether the marks differ only at some of the `ends`, with no open switch above them.
-spec fn only_ends_change(
-  network: Network,
-  ends: [Candidate],
-  was_cut: [Bool],
-  is_cut: [Bool],
-) -> Bool {
-  is_cut.size == was_cut.size == network.feeders.size and every feeder, marked in is_cut {
-    if marked != was_cut[feeder] {
-      is_end_feeder(network, feeder)
-        and is_fed(network, feeder, was_cut)
-        and any end in ends { end.feeder == feeder }
+// Whether each switch that's newly open is that of one of the `ends`.
+spec fn opens_only(ends: [Candidate], before: Switches, after: Switches) -> Bool {
+  every feeder, is_open in after.is_open {
+    if is_open and before.is_open.get(feeder) != true {
+      any end in ends { end.feeder == feeder }
     }
   }
 }
 
-proof fn no_end_is_above_a_load(network: Network, feeder: Int) {
-  require own_kw(network.areas, feeder) > 0
+// Whether each switch has load of its own, so that no end feeder is above it.
+spec fn each_has_load(network: Network, opened: [Size]) -> Bool {
+  every feeder in opened { own_kw(network.areas, feeder) > 0 }
+}
 
-  claim every upper in 0..feeder {
-    not (network.feeds(upper, feeder) and is_end_feeder(network, upper))
+proof fn an_end_feeds_no_other_load(network: Network, end: Int) {
+  require is_end_feeder(network, end)
+
+  claim every lower in 0..network.feeders.size {
+    if lower != end and network.feeds(end, lower) { own_kw(network.areas, lower) == 0 }
   }
 }
 
-proof fn marking_one_feeder(
+proof fn what_is_spare_fits(network: Network, switches: Switches, feeder: Int) {
+  require switches.needed_kw(network) >= 0
+
+  claim switches.spare_kw + own_kw(network.areas, feeder) < 1 << 63
+}
+
+// What follows when `more` has one more end feeder's switch open than `fewer`.
+spec fn adds_an_end(
   network: Network,
   burdens: [Burden],
-  is_cut: [Bool],
-  feeder: Int,
-  mark: Bool,
-) {
-  require 0 <= feeder < is_cut.size == network.feeders.size and is_cut[feeder] != mark
-
-  spec marked = is_cut.with_item_at(feeder, mark)
-  spec kw = own_kw(network.areas, feeder)
-  spec own_rank = rank(network, burdens, feeder)
-  claim cut_kw(network, marked) == cut_kw(network, is_cut) + if mark { kw } else { -kw }
-  claim cut_rank(network, burdens, marked)
-    == cut_rank(network, burdens, is_cut) + if mark { own_rank } else { -own_rank }
-
-  sum_differs_at(
-    range_list(0, network.feeders.size),
-    feeder,
-    other => if marked.get(other) == true { rank(network, burdens, other) } else { 0 },
-    other => if is_cut.get(other) == true { rank(network, burdens, other) } else { 0 },
-  )
-}
-
-// The marks on feeders with no areas may be out of date, but those don't matter.
-proof fn marks_still_cover_the_areas(
-  network: Network,
-  ends: [Candidate],
-  was_cut: [Bool],
-  is_cut: [Bool],
-) {
-  require only_ends_change(network, ends, was_cut, is_cut) and network.marks_all_below(was_cut)
-
-  claim every area in network.areas {
-    every upper, marked in is_cut {
-      if marked and network.feeds(upper, area.feeder) { is_cut[area.feeder] }
-    }
-  }
-}
-
-proof fn marks_and_switches_agree(
-  network: Network,
-  burdens: [Burden],
-  is_cut: [Bool],
-  opened: [Size],
-) {
-  require is_cut.size == network.feeders.size
-  require every area in network.areas {
-    is_cut[area.feeder] == is_cut_off(network, area.feeder, opened)
-  }
-
-  claim cut_kw(network, is_cut) == switched_kw(network, opened)
-  claim cut_rank(network, burdens, is_cut) == switched_rank(network, burdens, opened)
-
-  prove every feeder, marked in is_cut {
-    own_kw(network.areas, feeder) == 0 or marked == is_cut_off(network, feeder, opened)
-  }
-}
-
-proof fn letting_off_adds_no_rank(
-  network: Network,
-  burdens: [Burden],
-  opened: [Size],
   fewer: [Size],
-) {
-  require every feeder in fewer { is_cut_off(network, feeder, opened) }
-
-  claim switched_rank(network, burdens, fewer) <= switched_rank(network, burdens, opened)
-
-  prove every lower in 0..network.feeders.size {
-    every middle in fewer {
-      every upper in opened {
-        if network.feeds(upper, middle) and network.feeds(middle, lower) {
-          network.feeds(upper, lower)
-        }
+  more: [Size],
+  end: Candidate,
+) -> Bool {
+  switched_kw(network, more) == switched_kw(network, fewer) + end.kw
+    and switched_rank(network, burdens, more)
+      == switched_rank(network, burdens, fewer) + rank(network, burdens, end.feeder)
+    and every other in 0..network.feeders.size {
+      if other != end.feeder and own_kw(network.areas, other) > 0 {
+        is_cut_off(network, other, more) == is_cut_off(network, other, fewer)
       }
     }
-  }
+}
+
+proof fn opening_an_end(
+  network: Network,
+  burdens: [Burden],
+  before: Switches,
+  after: Switches,
+  end: Candidate,
+) {
+  require before.are_sound(network) and each_has_load(network, before.opened())
+  require end.is_end_of(network, burdens) and not is_cut_off(network, end.feeder, before.opened())
+  require after.is_open == before.is_open.with_item_at(end.feeder, true)
+
+  claim are_apart(network, after.opened()) and each_has_load(network, after.opened())
+  claim adds_an_end(network, burdens, before.opened(), after.opened(), end)
+
+  prove every feeder in after.opened() { before.opened().has(feeder) or feeder == end.feeder }
+  prove every feeder in before.opened() { after.opened().has(feeder) }
+  prove after.opened().has(end.feeder)
+
+  an_end_feeds_no_other_load(network, end.feeder)
+  one_more_feeder(network, burdens, before.opened(), after.opened(), end.feeder)
+}
+
+proof fn closing_an_end(
+  network: Network,
+  burdens: [Burden],
+  before: Switches,
+  after: Switches,
+  end: Candidate,
+) {
+  require before.are_sound(network) and each_has_load(network, before.opened())
+  require end.is_end_of(network, burdens) and before.is_open[end.feeder]
+  require after.is_open == before.is_open.with_item_at(end.feeder, false)
+
+  claim are_apart(network, after.opened()) and each_has_load(network, after.opened())
+  claim adds_an_end(network, burdens, after.opened(), before.opened(), end)
+
+  prove every feeder in before.opened() { after.opened().has(feeder) or feeder == end.feeder }
+  prove every feeder in after.opened() { before.opened().has(feeder) and feeder != end.feeder }
+  prove before.opened().has(end.feeder)
+
+  an_end_feeds_no_other_load(network, end.feeder)
+  one_more_feeder(network, burdens, after.opened(), before.opened(), end.feeder)
 }
