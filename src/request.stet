@@ -1,5 +1,7 @@
 // What a town supplies, with everything named as the town names it, and the checks that turn it
 // into a Town.
+part request/feeders, request/problems, request/terms
+
 import json { Json }
 import ./burden { Cut, Evening, Spell }
 import ./clock { Span, Time }
@@ -51,178 +53,6 @@ pub data HistoryRow { area: Name, start: Time, end: Time, supply: Cut = :off }
 
 pub data PeriodRow { start: Time, end: Time, reduction_kw: Kilowatts }
   where start.minute < end.minute, "must start before it ends"
-
-pub type Problem =
-  | repeated_feeder(name: Text)
-  | repeated_area(name: Text)
-  | feeders_look_alike(Text, Text)
-  | areas_look_alike(Text, Text)
-  | unknown_feeder(name: Text, user: Text)
-  | unknown_area(name: Text)
-  | feeder_loop(name: Text)
-  | meters_exceed_load(area: Text)
-  | limited_without_meters(area: Text)
-  | periods_overlap(Span, Span)
-  | history_too_late(area: Text, Span)
-  | repeated_profile(name: Text)
-  | profiles_look_alike(Text, Text)
-  | unknown_profile(name: Text, area: Text)
-  | wait_too_late(Span)
-
-Problem is Shown {
-  fn text(self) -> Text {
-    match self {
-      :repeated_feeder(name) => "two feeders are named \"{name}\""
-      :repeated_area(name) => "two areas are named \"{name}\""
-      :feeders_look_alike(one, other) => look_alike_text("feeders", one, other) + " in the rota"
-      :areas_look_alike(one, other) => look_alike_text("areas", one, other) + " in the rota"
-      :unknown_feeder(name, user) => "\"{user}\" is fed from \"{name}\", which isn't a feeder"
-      :unknown_area(name) => "the history names \"{name}\", which isn't an area"
-      :feeder_loop(name) => "feeder \"{name}\" is in a loop, or fed from one"
-      :meters_exceed_load(area) => "the metered households of \"{area}\" draw more than its load"
-      :limited_without_meters(area) => "the history has \"{area}\" limited, but it has no meters"
-      :periods_overlap(first, second) => "the periods {first} and {second} overlap"
-      :history_too_late(area, span) =>
-        "the history of \"{area}\" has {span}, which ends after the first period starts"
-      :repeated_profile(name) => "two profiles are named \"{name}\""
-      :profiles_look_alike(one, other) => look_alike_text("profiles", one, other)
-      :unknown_profile(name, area) => "\"{area}\" names \"{name}\", which isn't a profile"
-      :wait_too_late(span) =>
-        "with restore_minutes, the period {span} would end later than 9999-12-31 23:59"
-    }
-  }
-}
-
-fn look_alike_text(things: Str, one: Str, other: Str) -> Text {
-  "the {things} \"{spelled_out(one)}\" and \"{spelled_out(other)}\" would look alike"
-}
-
-// The feeders are those of the rows, each once, and each is fed from the one that its row names.
-pub spec fn keeps_feeders(rows: [FeederRow], feeders: [Feeder]) -> Bool {
-  none_added = every feeder in feeders { is_as_listed(rows, feeders, feeder) }
-  none_lost = every row in rows {
-    any feeder in feeders { feeder.name == row.name }
-  }
-
-  none_added and none_lost and rows_differ(rows) and feeders_differ(feeders)
-}
-
-pub spec fn is_as_listed(rows: [FeederRow], feeders: [Feeder], feeder: Feeder) -> Bool {
-  parent = feeder.parent
-    else return any row in rows { row.name == feeder.name and row.fed_from is none }
-  parent < feeders.size and is_fed_from(rows, feeder.name, feeders[parent].name)
-}
-
-pub spec fn is_fed_from(rows: [FeederRow], name: Str, parent: Str) -> Bool {
-  any row in rows { row.name == name and row.fed_from == parent }
-}
-
-pub spec fn rows_differ(rows: [FeederRow]) -> Bool {
-  every at in 0..rows.size {
-    every other in 0..at { rows[other].name != rows[at].name }
-  }
-}
-
-pub spec fn feeders_differ(feeders: [Feeder]) -> Bool {
-  every at in 0..feeders.size {
-    every other in 0..at { feeders[other].name != feeders[at].name }
-  }
-}
-
-pub spec fn is_named(feeders: [Feeder], at: Int, name: Str) -> Bool {
-  0 <= at < feeders.size and feeders[at].name == name
-}
-
-// Every protected site is kept, on the feeder that it names, and none is added.
-pub spec fn keeps_sites(rows: [SiteRow], sites: [Site], feeders: [Feeder]) -> Bool {
-  sites.size == rows.size and every at, row in rows {
-    sites[at].name == row.name and is_named(feeders, sites[at].feeder, row.feeder)
-  }
-}
-
-// The areas are those of the rows, each once, and in order of name.
-pub spec fn Request.keeps_areas(self, areas: [Area], feeders: [Feeder]) -> Bool {
-  none_added = every area in areas {
-    any row in @areas { @describes(row, area, feeders) }
-  }
-
-  none_lost = every row in @areas {
-    any area in areas { @describes(row, area, feeders) }
-  }
-
-  none_added and none_lost and areas.size == @areas.size and is_in_order_of_name(areas)
-}
-
-pub spec fn Request.describes(self, row: AreaRow, area: Area, feeders: [Feeder]) -> Bool {
-  area.name == row.name
-    and is_named(feeders, area.feeder, row.feeder)
-    and area.load_kw == row.load_kw
-    and area.meter_kw == (row.meters?.saved_kw() else 0)
-    and area.min_on_minutes == (row.min_on_minutes else @min_on_minutes)
-    and keeps_profile(@profiles, row, area.variation)
-}
-
-// An area varies just if its row names a profile, and then by that profile and its own meters.
-pub spec fn keeps_profile(
-  rows: [ProfileRow],
-  area: AreaRow,
-  variation: Frozen<Variation>?,
-) -> Bool {
-  varying = variation else return area.profile is none
-  varying.meters == area.meters
-    and any row in rows { area.profile == row.name and row.describes(varying.profile) }
-}
-
-pub spec fn ProfileRow.describes(self, profile: Profile) -> Bool {
-  profile.weekday == @weekday and profile.weekend == (@weekend else @weekday)
-}
-
-pub spec fn is_in_order_of_name(areas: [Area]) -> Bool {
-  every at in 0..areas.size {
-    every other in 0..at { areas[other].name < areas[at].name }
-  }
-}
-
-// Each area has exactly the spells that the rows give for its name, and no row is left over.
-pub spec fn keeps_history(rows: [HistoryRow], history: [List<Spell>], areas: [Text]) -> Bool {
-  if history.size != areas.size { return false }
-  none_added = every at, spells in history {
-    every spell in spells {
-      any row in rows { row.area == areas[at] and row.describes(spell) }
-    }
-  }
-
-  none_lost = every row in rows {
-    any at, spells in history {
-      row.area == areas[at] and any spell in spells { row.describes(spell) }
-    }
-  }
-
-  none_added and none_lost
-}
-
-pub spec fn HistoryRow.describes(self, spell: Spell) -> Bool {
-  spell.span.start == @start.minute and spell.span.end == @end.minute and spell.cut == @supply
-}
-
-// The periods are those of the rows, with their times and their orders.
-pub spec fn keeps_periods(rows: [PeriodRow], periods: [Period]) -> Bool {
-  none_added = every period in periods {
-    any row in rows { row.describes(period) }
-  }
-
-  none_lost = every row in rows {
-    any period in periods { row.describes(period) }
-  }
-
-  none_added and none_lost and periods.size == rows.size
-}
-
-pub spec fn PeriodRow.describes(self, period: Period) -> Bool {
-  period.span.start == @start.minute
-    and period.span.end == @end.minute
-    and period.reduction_kw == @reduction_kw
-}
 
 // Everything is sorted on the way in, so the order of the town's lists never decides a turn.
 pub fn Request.to_town(self) -> Town fails Problem {
@@ -294,108 +124,6 @@ fn refuse_lookalikes(feeders: [Feeder], areas: [Area]) {
 
 fn position_of(positions: Map<Text, Size>, feeder: Str, user: Str) -> Size {
   positions.get(feeder) else fail Problem.unknown_feeder(feeder, user)
-}
-
-// Lists the tree a level at a time, with each feeder's children in order of name.
-fn feeders_from_the_top(rows: [FeederRow]) -> List<Feeder> {
-  claim if succeeds { keeps_feeders(rows, result) }
-  claim never panics
-  claim terminates
-
-  var children = Map<Text, List<Text>>()
-  for done, row in rows {
-    invariant rows_differ(rows[..done])
-    invariant every earlier in rows[..done] { children.has(earlier.name) }
-    invariant every _, names in children { names.is_empty() }
-
-    if children.has(row.name) { fail Problem.repeated_feeder(row.name) }
-    children[row.name] = []
-  }
-
-  var feeders = List<Feeder>()
-  sorted = rows.sorted_by(row => row.name[..])
-  prove rows_differ(sorted)
-  for done, row in sorted {
-    // The rows' names differ, so no name is put in a list twice.
-    invariant feeders_differ(feeders)
-    invariant every feeder in feeders {
-      any earlier in sorted[..done] { earlier.name == feeder.name }
-    }
-
-    invariant every _, names in children {
-      every name in names {
-        any earlier in sorted[..done] { earlier.name == name }
-      }
-    }
-
-    invariant every _, names in children { names_differ(names) }
-
-    // Each name is put where its row says.
-    invariant every listed in rows { children.has(listed.name) }
-    invariant every upper, names in children {
-      every name in names { is_fed_from(rows, name, upper) }
-    }
-
-    invariant every feeder in feeders {
-      feeder.parent is none and is_as_listed(rows, feeders, feeder)
-    }
-
-    if row.fed_from is some(parent) {
-      edit siblings = children.get(parent) else fail Problem.unknown_feeder(parent, row.name)
-      siblings.push(row.name)
-    } else {
-      feeders.push(Feeder { name: row.name, parent: none })
-    }
-  }
-
-  var parent: Size = 0
-  while parent < feeders.size {
-    decreases children.size
-    invariant parent <= feeders.size
-
-    // A feeder leaves `children` when its own are listed, so none is reached twice.
-    invariant every at in parent..feeders.size { children.has(feeders[at].name) }
-    invariant every _, below in children { names_differ(below) }
-    invariant every feeder in feeders {
-      if feeder.parent is some(upper) { upper < parent }
-    }
-
-    invariant every upper, below in children {
-      every name in below { is_fed_from(rows, name, upper) }
-    }
-
-    invariant every feeder in feeders { is_as_listed(rows, feeders, feeder) }
-
-    // No feeder is lost: one that's never reached is still in `children` at the end.
-    invariant every row in rows {
-      children.has(row.name) or any feeder in feeders { feeder.name == row.name }
-    }
-
-    invariant every at in 0..parent { not children.has(feeders[at].name) }
-    invariant feeders_differ(feeders)
-
-    names = children.swap_remove(feeders[parent].name) else panic("a feeder is reached only once")
-    spec before = feeders
-    prove every name in names {
-      every feeder in feeders { feeder.name != name }
-    }
-
-    prove every name in names { children.has(name) }
-    for done, name in names {
-      invariant feeders.size == before.size + done
-      invariant every at, feeder in before { feeders[at] == feeder }
-      invariant every at in before.size..feeders.size {
-        feeders[at].name == names[at - before.size] and feeders[at].parent == parent
-      }
-
-      feeders.push(Feeder { name, parent })
-    }
-
-    parent += 1
-  }
-
-  if children.keys().min() is some(unreached) { fail Problem.feeder_loop(unreached) }
-  feeders
 }
 
 fn profiles_by_name(rows: [ProfileRow]) -> Map<Text, Profile> {
@@ -501,10 +229,4 @@ fn history_by_area(
   }
 
   history
-}
-
-spec fn names_differ(names: [Text]) -> Bool {
-  every at in 0..names.size {
-    every other in 0..at { names[other] != names[at] }
-  }
 }
