@@ -6,6 +6,7 @@ pub module
 import ./src/burden
 import ./src/clock
 import ./src/metering
+import ./src/names
 import ./src/network
 import ./src/profile
 import ./src/report
@@ -28,7 +29,7 @@ pub type Cut = burden.Cut
 pub type Time = clock.Time
 
 // The values that those may hold.
-pub type Name = request.Name
+pub type Name = names.Name
 pub type Kilowatts = network.Kilowatts
 pub type Watts = metering.Watts
 pub type Households = metering.Households

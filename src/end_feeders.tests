@@ -1,7 +1,8 @@
 // Whose turn it is among end feeders, from a town's request to its printed rota.
 import ./helpers/printed
 import ./helpers/towns { area, daily_orders, friday, outage, town_of, wednesday }
-import ./request { Name, Request, SiteRow }
+import ./names { Name }
+import ./request { Request, SiteRow }
 
 fn two_substations(north: Name, days: Int = 1) -> Request {
   town_of(

@@ -5,8 +5,9 @@ import ./helpers/towns {
   area, friday, order, outage, saturday, thursday, time, town_of, usual_meters,
 }
 import ./metering { Meters }
+import ./names { Name }
 import ./profile { LoadPercent }
-import ./request { AreaRow, HistoryRow, Name, PeriodRow, ProfileRow, Request }
+import ./request { AreaRow, HistoryRow, PeriodRow, ProfileRow, Request }
 import ./rota
 
 table homes_percent(hour: Int) -> LoadPercent {

@@ -2,7 +2,7 @@
 import unicode
 import ./burden { Ledger, plain_minute }
 import ./clock { Time, hours_and_minutes }
-import ./lookalikes { is_space }
+import ./names { listed }
 import ./network { Network }
 import ./rota { Rota }
 import ./shedding { Shedding, Supply }
@@ -58,21 +58,6 @@ fn areas_with(supply: Supply, network: Network, shedding: Shedding) -> List<Text
 
 fn names_line(label: Str, take names: List<Text>) -> Text {
   if names.is_empty() { "" } else { "  {label} {listed(names)}\n" }
-}
-
-fn listed(take names: List<Text>) -> Text {
-  for edit name in names {
-    if needs_quotes(name) { name = `"` + name.replace(`"`, `""`) + `"` }
-  }
-
-  names.join(", ")
-}
-
-// Without quotes, a feeder named "South, North" would read as an order to open South, which may
-// feed a hospital. So would one named "South ", or one with a full-width comma.
-fn needs_quotes(name: Str) -> Bool {
-  unicode.nfkc(name).bytes.any(byte => byte is ',' | '"')
-    or unicode.trim_where(name, is_space).size != name.size
 }
 
 fn shares_text(network: Network, ledgers: [Ledger]) -> Text {

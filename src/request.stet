@@ -5,16 +5,11 @@ part request/feeders, request/problems, request/terms
 import json { Json }
 import ./burden { Cut, Evening, Spell }
 import ./clock { Span, Time }
-import ./lookalikes { is_visible, spelled_out }
 import ./metering { Meters }
+import ./names { Name, first_lookalikes, spelled_out }
 import ./network { Area, Feeder, Kilowatts, Network, Site, Variation }
 import ./profile { DayPercents, Profile }
 import ./town { Period, RecentDays, RestoreMinutes, Town, is_history }
-
-// A line break in a name could pass for a line of the rota.
-pub type Name = Text
-  where it.chars.any(c => is_visible(c)), "can't be blank",
-    not it.chars.any(c => c.is_unsafe_to_print()), "can't have control characters"
 
 // The protected sites and the history have no defaults, so that neither is left out by accident.
 pub data Request {
@@ -113,11 +108,11 @@ pub fn Request.to_town(self) -> Town fails Problem {
 
 // An order to open one feeder mustn't read as an order to open another, which may feed a hospital.
 fn refuse_lookalikes(feeders: [Feeder], areas: [Area]) {
-  if lookalikes.first_pair(feeders.map(feeder => feeder.name)) is some((one, other)) {
+  if first_lookalikes(feeders.map(feeder => feeder.name)) is some((one, other)) {
     fail Problem.feeders_look_alike(one, other)
   }
 
-  if lookalikes.first_pair(areas.map(area => area.name)) is some((one, other)) {
+  if first_lookalikes(areas.map(area => area.name)) is some((one, other)) {
     fail Problem.areas_look_alike(one, other)
   }
 }
@@ -139,7 +134,7 @@ fn profiles_by_name(rows: [ProfileRow]) -> Map<Text, Profile> {
     profiles[name] = Profile { weekday, weekend: weekend else weekday }
   }
 
-  if lookalikes.first_pair(profiles.keys()) is some((one, other)) {
+  if first_lookalikes(profiles.keys()) is some((one, other)) {
     fail Problem.profiles_look_alike(one, other)
   }
 

@@ -3,19 +3,20 @@ import random
 import ../burden { Evening }
 import ../clock { Time }
 import ../metering { Meters }
+import ../names { Name }
 import ../profile { DayPercents, LoadPercent }
-import ../request { AreaRow, FeederRow, HistoryRow, Name, PeriodRow, ProfileRow, Request, SiteRow }
+import ../request { AreaRow, FeederRow, HistoryRow, PeriodRow, ProfileRow, Request, SiteRow }
 import ./towns { day }
 
 // Feeders and areas both draw from these, so the two can share a name. Some differ only in their
 // case, and some begin others.
-const names: List<Name> = [
+const name_pool: List<Name> = [
   "A", "a", "B", "b", "Ab", "A b", "A 1", "A 10", "A 2",
   "1", "10", "9", "Zoo", "zoo", "Éland", "Eland", "eMba", "Ṱhoho",
 ]
 
 fn drawn_names(edit rng: random.Rng) -> List<Name> {
-  var unused = copy names
+  var unused = copy name_pool
   rng.shuffle(edit unused)
   unused
 }

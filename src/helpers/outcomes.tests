@@ -1,6 +1,7 @@
 // A rota in the town's own names, which is how the slow model gives one.
 import ../clock { Time }
-import ../request { HistoryRow, Name, PeriodRow, Request }
+import ../names { Name }
+import ../request { HistoryRow, PeriodRow, Request }
 import ../rota
 import ../shedding { Supply }
 

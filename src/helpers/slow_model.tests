@@ -4,7 +4,8 @@ import time
 import ../burden { Cut }
 import ../clock { Time }
 import ../metering { Meters }
-import ../request { AreaRow, FeederRow, Name, PeriodRow, Request }
+import ../names { Name }
+import ../request { AreaRow, FeederRow, PeriodRow, Request }
 import ../shedding { Supply }
 import ./outcomes { Outcome, periods_in_order, town_after }
 import ./towns { day }

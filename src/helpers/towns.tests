@@ -1,7 +1,8 @@
 // Builds the small towns that the examples in the tests use.
 import ../clock { Time }
 import ../metering { Meters }
-import ../request { AreaRow, FeederRow, HistoryRow, Name, PeriodRow, Request }
+import ../names { Name }
+import ../request { AreaRow, FeederRow, HistoryRow, PeriodRow, Request }
 
 pub const day = 24 * 60
 
