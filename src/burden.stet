@@ -71,7 +71,7 @@ type Credit = steady(Parts) | hourly(Weekly)
 
 spec fn Credit.at(self, evening: Evening, minute: Int) -> Int {
   match self {
-    :steady(parts) => percent_at(evening, minute) * parts
+    :steady(parts) => weight_at(evening, minute) * parts
     :hourly(week) => week.at(minute)
   }
 }
@@ -191,10 +191,11 @@ pub spec fn minute_burden(area: Area, evening: Evening, cut: Cut?, minute: Int) 
   claim 0 <= result <= heaviest_minute
 
   if cut is none { return 0 }
-  percent_at(evening, minute) * if cut == :off { whole_load } else { parts_saved(area, minute) }
+  weight_at(evening, minute) * if cut == :off { whole_load } else { parts_saved(area, minute) }
 }
 
-pub spec fn percent_at(evening: Evening, minute: Int) -> Int {
+// The percent that a minute counts for.
+pub spec fn weight_at(evening: Evening, minute: Int) -> Int {
   if evening.start_hour <= minute % 1440 / 60 < evening.end_hour { evening.percent } else { 100 }
 }
 

@@ -6,6 +6,7 @@ import ./network { Area, Kilowatts, Network }
 
 pub data Load { load_kw: Kilowatts, meter_kw: Kilowatts } where meter_kw <= load_kw
 
+// The percent of its load that the area draws in a minute.
 pub spec fn percent_at(area: Area, minute: Int) -> Int {
   if area.variation is some(varying) { varying.profile.percent_at(minute) } else { 100 }
 }

@@ -19,8 +19,8 @@ pub spec fn network_in(town: Town, at: Int) -> Network {
   loads.at_their_lowest(town.network, period.span)
 }
 
-// Whether an outage at `start` would come too soon after one of the area's outages, either in its
-// history or in the `earlier` periods. An area has no time on until its wait is over.
+// Whether the area is owed time on at `start` for one of its outages, either in its history or in
+// the `earlier` periods. An area has no time on until its wait is over.
 pub spec fn is_owed_time_on(town: Town, earlier: [Shedding], area: Int, start: Int) -> Bool {
   if not 0 <= area < town.network.areas.size { return false }
   min_on = town.network.areas[area].min_on_minutes
@@ -216,7 +216,7 @@ pub fn plan(town: Town) -> Rota {
       ledgers.map(ledger => Burden { recent: ledger.since(recent_start), whole: ledger.total })
     proof ledgers_hold_the_burdens(town, sheddings, ledgers, recent_start)
     prove burdens == burdens_of(town, sheddings, recent_start)
-    resting = resting_areas(town, back_on, span.start)
+    owed_time_on = areas_owed_time_on(town, back_on, span.start)
 
     // Without profiles, this would only copy the network.
     if has_profiles { network = loads.during(town.network, span) }
@@ -227,11 +227,11 @@ pub fn plan(town: Town) -> Rota {
 
     // What `shed` says of the period's feeders is true of the town's.
     proof loads.the_tree_is_the_same(town.network, span)
-    shedding = shed(network, reduction_kw, burdens, resting)
+    shedding = shed(network, reduction_kw, burdens, owed_time_on)
     proof the_lowest_figures_are_safe(town.network, span, shedding)
 
-    // `shed` passes over the resting areas, which is allowed because they're owed time on.
-    prove every area in resting { is_owed_time_on(town, sheddings, area, span.start) }
+    // `shed` passes over these areas, which is allowed only if they really are owed time on.
+    prove every area in owed_time_on { is_owed_time_on(town, sheddings, area, span.start) }
 
     // So this period keeps the rule on end feeders.
     prove opens_in_turn(town, sheddings, shedding, town.periods[done])
@@ -253,7 +253,8 @@ pub fn plan(town: Town) -> Rota {
 
 spec fn is_last_outage(town: Town, earlier: [Shedding], area: Int, end: Minute?) -> Bool {
   0 <= area < town.network.areas.size and every start: Minute {
-    is_owed_time_on(town, earlier, area, start) == is_too_soon(town.network.areas[area], end, start)
+    is_owed_time_on(town, earlier, area, start)
+      == is_still_owed_time_on(town.network.areas[area], end, start)
   }
 }
 
@@ -262,20 +263,20 @@ fn end_of_last_outage(history: [Spell]) -> Minute? {
 }
 
 // `back_on` has the end of each area's last outage.
-fn resting_areas(town: Town, back_on: [Minute?], start: Minute) -> List<Size> {
+fn areas_owed_time_on(town: Town, back_on: [Minute?], start: Minute) -> List<Size> {
   require back_on.size == town.network.areas.size
   claim every at in result { at < back_on.size }
   claim every at, area in town.network.areas {
-    result.has(at) == is_too_soon(area, back_on[at], start)
+    result.has(at) == is_still_owed_time_on(area, back_on[at], start)
   }
 
   List<Size>
     .filled_by(back_on.size, at => at)
-    .filter(at => is_too_soon(town.network.areas[at], back_on[at], start))
+    .filter(at => is_still_owed_time_on(town.network.areas[at], back_on[at], start))
 }
 
 // An area that's still waiting has had no time on, which is enough only if its minimum is 0.
-fn is_too_soon(area: Area, back_on: Minute?, start: Minute) -> Bool {
+fn is_still_owed_time_on(area: Area, back_on: Minute?, start: Minute) -> Bool {
   back_on is some(since) and max(start - since, 0) < area.min_on_minutes
 }
 

@@ -155,15 +155,15 @@ pub spec fn Shedding.passes_over(
 }
 
 // `network` has the period's own figures, from `loads.during`. `burdens` has one for each area, and
-// `resting` lists the areas that are owed time on.
+// `owed_time_on` lists the areas that can't go off yet.
 pub fn shed(
   network: Network,
   reduction_kw: Kilowatts,
   burdens: [Burden],
-  resting: [Size],
+  owed_time_on: [Size],
 ) -> Shedding {
   require burdens.size == network.areas.size
-  require every area in resting { area < network.areas.size }
+  require every area in owed_time_on { area < network.areas.size }
   claim result.spares_protected_sites(network)
   claim result.lists_who_is_off(network)
   claim result.adds_up(network, reduction_kw)
@@ -171,7 +171,7 @@ pub fn shed(
   claim result.needs_each_limit(network, reduction_kw)
   claim result.limits_lightest_first(network, reduction_kw, burdens)
   claim result.needs_each_switch(network, reduction_kw)
-  claim every area in resting { result.supplies[area] != :off }
+  claim every area in owed_time_on { result.supplies[area] != :off }
 
   // Nobody loses anything if nothing is ordered.
   claim if reduction_kw == 0 {
@@ -186,7 +186,7 @@ pub fn shed(
   claim every at, area in network.areas {
     if result.shortfall_kw > 0 and result.supplies[at] != :off and area.meter_kw < area.load_kw {
       feeds_protected_site(network, area.feeder)
-        or any other in resting { network.feeds(area.feeder, network.areas[other].feeder) }
+        or any other in owed_time_on { network.feeds(area.feeder, network.areas[other].feeder) }
     }
   }
 
@@ -194,13 +194,13 @@ pub fn shed(
   claim every feeder in 0..network.feeders.size {
     if result.passes_over(network, reduction_kw, burdens, feeder) {
       feeds_protected_site(network, feeder)
-        or any area in resting { network.feeds(feeder, network.areas[area].feeder) }
+        or any area in owed_time_on { network.feeds(feeder, network.areas[area].feeder) }
     }
   }
 
   is_barred = network.needed_by(
     network.protected_sites.map(site => site.feeder)
-      + resting.map(area => network.areas[area].feeder)
+      + owed_time_on.map(area => network.areas[area].feeder)
   )
 
   beyond_meters_kw = reduction_kw - network.areas.sum(area => area.meter_kw)

@@ -28,7 +28,7 @@ test "a protected site keeps its trunk on, but its neighbors' meters still limit
   expect shedding.supplies == [:on, :limited, :off, :off] and shedding.shortfall_kw == 80
 }
 
-test "a resting area keeps its trunk on" {
+test "an area that's owed time on keeps its trunk on" {
   shedding = shed(network_of(rows), 200, all_recent([0, 0, 0, 0]), [2])
   expect shedding.supplies == [:on, :off, :on, :off] and shedding.shortfall_kw == 60
 }

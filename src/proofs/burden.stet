@@ -44,12 +44,12 @@ proof fn weights_add_up(evening: Evening, start: Minute, end: Minute) {
   decreases end
 
   claim evening.weight_until(end) - evening.weight_until(start)
-    == range_list(start, end).sum(minute => percent_at(evening, minute))
+    == range_list(start, end).sum(minute => weight_at(evening, minute))
 
   if start < end {
     weights_add_up(evening, start, end - 1)
     prove evening.weight_until(end) - evening.weight_until(end - 1)
-        == percent_at(evening, end - 1) by {
+        == weight_at(evening, end - 1) by {
       cases end % 1440 == 0
     }
   }
@@ -59,7 +59,7 @@ proof fn a_steady_cut_adds_up(evening: Evening, parts: Parts, start: Minute, end
   require start <= end
 
   claim (evening.weight_until(end) - evening.weight_until(start)) * parts
-    == range_list(start, end).sum(minute => percent_at(evening, minute) * parts)
+    == range_list(start, end).sum(minute => weight_at(evening, minute) * parts)
 
   weights_add_up(evening, start, end)
 }
@@ -104,7 +104,7 @@ proof fn a_spell_adds_up_by_minute(
       a_steady_cut_adds_up(evening, whole_load, from, spell.span.end)
       sum_same(
         minutes,
-        minute => percent_at(evening, minute) * whole_load,
+        minute => weight_at(evening, minute) * whole_load,
         minute => minute_burden(area, evening, spell.cut, minute),
       )
     } else {
