@@ -164,6 +164,8 @@ pub fn shed(
 ) -> Shedding {
   require burdens.size == network.areas.size
   require every area in owed_time_on { area < network.areas.size }
+  claim never panics
+  claim terminates
   claim result.spares_protected_sites(network)
   claim result.lists_who_is_off(network)
   claim result.adds_up(network, reduction_kw)

@@ -1,6 +1,41 @@
 // The lemmas for rota.stet, and the terms that only its proofs use.
 part of rota
 
+// The rules for a period that don't depend on what came before it.
+spec fn is_sound_by_itself(network: Network, shedding: Shedding, period: Period) -> Bool {
+  lowest = loads.at_their_lowest(network, period.span)
+  shedding.spares_protected_sites(network)
+    and shedding.lists_who_is_off(network)
+    and shedding.saves_in_every_minute(network, period.span)
+    and shedding.adds_up(lowest, period.reduction_kw)
+    and shedding.uses_meters_first(lowest, period.reduction_kw)
+    and shedding.needs_each_limit(lowest, period.reduction_kw)
+    and shedding.needs_each_switch(lowest, period.reduction_kw)
+    and if period.reduction_kw == 0 { shedding.supplies.all(supply => supply == :on) }
+}
+
+// The rules for a period that depend on the history and the `earlier` periods.
+spec fn respects_the_past(
+  town: Town,
+  earlier: [Shedding],
+  shedding: Shedding,
+  period: Period,
+) -> Bool {
+  limits_in_turn(town, earlier, shedding, period)
+    and opens_in_turn(town, earlier, shedding, period)
+    and gives_time_on(town, earlier, shedding, period.span.start)
+    and if shedding.shortfall_kw > 0 {
+      sheds_all_it_may(town, earlier, shedding, period.span.start)
+    }
+}
+
+spec fn is_last_outage(town: Town, earlier: [Shedding], area: Int, end: Minute?) -> Bool {
+  0 <= area < town.network.areas.size and every start: Minute {
+    is_owed_time_on(town, earlier, area, start)
+      == is_still_owed_time_on(town.network.areas[area], end, start)
+  }
+}
+
 spec fn are_up_to_date(town: Town, earlier: [Shedding], ledgers: [Ledger]) -> Bool {
   ledgers.size == town.network.areas.size and every at, ledger in ledgers {
     ledger.is_of(town.network.areas[at], town.evening, spells_of(town, earlier, at))
