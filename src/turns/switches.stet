@@ -12,8 +12,6 @@ fn Switches.list(self) -> List<Size> {
 
   var opened = List<Size>()
   for feeder, is_open in @is_open {
-    invariant opened == open_before(@is_open, feeder)
-
     if is_open { opened.push(feeder) }
   }
 

@@ -12,6 +12,8 @@ fn let_off_trunks(network: Network, burdens: [Burden], loads: [Branch], edit swi
 
   while next_to_let_off(loads, switches) is some(trunk) {
     decreases feeders_cut_off(network, switches.opened())
+
+    // A trunk's switch is closed as its branches' are opened, so none is ever above another.
     invariant switches.are_sound(network)
     invariant switches.needed_kw(network) == before.needed_kw(network)
     invariant every feeder in 0..network.feeders.size {
@@ -59,6 +61,7 @@ fn Switches.open_branches_instead(edit self, network: Network, trunk: Size) {
 
   @is_open[trunk] = false
   for done in trunk + 1..network.feeders.size {
+    // The trunk's branches so far are open, and the other switches are as they were.
     invariant every at, feeder in network.feeders {
       @is_open[at] == ((before.has(at) and at != trunk) or (at < done and feeder.parent == trunk))
     }

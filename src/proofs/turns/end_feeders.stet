@@ -49,14 +49,6 @@ spec fn each_has_load(network: Network, opened: [Size]) -> Bool {
   every feeder in opened { own_kw(network.areas, feeder) > 0 }
 }
 
-proof fn an_end_feeds_no_other_load(network: Network, end: Int) {
-  require is_end_feeder(network, end)
-
-  claim every lower in 0..network.feeders.size {
-    if lower != end and network.feeds(end, lower) { own_kw(network.areas, lower) == 0 }
-  }
-}
-
 proof fn what_is_spare_fits(network: Network, switches: Switches, feeder: Int) {
   require switches.needed_kw(network) >= 0
 
@@ -96,10 +88,8 @@ proof fn opening_an_end(
   claim adds_an_end(network, burdens, before.opened(), after.opened(), end)
 
   prove every feeder in after.opened() { before.opened().has(feeder) or feeder == end.feeder }
-  prove every feeder in before.opened() { after.opened().has(feeder) }
   prove after.opened().has(end.feeder)
 
-  an_end_feeds_no_other_load(network, end.feeder)
   one_more_feeder(network, burdens, before.opened(), after.opened(), end.feeder)
 }
 
@@ -121,6 +111,5 @@ proof fn closing_an_end(
   prove every feeder in after.opened() { before.opened().has(feeder) and feeder != end.feeder }
   prove before.opened().has(end.feeder)
 
-  an_end_feeds_no_other_load(network, end.feeder)
   one_more_feeder(network, burdens, after.opened(), before.opened(), end.feeder)
 }

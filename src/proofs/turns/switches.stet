@@ -80,11 +80,6 @@ proof fn one_more_feeder(
   claim switched_rank(network, burdens, more)
     == switched_rank(network, burdens, fewer) + rank(network, burdens, feeder)
 
-  prove every other in 0..network.feeders.size {
-    own_kw(network.areas, other) == 0
-      or is_cut_off(network, other, more) == (is_cut_off(network, other, fewer) or other == feeder)
-  }
-
   sum_differs_at(
     range_list(0, network.feeders.size),
     feeder,
