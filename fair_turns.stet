@@ -63,10 +63,12 @@ pub type Burden = burden.Burden
 pub type Percent = burden.Percent
 
 // Plans each of the town's periods. The rules that a rota keeps are the claims in src/rota.stet.
+// Its positions are those of the town's sorted lists, and not the request's.
 pub fn plan(town: Town) -> Rota { rota.plan(town) }
 
-// Each area's part of the whole burden, in the order of the town's areas.
+// Each area's part of the whole burden, in the order of `town.network.areas`.
 pub fn shares(rota: Rota) -> List<Percent> { burden.shares(rota.ledgers) }
 
-// The town's rota and shares, as the command prints them.
+// The town's rota and shares, as the command prints them. With any rota but this town's own, it may
+// print wrong figures or panic.
 pub fn text(town: Town, rota: Rota) -> Text { report.text(town, rota) }

@@ -77,6 +77,10 @@ test "positions go by the town's sorted lists, and not by the request's" {
   expect town.network.areas.map(area => area.name) == ["Ash", "Birch"]
   expect rota.sheddings[0].supplies == [:on, :off]
   expect fair_turns.shares(rota).map(share => share.text()) == ["0.00", "100.00"]
+
+  expect opened_names(town, rota.sheddings[0]) == ["Birch"]
+  expect named_shares(town, rota).map(((name, share)) => "{name} {share.text()}")
+    == ["Ash 0.00", "Birch 100.00"]
 }
 END
 

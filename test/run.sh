@@ -15,6 +15,15 @@ expect_exit() {
   fi
 }
 
+# Prints README.md's block in the given language, so that its example can't go stale.
+readme_block() {
+  sed -n '/^```'"$1"'$/,/^```$/p' "$examples/../README.md" | grep -v '^```'
+}
+
+expect_exit 0 "$PROGRAM" "$examples/small.json"
+readme_block json | diff - "$examples/small.json"
+readme_block text | diff - out
+
 expect_exit 1 "$PROGRAM" "$examples/town.json"
 diff "$examples/town.txt" out
 
