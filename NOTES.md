@@ -93,6 +93,8 @@ own lowest percent in the hours that the period touches.
   feeders; periods that overlap; metered households that draw more than their area's load at 100 percent;
   a limit of 0 W; and a limit in the history of an area that has no meters.
 - Names match exactly, and can't be blank or hold control characters.
+- Entries of the history may overlap. A minute that's given twice counts once, and as off if either entry
+  is an outage.
 - A profile that no area uses is accepted, but is checked like any other.
 - A period too near the end of 9999 for its wait is refused even if nobody would go off in it.
 - Kilowatts, watts and households go up to a billion, and the evening's weight from 100 to 10,000

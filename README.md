@@ -255,7 +255,7 @@ in src/rota.stet, on `to_town` in src/request.stet, and in src/proved.stet.
   avoided the shortfall.
 - `plan` returns a rota. It never panics or runs forever.
 
-**Each limit and each switch is needed.**
+**Meters go first, and each switch is needed.**
 - No switch is opened if meters alone would do, or while an area that's on has meters left to use.
 - No open switch is above another, and closing any one would miss the order or add to the shortfall, even
   if every feeder below it were opened instead.
@@ -271,7 +271,7 @@ The rules above on shortfalls, on what's needed and on turns go by cautious figu
 percent in the period, rounded down to whole kilowatts. Meters that save nothing by those figures aren't
 used. So a period can open a switch, or be called short, where the real savings would have met the order.
 
-**Each area's figures are right.**
+**Each area's outages and limits are accounted for.**
 - An area is listed as off in a period exactly when that period opens a switch above it. One that's only
   waiting from an earlier period isn't listed as off, though it has no power.
 - An area's burden counts each minute of its history and the rota once, waits included. Evenings are

@@ -1,5 +1,5 @@
-// Tries single rules on drawn towns. These tests use the slow model's terms but not its way of
-// choosing, so they can catch a mistake that the model shares with the code.
+// Tries single rules on drawn towns. These tests borrow the slow model's terms, but don't compare
+// with its rota, so they can catch a mistake in the steps that it shares with the code.
 import random
 import ./clock { Time }
 import ./helpers/drawn {
